@@ -1,0 +1,50 @@
+# Notes
+
+## Open questions
+The brief is silent on these. Each has the answer that the app gives today.
+
+- **Where do blockers go?** They wait in the aisle, and then go back into their own lane in their
+  old order. So a placement really is final, and a full warehouse can't get stuck. Each blocker
+  costs two extra moves, one out and one back.
+- **How much does an announcement tell?** From the start, players see every delivery and every
+  announced collection, in order. Nothing marks where an unannounced collection falls, or how many
+  there are, though a player may work out that the lanes can't hold everything without one.
+- **May a supervisor play their own shift?** Yes, to try it. They know what's coming, so that run
+  is never ranked. On anyone else's shift, a supervisor or an admin is a player like any other.
+- **What stops someone from scouting a shift with a second account?** Nothing, while anyone may
+  join. For a contest that matters, turn that off in share/joining.stet, and invite the players.
+
+## Rules that always hold
+A *shift* is one puzzle: its lanes, and its sequence of deliveries and collections. A *run* is one
+player's way through it.
+
+The warehouse:
+- A pallet leaves a lane only when nothing stands in front of it.
+- No lane holds more than its depth.
+- Every extra move is charged to exactly one placement: that of the pallet which was in the way.
+
+Players:
+- Everyone who plays a shift gets the same lanes and the same sequence.
+- I get one run at a shift. My placements are final, and nobody else can place a pallet for me.
+- Until I finish, I can't see an unannounced collection before it happens.
+- Until I finish, I can't see anything of a rival's run, not even that there is one.
+- My score is the number of moves that the crane really made for me.
+- Only finished runs are ranked, and nobody is ranked below someone who took as many moves or more.
+
+Supervisors:
+- Only a supervisor or an admin writes shifts, and only in their own name.
+- Nobody else sees or changes my draft.
+- A published shift can always be played to its end, whichever lanes a player chooses.
+- A published shift is never rewritten or deleted. Its author or an admin can close and reopen it.
+- I can see the sequence and the finished runs of my own shift at any time.
+
+Admins:
+- Only an admin gives out roles. Being one shows them nobody's sequence or run.
+
+## Other rules
+- A shift has 2 to 6 lanes, each 1 to 6 deep, and up to 24 pallets, each of different goods.
+- A shift needs at least one collection. A pallet that's never collected stays in its lane.
+- A draft can be saved while its sequence has mistakes, but can't be published.
+- A run begins with its first placement. Nobody can begin a closed shift, but a run that's under
+  way can still be finished. A closed shift is hidden from the players who never began it.
+- Runs with the same number of moves share a rank, and the one that finished first is listed first.

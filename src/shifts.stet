@@ -1,0 +1,17 @@
+// The list of shifts.
+import server/backend { User }
+import ./access
+import ./account
+import ./state { Shift, State, Status }
+
+// What anyone who can see a shift may know about it.
+pub data Heading { id: Text, title: Text, briefing: Text, author: Text, status: Status }
+
+pub fn heading_of(db: State, id: Str, shift: Shift) -> Heading {
+  Shift { title, briefing, status, .. } = shift
+  Heading { id, title, briefing, author: account.name_of(db, shift.author_id), status }
+}
+
+export query list(user: User, db: State) -> List<Heading> {
+  access.shifts(db, user).map(((id, shift)) => heading_of(db, id, shift))
+}

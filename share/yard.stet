@@ -1,0 +1,78 @@
+// The lanes, and the crane that works them. Other modules can look at a lane, but only `Yard.make`
+// changes one.
+import ./sequence { Pallet, Step }
+
+pub const max_depth = 6
+
+pub type Depth = Int where 1 <= it <= max_depth, "A lane is 1 to 6 pallets deep."
+
+// The pallets are listed from the back wall to the front.
+pub type Lane { pub readonly depth: Depth, pub readonly pallets: List<Pallet> = [] }
+  // No lane holds more than its depth.
+  claim @pallets.size <= @depth
+
+pub fn Lane.has_room(self) -> Bool { @pallets.size < @depth }
+
+// A blocker is `set_aside` in the aisle, and `put_back` once the pallet behind it has gone.
+pub type Motion = store | set_aside | ship | put_back
+
+// One lift of the crane. `step` is the delivery or the collection that called for it.
+pub data Move { motion: Motion, pallet: Pallet, lane: Int, step: Step }
+
+pub fn Move.is_extra(self) -> Bool { @motion is :set_aside | :put_back }
+pub fn Move.enters_lane(self) -> Bool { @motion is :store | :put_back }
+
+pub fn count_extra(moves: [Move]) -> Int { moves.count(move => move.is_extra()) }
+
+pub type Yard { pub readonly lanes: List<Lane>, pub readonly moves: List<Move> = [] }
+
+pub fn Yard.new(depths: [Depth]) -> Yard { Yard { lanes: depths.map(depth => Lane { depth }) } }
+
+pub fn Yard.has_room_in(self, lane: Int) -> Bool {
+  0 <= lane < @lanes.size and @lanes[lane].has_room()
+}
+
+pub fn Yard.store(edit self, step: Step, lane: Int) {
+  proved require @has_room_in(lane)
+  claim @lanes[lane].pallets == (old @lanes)[lane].pallets + [step.pallet]
+  claim @moves == old @moves + [Move { motion: :store, pallet: step.pallet, lane, step }]
+
+  @make(Move { motion: :store, pallet: step.pallet, lane, step })
+}
+
+// Returns false, and moves nothing, if the pallet isn't in any lane.
+pub fn Yard.collect(edit self, step: Step) -> Bool {
+  lane = @lanes.find_where(it => it.pallets.has(step.pallet)) else return false
+  slot = @lanes[lane].pallets.find(step.pallet) else return false
+  @dig_out(step, lane, slot)
+  true
+}
+
+fn Yard.dig_out(edit self, step: Step, lane: Int, slot: Int) {
+  proved require 0 <= lane < @lanes.size and @lanes[lane].pallets.get(slot) == step.pallet
+
+  // Only the pallet that was called for is gone, and the rest stand in their old order.
+  spec stood = (old @lanes)[lane].pallets
+  claim @lanes[lane].pallets == stood[..slot] + stood[slot + 1..]
+  claim every other in 0..@lanes.size { other == lane or @lanes[other] == (old @lanes)[other] }
+
+  // It takes one move, and two more for each pallet that stood in front of it.
+  claim @moves.size == (old @moves).size + 1 + 2 * (stood.size - slot - 1)
+
+  blockers: List<Pallet> = @lanes[lane].pallets[slot + 1..]
+  for pallet in reverse blockers { @make(Move { motion: :set_aside, pallet, lane, step }) }
+  @make(Move { motion: :ship, pallet: step.pallet, lane, step })
+  for pallet in blockers { @make(Move { motion: :put_back, pallet, lane, step }) }
+}
+
+fn Yard.make(edit self, move: Move) {
+  proved require 0 <= move.lane < @lanes.size
+  proved require if move.enters_lane() { @lanes[move.lane].has_room() }
+
+  // A pallet leaves a lane only when nothing stands in front of it.
+  proved require if not move.enters_lane() { @lanes[move.lane].pallets.last() == move.pallet }
+
+  edit lane = @lanes[move.lane]
+  if move.enters_lane() { lane.pallets.push(move.pallet) } else { _ = lane.pallets.pop() }
+  @moves.push(move)
+}

@@ -1,0 +1,89 @@
+import random { Rng }
+import ./sequence { arrivals, written }
+import ./shuffle { random_plan }
+import ./yard { count_extra, Depth }
+
+// A plan of any size, and a finished run of it by someone who picks lanes at random.
+pub fn random_run(seed: Int, largest: Int = 6) -> (Plan, List<Int>) {
+  var rng = random.new(seed), depths = List<Depth>(), placements = List<Int>()
+  for _ in 0..rng.between(2, largest) { depths.push(rng.between(1, largest)) }
+  made = random_plan(edit rng, depths)
+  for _ in arrivals(made.steps) {
+    lanes = List.filled_by(depths.size, lane => Int(lane))
+    with_room = lanes.filter(lane => replay(made, placements + [lane]) is not none)
+    placements.push(rng.choice(with_room) else panic("a playable plan got stuck"))
+  }
+
+  (made, placements)
+}
+
+pub fn played(made: Plan, placements: [Int]) -> Board {
+  replay(made, placements) else panic("those placements were refused")
+}
+
+fn small() -> Plan {
+  Plan { depths: [2, 1], steps: written("+milk +eggs ?milk +fish -eggs ?fish") }
+}
+
+test "a surprise stays out of sight until it happens" {
+  waiting = played(small(), [0])
+  expect waiting.at_dock() == Pallet.eggs and waiting.upcoming == written("+eggs +fish -eggs")
+  expect waiting.moves.size == 1
+
+  surprised = played(small(), [0, 0])
+  expect surprised.upcoming == written("+fish -eggs")
+  expect surprised.moves.size == 5 and count_extra(surprised.moves) == 2
+}
+
+test "the last placement runs the sequence to its end" {
+  finished = played(small(), [1, 0, 1])
+  expect finished.is_finished() and finished.at_dock() is none and finished.moves.size == 6
+}
+
+test "a full lane, a missing lane and a spare placement are all refused" {
+  expect replay(small(), [1, 1]) is none
+  expect replay(small(), [each(-1, 2)]) is none
+  expect replay(small(), [1, 0, 1, 0]) is none
+}
+
+test "a shuffled plan is playable, and can be finished whichever lanes are chosen" (seed: Int) {
+  (made, placements) = random_run(seed)
+  expect made.is_playable() and played(made, placements).is_finished()
+}
+
+// This has no crane. It counts the pairs in one lane where the later pallet is there when the
+// earlier one is called for.
+fn blocking_pairs(steps: [Step], placements: [Int]) -> Int {
+  stays = arrivals(steps).map(
+    pallet => (
+      steps.find_where(it => it.pallet == pallet) else never,
+      steps.find_where(it => it.pallet == pallet and it.kind != :delivery) else steps.size,
+    )
+  )
+
+  var pairs = 0
+  for back in 0..stays.size {
+    for front in back + 1..stays.size {
+      is_in_the_way = stays[front].0 < stays[back].1 < stays[front].1
+      if placements[back] == placements[front] and is_in_the_way { pairs += 1 }
+    }
+  }
+
+  pairs
+}
+
+test "a run takes a move for each step, and two for each pallet that's in the way" (seed: Int) {
+  (made, placements) = random_run(seed)
+  (moves, pairs) = (played(made, placements).moves, blocking_pairs(made.steps, placements))
+  expect count_extra(moves) == 2 * pairs and moves.size == made.steps.size + 2 * pairs
+}
+
+test "a board is the same with or without the surprises that are still to come" (seed: Int) {
+  (made, placements) = random_run(seed)
+  for placed, pallet in arrivals(made.steps) {
+    now = made.steps.find(Step { kind: :delivery, pallet }) else never
+    calm = made.steps[..now] + made.steps[now..].filter(step => step.kind != :surprise)
+    so_far = placements[..placed]
+    expect played(made, so_far) == played(Plan { ..made, steps: calm }, so_far)
+  }
+}

@@ -2,30 +2,30 @@
 
 // A pallet is known by its goods, so a shift can use each of these once.
 pub table Pallet | label: Str {
-  apples | "Apples"
-  bikes | "Bikes"
-  books | "Books"
-  carrots | "Carrots"
-  chairs | "Chairs"
-  coffee | "Coffee"
-  drills | "Drills"
-  drums | "Drums"
-  eggs | "Eggs"
-  fish | "Fish"
-  grapes | "Grapes"
-  guitars | "Guitars"
-  helmets | "Helmets"
-  lamps | "Lamps"
-  milk | "Milk"
-  paint | "Paint"
-  pizza | "Pizza"
-  plants | "Plants"
-  radios | "Radios"
-  shirts | "Shirts"
-  sweets | "Sweets"
-  tents | "Tents"
-  wheat | "Wheat"
-  wine | "Wine"
+  apples         | "Apples"
+  bikes          | "Bikes"
+  books          | "Books"
+  carrots        | "Carrots"
+  chairs         | "Chairs"
+  coffee         | "Coffee"
+  drills         | "Drills"
+  drums          | "Drums"
+  eggs           | "Eggs"
+  fish           | "Fish"
+  grapes         | "Grapes"
+  guitars        | "Guitars"
+  helmets        | "Helmets"
+  lamps          | "Lamps"
+  milk           | "Milk"
+  paint          | "Paint"
+  pizza          | "Pizza"
+  plants         | "Plants"
+  radios         | "Radios"
+  shirts         | "Shirts"
+  sweets         | "Sweets"
+  tents          | "Tents"
+  wheat          | "Wheat"
+  wine           | "Wine"
 }
 
 // Players are told of an `announced` collection in advance, and of a `surprise` when it happens.
@@ -40,8 +40,9 @@ pub fn arrivals(steps: [Step]) -> List<Pallet> {
   steps.filter(step => step.is_delivery()).map(step => step.pallet)
 }
 
-// Reads the shorthand that the built-in sequences are written in, such as "+milk +eggs -milk ?eggs".
-// A plus is a delivery, a minus is an announced collection, and a question mark is a surprise.
+// Reads the shorthand that the built-in sequences are written in, such as "+milk +eggs -milk
+// ?eggs". A plus is a delivery, a minus is an announced collection, and a question mark is a
+// surprise.
 pub fn written(shorthand: Str) -> List<Step> {
   var steps = List<Step>()
   for word in shorthand.words() {

@@ -14,7 +14,9 @@ pub fn random_plan(edit rng: Rng, depths: Depths) -> Plan {
   while not waiting.is_empty() or stored.size > room / 4 {
     // Deliveries slow down as the lanes fill, which keeps the warehouse busy but seldom full.
     fullness = F64(stored.size) / F64(room)
-    if stored.size < room and rng.chance(1.0 - fullness * fullness) and waiting.pop() is some(pallet) {
+    if stored.size < room
+        and rng.chance(1.0 - fullness * fullness)
+        and waiting.pop() is some(pallet) {
       steps.push(Step { kind: :delivery, pallet })
       stored.push(pallet)
     } else {

@@ -1,7 +1,10 @@
+import calls { Edit, Seen }
 import server/access_test { Customer }
-import server/scenarios { anonymous }
+import server/scenarios { anonymous, TestClient }
 import server/two_worlds
 import ./account { joined, signed_in }
+import ./crew { monday, supervisor }
+import ./drafts { Details }
 import ./main { play }
 import ./people { invited }
 
@@ -12,6 +15,11 @@ test "each route keeps users apart" with scenarios {
   access_test.run(play, set_up_users, [
     :shared("/_calls/account/join"),
     :shared("/_calls/reset/*"),
+    // Every supervisor looks after the same people. `refused`, below, keeps players out.
+    :shared("/_calls/people/*"),
+    // A published shift is for everyone. The tests below cover what these routes have to hide.
+    :grants_access("/_calls/drafts/publish"),
+    :shared_reply("/_calls/shifts/list"),
   ])
 }
 
@@ -30,6 +38,18 @@ test "only staff can tell what a member's email address is" with scenarios {
   })
 }
 
+test "nobody else can tell that a supervisor has a draft" with scenarios {
+  set_time_limit(5m)
+  two_worlds.run(play, worlds => {
+    (sam, sue, admin) = (supervisor("sam"), supervisor("sue"), signed_in("admin"))
+    write_shifts(sue, "sue")
+    write_shifts(admin, "admin")
+    _ = worlds.secretly(owner: sam, outsiders: [sue, admin], () => {
+      sam.post_call(Server.drafts.create(monday()))
+    })
+  })
+}
+
 // List what a lower role may use after `except`, so that a route that's added later is refused too.
 const only_for_admins = """
   /_calls/people/* except /_calls/people/list /_calls/people/invite /_calls/people/withdraw
@@ -39,15 +59,31 @@ const only_for_admins = """
 // This is called for each of two users, on one server. If the test can't make an export work, it
 // prints a line to add here, and a release waits for that.
 fn set_up_users(name: Str) -> Customer {
-  (user, signed_out, admin) = (joined(name), joined("old-{name}"), signed_in("admin"))
+  // Whatever has the whole name in it counts as a secret, which an author's own name isn't.
+  (author, player) = (supervisor("author-{name[..1]}"), joined("player-{name}"))
+  (signed_out, admin) = (joined("old-{name}"), signed_in("admin"))
   expect signed_out.post("/_calls/sign_out", "").status() == 204
-  ((clerk, _), (leaver, leaver_id)) =
-    (invited("clerk-{name}", :supervisor), invited("left-{name}", :supervisor))
+  (leaver, leaver_id) = invited("left-{name}", :supervisor)
+  _ = leaver.send(Server.drafts.create(Details { ..monday(), title: "Left by {name}" }))
+  write_shifts(author, name)
   Customer {
-    people: [user],
-    staff: [copy admin, copy clerk],  // They may see every user's data.
-    staff_only: ["/_calls/people/*"],
-    refused: [(signed_out, "/_calls/account/my_name"), (clerk, only_for_admins)],
+    people: [copy author, copy player],
+    staff: [copy admin],
+    refused: [
+      (signed_out, "/_calls/account/my_name"),
+      (player, "/_calls/people/* /_calls/drafts/*"),
+      (author, only_for_admins),
+    ],
     leavers: [(leaver, admin.new_call(Server.people.set_disabled(leaver_id, true)))],
   }
+}
+
+// Only the draft has the name in it, since what's published is no secret.
+fn write_shifts(author: TestClient, name: Str) {
+  secret = Details { ..monday(), title: "{name}'s draft" }
+  kept = author.send(Server.drafts.create(monday()))
+  _ = author.send(Server.drafts.save(kept, Edit.of(monday(), secret)))
+  scrapped = author.send(Server.drafts.create(monday()))
+  author.send(Server.drafts.delete(scrapped, Seen.of(monday())))
+  _ = crew.published(author, monday())
 }

@@ -3,9 +3,10 @@ import server/backend
 import server/http
 import ./account
 import ./account_mail
-import ./shifts
+import ./drafts
 import ./people
 import ./reset
+import ./shifts
 import ./state { database }
 
 // To keep one user from filling the server, add `calls_per_tenant` (`stet doc OVERLOAD`).
@@ -18,9 +19,10 @@ pub fn config() -> http.Config {
 // A file's add_routes serves its queries and mutations.
 pub fn add(edit router: backend.Router) {
   account.add_routes(edit router)
-  shifts.add_routes(edit router)
+  drafts.add_routes(edit router)
   people.add_routes(edit router)
   reset.add_routes(edit router)
+  shifts.add_routes(edit router)
   backend.add_sign_out(edit router, database)
   router.background(() => account_mail.send_codes(database))
   router.background(() => account_mail.send_links(database))

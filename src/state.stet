@@ -1,9 +1,12 @@
 // What the server saves, and the rules that it follows. Rows are held in memory, and each change is
 // synced to a log on disk before the reply is sent.
 import server/members
+import server/private_rows { Private }
 import server/saved_state
 import server/store
+import ../share/plan { Plan }
 import ./roles { Role }
+import ./rules
 
 // A form shows the message that follows each `where`.
 pub type UserName = Text
@@ -19,10 +22,15 @@ pub type Status = draft | open | closed
 
 pub data Shift { author_id: Text, title: Title, briefing: Briefing, status: Status = :draft }
 
+// The secret part of a shift.
+pub data Puzzle { plan: Plan }
+
+// What would spoil a shift is Private, so that only access.stet can hand it out.
 pub type State {
   // By user id. Show these to others, and not email addresses.
   pub names: store.Table<Text, UserName> = store.Table(),
-  pub shifts: store.Table<Text, Shift> = store.Table(),  // by id
+  pub shifts: store.Table<Text, Shift> = store.Table(),             // by id
+  pub puzzles: store.Table<Text, Private<Puzzle>> = store.Table(),  // by shift id
 }
 
 pub State is store.Tables
@@ -48,7 +56,8 @@ pub State is saved_state.Stored {
   // This runs after every change, whichever mutation, job or sign-up made it. If a rule is broken,
   // nothing is saved.
   fn rules(before: State, after: State, edit tx: saved_state.Tx) {
-    State { names, shifts } = after
+    // A new table won't compile until it's listed here, as a reminder to give it a rule.
+    State { names, shifts: _, puzzles: _ } = after
 
     only_own_name = names.all_changes(before.names, (member_id, _, _) => member_id == tx.user_id)
     tx.guard_rule(
@@ -56,11 +65,28 @@ pub State is saved_state.Stored {
       only_own_name or tx.role >= Role.supervisor.rank(),
     )
 
-    in_own_name = shifts.all_new_values(
-      before.shifts,
-      shift => shift.author_id,
-      id => id == tx.user_id and tx.role >= Role.supervisor.rank(),
+    kept_writers = tx.keeps_rule(
+      "only a supervisor writes a shift, in their own name",
+      rules.only_supervisors_write(before, after, tx),
     )
-    tx.guard_rule("only a supervisor writes a shift, in their own name", in_own_name)
+    proved require kept_writers
+
+    kept_authors = tx.keeps_rule(
+      "only its author changes a shift, though an admin can close it",
+      rules.only_authors_change(before, after, tx),
+    )
+    proved require kept_authors
+
+    kept_published = tx.keeps_rule(
+      "a published shift is never rewritten or deleted",
+      rules.published_shifts_stand(before, after),
+    )
+    proved require kept_published
+
+    kept_playable = tx.keeps_rule(
+      "only a playable shift is published",
+      rules.published_shifts_are_playable(before, after),
+    )
+    proved require kept_playable
   }
 }

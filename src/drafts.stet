@@ -1,0 +1,52 @@
+// How a supervisor writes a shift and publishes it.
+import calls { Edit, Seen }
+import server/backend { Tx, User }
+import server/private_rows { Private }
+import ../share/plan { Plan }
+import ./access
+import ./state { Briefing, Puzzle, Shift, State, Title }
+
+pub data Details { title: Title, briefing: Briefing, plan: Plan }
+
+fn write(edit db: State, user: User, id: Str, details: Details) {
+  db.shifts.put(id, Shift { author_id: user.id, title: details.title, briefing: details.briefing })
+  db.puzzles.put(id, Private(user.id, Puzzle { plan: details.plan }))
+}
+
+fn read(db: State, user: User, id: Str) -> Details {
+  Shift { title, briefing, .. } = access.own_draft(db, user, id)
+  Details { title, briefing, plan: access.whole_plan(db, user, id) }
+}
+
+export query get(user: User, db: State, id: Text) -> Details { read(db, user, id) }
+
+export mutation create(user: User, edit db: State, edit tx: Tx, details: Details) -> Text {
+  access.check_may_write(user)
+  id = tx.new_id()
+  if db.shifts.has(id) { panic("a new id is never in use") }
+  write(edit db, user, id, details)
+  id
+}
+
+export mutation save(user: User, edit db: State, id: Text, change: Edit<Details>) -> Details {
+  details = change.over(read(db, user, id))
+  write(edit db, user, id, details)
+  details
+}
+
+// There's no way back from this, so it only publishes the draft that its author was looking at.
+export mutation publish(user: User, edit db: State, id: Text, seen: Seen<Details>) {
+  details = read(db, user, id)
+  seen.check_unchanged(details)
+  if not details.plan.is_playable() {
+    fail calls.invalid("This can't be published yet. {details.plan.mistakes()[0].message}")
+  }
+
+  db.shifts.put(id, Shift { ..access.own_draft(db, user, id), status: :open })
+}
+
+export mutation delete(user: User, edit db: State, id: Text, seen: Seen<Details>) {
+  seen.check_unchanged(read(db, user, id))
+  db.shifts.remove(id)
+  db.puzzles.remove(id)
+}

@@ -1,0 +1,67 @@
+import server/scenarios
+import ./account { joined, signed_in }
+import ./crew { monday, published, supervisor }
+import ./main { play }
+import ./shifts
+
+with scenarios
+
+test "a draft is its author's alone until it's published" {
+  play(() => {
+    (sam, ann) = (supervisor("sam"), joined("ann"))
+    id = sam.send(Server.drafts.create(monday()))
+    for other in [supervisor("sue"), signed_in("admin")] {
+      expect other.send(Server.shifts.list()).is_empty()
+      expect other.send(Server.drafts.get(id)) fails e and e.kind is :not_found
+      change = Edit.of(monday(), monday(shorthand: ""))
+      expect other.send(Server.drafts.save(id, change)) fails e and e.kind is :not_found
+      seen = Seen.of(monday())
+      expect other.send(Server.drafts.publish(id, seen)) fails e and e.kind is :not_found
+      expect other.send(Server.drafts.delete(id, seen)) fails e and e.kind is :not_found
+    }
+
+    expect ann.send(Server.shifts.list()).is_empty()
+    sam.send(Server.drafts.publish(id, Seen.of(monday())))
+    expect ann.send(Server.shifts.list()).size == 1
+  })
+}
+
+test "a player can't write a shift" {
+  play(() => {
+    expect joined("ann").send(Server.drafts.create(monday())) fails e
+      and e.message == "Only a supervisor can write shifts."
+  })
+}
+
+test "a draft with a mistake is saved, but isn't published" {
+  play(() => {
+    (sam, flawed) = (supervisor("sam"), monday(shorthand: "+milk -milk -milk"))
+    id = sam.send(Server.drafts.create(flawed))
+    expect sam.send(Server.drafts.publish(id, Seen.of(flawed))) fails e
+      and e.message == "This can't be published yet. Milk can only be collected once."
+  })
+}
+
+test "a screen that's out of date can't overwrite, publish or delete a draft" {
+  play(() => {
+    (sam, shorter) = (supervisor("sam"), monday(shorthand: "+milk -milk"))
+    id = sam.send(Server.drafts.create(monday()))
+    _ = sam.send(Server.drafts.save(id, Edit.of(monday(), shorter)))
+    (change, seen) = (Edit.of(monday(), monday(shorthand: "")), Seen.of(monday()))
+    expect sam.send(Server.drafts.save(id, change)) fails e and e.code == "changed_elsewhere"
+    expect sam.send(Server.drafts.publish(id, seen)) fails e and e.code == "changed_elsewhere"
+    expect sam.send(Server.drafts.delete(id, seen)) fails e and e.code == "changed_elsewhere"
+    expect sam.send(Server.drafts.get(id)) == shorter
+  })
+}
+
+test "not even its author can change or delete a published shift" {
+  play(() => {
+    sam = supervisor("sam")
+    id = published(sam, monday())
+    change = Edit.of(monday(), monday(shorthand: "+milk -milk"))
+    refusal = "This shift has been published, so it can't be changed."
+    expect sam.send(Server.drafts.save(id, change)) fails e and e.message == refusal
+    expect sam.send(Server.drafts.delete(id, Seen.of(monday()))) fails e and e.message == refusal
+  })
+}

@@ -1,0 +1,55 @@
+// The tests behind `State.rules`. Each compares the State before a change with the one after it.
+import server/private_rows { Private }
+import server/saved_state { Tx }
+import ./roles { Role }
+import ./state { Shift, State }
+
+// The rules have to look inside everyone's rows. main.stet keeps any other caller from getting
+// here.
+fn opened<T: Copy>(stored: Private<T>?) -> T? {
+  row = try stored
+  row.read(private_rows.read_as(row.owner))
+}
+
+pub fn only_supervisors_write(before: State, after: State, tx: Tx) -> Bool {
+  after.shifts.all_new_values(
+    before.shifts,
+    shift => shift.author_id,
+    id => id == tx.user_id and tx.role >= Role.supervisor.rank(),
+  )
+}
+
+pub fn only_authors_change(before: State, after: State, tx: Tx) -> Bool {
+  is_admin = tx.role >= Role.admin.rank()
+  own_shifts = after.shifts.all_old_rows(before.shifts, shift => {
+    shift.author_id == tx.user_id or (is_admin and shift.status != :draft)
+  })
+
+  own_puzzles = after.puzzles.all_changes(before.puzzles, (id, _, _) => {
+    after.shifts.get(id)?.author_id == tx.user_id or before.shifts.get(id)?.author_id == tx.user_id
+  })
+
+  own_shifts and own_puzzles
+}
+
+pub fn published_shifts_stand(before: State, after: State) -> Bool {
+  same_shifts = after.shifts.all_changes(before.shifts, (_, old_shift, new_shift) => {
+    was = old_shift else return true
+    if was.status is :draft { return true }
+    new_shift == Shift { ..was, status: :open } or new_shift == Shift { ..was, status: :closed }
+  })
+
+  same_puzzles = after.puzzles.all_changes(before.puzzles, (id, _, _) => {
+    (before.shifts.get(id)?.status else :draft) == :draft
+  })
+
+  same_shifts and same_puzzles
+}
+
+pub fn published_shifts_are_playable(before: State, after: State) -> Bool {
+  after.shifts.all_changes(before.shifts, (id, old_shift, new_shift) => {
+    was_published = old_shift?.status is some(:open | :closed)
+    is_published = new_shift?.status is some(:open | :closed)
+    was_published or not is_published or opened(after.puzzles.get(id))?.plan.is_playable() == true
+  })
+}

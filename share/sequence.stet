@@ -40,6 +40,11 @@ pub fn arrivals(steps: [Step]) -> List<Pallet> {
   steps.filter(step => step.is_delivery()).map(step => step.pallet)
 }
 
+// The position of the step that collects this pallet, if any does.
+pub fn collected_at(steps: [Step], pallet: Pallet) -> Int? {
+  steps.find_where(step => step.pallet == pallet and not step.is_delivery())
+}
+
 // Reads the shorthand that the built-in sequences are written in, such as "+milk +eggs -milk
 // ?eggs". A plus is a delivery, a minus is an announced collection, and a question mark is a
 // surprise.

@@ -85,5 +85,6 @@ fn write_shifts(author: TestClient, name: Str) {
   _ = author.send(Server.drafts.save(kept, Edit.of(monday(), secret)))
   scrapped = author.send(Server.drafts.create(monday()))
   author.send(Server.drafts.delete(scrapped, Seen.of(monday())))
+  _ = author.send(Server.drafts.par(monday().plan))
   _ = crew.published(author, monday())
 }

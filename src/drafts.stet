@@ -4,6 +4,7 @@ import server/backend { Tx, User }
 import server/private_rows { Private }
 import ../share/plan { Plan }
 import ./access
+import ./solver
 import ./state { Briefing, Puzzle, Shift, State, Title }
 
 pub data Details { title: Title, briefing: Briefing, plan: Plan }
@@ -19,6 +20,17 @@ fn read(db: State, user: User, id: Str) -> Details {
 }
 
 export query get(user: User, db: State, id: Text) -> Details { read(db, user, id) }
+
+// How well a plan can be played by someone who knows every collection.
+pub data Par { extra_moves: Int, is_optimal: Bool }
+
+// This is none for a plan that can't be played.
+export query par(user: User, plan: Plan) -> Par? {
+  access.check_may_write(user)
+  if not plan.is_playable() { return none }
+  solver.Solution { extra_moves, is_optimal, .. } = solver.solve(plan)
+  Par { extra_moves, is_optimal }
+}
 
 export mutation create(user: User, edit db: State, edit tx: Tx, details: Details) -> Text {
   access.check_may_write(user)
@@ -43,6 +55,10 @@ export mutation publish(user: User, edit db: State, id: Text, seen: Seen<Details
   }
 
   db.shifts.put(id, Shift { ..access.own_draft(db, user, id), status: :open })
+  db.puzzles.put(id, Private(user.id, Puzzle {
+    plan: details.plan,
+    best: solver.solve(details.plan),
+  }))
 }
 
 export mutation delete(user: User, edit db: State, id: Text, seen: Seen<Details>) {

@@ -7,6 +7,7 @@ import server/store
 import ../share/plan { Plan }
 import ./roles { Role }
 import ./rules
+import ./solver { Solution }
 
 // A form shows the message that follows each `where`.
 pub type UserName = Text
@@ -22,8 +23,8 @@ pub type Status = draft | open | closed
 
 pub data Shift { author_id: Text, title: Title, briefing: Briefing, status: Status = :draft }
 
-// The secret part of a shift.
-pub data Puzzle { plan: Plan }
+// The secret part of a shift. `best` is worked out when it's published.
+pub data Puzzle { plan: Plan, best: Solution? = none }
 
 // What would spoil a shift is Private, so that only access.stet can hand it out.
 pub type State {

@@ -1,0 +1,81 @@
+// Scenes of a supervisor at the editor.
+import test_tabs { BrowserTab, css }
+import server/scenarios
+import ../share/sequence { written }
+import ./crew { monday, supervisor }
+import ./drafts
+import ./main { play }
+import ./shifts
+
+with scenarios
+
+fn verdict(tab: BrowserTab) -> List<Text> { tab.texts(css(".verdict p")) }
+
+test "a supervisor sets up lanes, writes a sequence, and publishes it" with test_tabs {
+  play(() => {
+    sam = supervisor("sam")
+    tab = sam.open_tab("/")
+    tab.click("Write a shift")
+    id = Text(tab.address().split('/').list()[2])
+    expect tab.is_disabled("Publish")
+      and verdict(tab)[1] == "A shift needs at least one collection."
+
+    tab.type("Title", "Tight squeeze")
+    for button in ["Remove lane C", "Make lane A shallower", "Make lane B deeper"] {
+      tab.click(button)
+    }
+
+    for verb in ["Deliver", "Collect"] {
+      for goods in ["Milk", "Eggs", "Fish"] { tab.click("{verb} {goods}") }
+    }
+
+    tab.click("Announce Eggs")
+    expect tab.texts(css(".stored")) == ["1/6", "2/6", "3/6", "2/6", "1/6", "0/6"]
+    expect verdict(tab) == [
+      "3 pallets · 6 places · 2 announced · 1 surprise",
+      "Ready to publish. The best run possible takes 2 extra moves.",
+    ]
+
+    tab.click("Save draft")
+    saved = sam.send(Server.drafts.get(id))
+    expect saved.title == "Tight squeeze" and saved.plan.depths == [2, 4]
+    expect saved.plan.steps == written("+milk +eggs +fish -milk ?eggs -fish")
+
+    tab.type("Title", "Tighter")
+    tab.click("Publish")
+    tab.click("Publish it")
+    expect tab.address() == "/" and tab.is_visible("Tighter")
+    expect sam.send(Server.drafts.get(id)) fails e and e.message.contains("has been published")
+  })
+}
+
+test "a mistake is shown at its step, and Undo takes it back" with test_tabs {
+  play(() => {
+    sam = supervisor("sam")
+    id = sam.send(Server.drafts.create(monday(shorthand: "+milk -milk +eggs")))
+    tab = sam.open_tab("/shifts/{id}/edit")
+    tab.click("Move Milk collection")
+    tab.press("up")
+    tab.press("enter")
+    expect verdict(tab)[1] == "Step 1: Milk can't be collected before being delivered."
+    expect tab.count(css(".mistake")) == 1 and tab.is_disabled("Publish")
+    tab.click("Undo")
+    expect tab.is_enabled("Publish")
+
+    tab.click("Remove Milk delivery")
+    expect tab.texts(css(".step .pallet-tag")) == ["Eggs"]
+  })
+}
+
+test "a shuffled draft is ready to publish, and can be deleted instead" with test_tabs {
+  play(() => {
+    sam = supervisor("sam")
+    tab = sam.open_tab("/")
+    tab.click("Write a shift")
+    tab.click("Shuffle")
+    expect verdict(tab)[0].starts_with("12 pallets · 9 places") and tab.is_enabled("Publish")
+    tab.click("Delete")
+    tab.click("Delete it")
+    expect tab.address() == "/" and sam.send(Server.shifts.list()).is_empty()
+  })
+}

@@ -3,9 +3,10 @@
 import calls
 import server/backend { User }
 import server/private_rows { Private }
+import ../share/board { Board }
 import ../share/plan { Plan }
 import ./roles { Role }
-import ./state { Shift, State }
+import ./state { Puzzle, Run, Shift, State }
 
 // main.stet lists the functions that may call this.
 fn opened<T: Copy>(stored: Private<T>?) -> T? {
@@ -13,7 +14,13 @@ fn opened<T: Copy>(stored: Private<T>?) -> T? {
   row.read(private_rows.read_as(row.owner))
 }
 
+fn puzzle_of(db: State, id: Str) -> Puzzle {
+  opened(db.puzzles.get(id)) else panic("every shift has a puzzle")
+}
+
 // ## Shifts
+
+pub fn is_author(user: User, saved: Shift) -> Bool { saved.author_id == user.id }
 
 fn may_see(user: User, saved: Shift) -> Bool { saved.author_id == user.id or saved.status is :open }
 
@@ -45,10 +52,36 @@ pub fn own_draft(db: State, user: User, id: Str) -> Shift {
   saved
 }
 
+// ## Playing
+
+pub fn check_may_play(db: State, user: User, id: Str) {
+  if shift(db, user, id).status != :open and not db.runs.has((id, user.id)) {
+    fail calls.forbidden("This shift isn't open, so it can't be begun.")
+  }
+}
+
+pub fn own_run(db: State, user: User, id: Str) -> Run? { opened(db.runs.get((id, user.id))) }
+
+fn own_placements(db: State, user: User, id: Str) -> List<Int> {
+  own_run(db, user, id)?.placements else []
+}
+
+// This is all that a player gets of the sequence until they finish.
+pub fn own_board(db: State, user: User, id: Str) -> Board {
+  if shift(db, user, id).status is :draft { fail calls.forbidden("Publish this shift to play it.") }
+  board.replay(puzzle_of(db, id).plan, own_placements(db, user, id))
+    else panic("a saved run can be replayed")
+}
+
+// What the user's run would be after one more placement, or none if that can't be made.
+pub fn own_run_with(db: State, user: User, id: Str, lane: Int, now: Moment) -> Run? {
+  state.scored_run(puzzle_of(db, id).plan, own_placements(db, user, id) + [lane], now)
+}
+
 // ## Secrets
 
 // The sequence with its surprises.
 pub fn whole_plan(db: State, user: User, id: Str) -> Plan {
   if shift(db, user, id).author_id != user.id { fail calls.forbidden("That isn't your shift.") }
-  opened(db.puzzles.get(id))?.plan else panic("every shift has a puzzle")
+  puzzle_of(db, id).plan
 }

@@ -20,6 +20,7 @@ test "each route keeps users apart" with scenarios {
     // A published shift is for everyone. The tests below cover what these routes have to hide.
     :grants_access("/_calls/drafts/publish"),
     :shared_reply("/_calls/shifts/list"),
+    :shared("/_calls/runs/*"),
   ])
 }
 
@@ -86,5 +87,5 @@ fn write_shifts(author: TestClient, name: Str) {
   scrapped = author.send(Server.drafts.create(monday()))
   author.send(Server.drafts.delete(scrapped, Seen.of(monday())))
   _ = author.send(Server.drafts.par(monday().plan))
-  _ = crew.published(author, monday())
+  crew.work(author, crew.published(author, monday()), "A")
 }

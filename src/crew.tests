@@ -5,6 +5,7 @@ import ../share/plan { Plan }
 import ../share/sequence { written }
 import ./drafts { Details }
 import ./people { invited }
+import ./runs
 
 pub fn supervisor(name: Str) -> TestClient { invited(name, :supervisor).0 }
 
@@ -24,4 +25,12 @@ pub fn published(author: TestClient, details: Details) -> Text {
   id = author.send(Server.drafts.create(details))
   author.send(Server.drafts.publish(id, Seen.of(details)))
   id
+}
+
+// Sends the next pallets to the lanes that have these letters.
+pub fn work(player: TestClient, id: Text, lanes: Str) {
+  for letter in lanes.bytes {
+    pallet = player.send(Server.runs.mine(id)).board.at_dock() else panic("the run is over")
+    player.send(Server.runs.place(id, pallet, Int(letter - 'A')))
+  }
 }

@@ -18,7 +18,13 @@ import ./routes
 import ./state { database }
 
 // Only these functions can look inside a private row. This doesn't cover what they return.
-claim never uses private_rows.read_as except [access.whole_plan, state.State.rules]
+claim never uses private_rows.read_as except [
+  access.own_run,
+  access.own_board,
+  access.own_run_with,
+  access.whole_plan,
+  state.State.rules,
+]
 
 fn main() {
   system.private_file_modes()  // so that this machine's other users can't read what it saves

@@ -1,6 +1,8 @@
 // The tests behind `State.rules`. Each compares the State before a change with the one after it.
 import server/private_rows { Private }
 import server/saved_state { Tx }
+import ../share/board
+import ../share/yard
 import ./roles { Role }
 import ./state { Shift, State }
 
@@ -51,5 +53,32 @@ pub fn published_shifts_are_playable(before: State, after: State) -> Bool {
     was_published = old_shift?.status is some(:open | :closed)
     is_published = new_shift?.status is some(:open | :closed)
     was_published or not is_published or opened(after.puzzles.get(id))?.plan.is_playable() == true
+  })
+}
+
+pub fn only_players_play(before: State, after: State, tx: Tx) -> Bool {
+  after.runs.all_changes(before.runs, ((shift_id, player_id), old_run, _) => {
+    player_id == tx.user_id
+      and (old_run is not none or before.shifts.get(shift_id)?.status == :open)
+  })
+}
+
+pub fn placements_are_final(before: State, after: State) -> Bool {
+  after.runs.all_changes(before.runs, (_, old_run, new_run) => {
+    made = opened(old_run)?.placements else return true
+    kept = opened(new_run)?.placements else return false
+    kept.size >= made.size and kept[..made.size] == made
+  })
+}
+
+pub fn runs_are_true(before: State, after: State) -> Bool {
+  after.runs.all_changes(before.runs, ((shift_id, _), _, new_run) => {
+    run = opened(new_run) else return true
+    puzzle = opened(after.puzzles.get(shift_id)) else return false
+    played = board.replay(puzzle.plan, run.placements) else return false
+    match run.finish {
+      some(finish) => played.is_finished() and finish.extra_moves == yard.count_extra(played.moves)
+      none => not played.is_finished()
+    }
   })
 }

@@ -4,7 +4,9 @@ import server/members
 import server/private_rows { Private }
 import server/saved_state
 import server/store
+import ../share/board
 import ../share/plan { Plan }
+import ../share/yard
 import ./roles { Role }
 import ./rules
 import ./solver { Solution }
@@ -26,12 +28,26 @@ pub data Shift { author_id: Text, title: Title, briefing: Briefing, status: Stat
 // The secret part of a shift. `best` is worked out when it's published.
 pub data Puzzle { plan: Plan, best: Solution? = none }
 
+// A finished run keeps its score, so that a ranking doesn't have to replay it.
+pub data Finish { extra_moves: Int, at: Moment }
+
+// `placements` has the lane that was chosen for each delivery so far.
+pub data Run { placements: List<Int>, finish: Finish? = none }
+
+// Returns none if the placements couldn't have been made.
+pub fn scored_run(plan: Plan, placements: [Int], now: Moment) -> Run? {
+  played = try board.replay(plan, placements)
+  if not played.is_finished() { return Run { placements } }
+  Run { placements, finish: Finish { extra_moves: yard.count_extra(played.moves), at: now } }
+}
+
 // What would spoil a shift is Private, so that only access.stet can hand it out.
 pub type State {
   // By user id. Show these to others, and not email addresses.
   pub names: store.Table<Text, UserName> = store.Table(),
-  pub shifts: store.Table<Text, Shift> = store.Table(),             // by id
-  pub puzzles: store.Table<Text, Private<Puzzle>> = store.Table(),  // by shift id
+  pub shifts: store.Table<Text, Shift> = store.Table(),               // by id
+  pub puzzles: store.Table<Text, Private<Puzzle>> = store.Table(),    // by shift id
+  pub runs: store.Table<(Text, Text), Private<Run>> = store.Table(),  // by shift and player
 }
 
 pub State is store.Tables
@@ -58,7 +74,7 @@ pub State is saved_state.Stored {
   // nothing is saved.
   fn rules(before: State, after: State, edit tx: saved_state.Tx) {
     // A new table won't compile until it's listed here, as a reminder to give it a rule.
-    State { names, shifts: _, puzzles: _ } = after
+    State { names, shifts: _, puzzles: _, runs: _ } = after
 
     only_own_name = names.all_changes(before.names, (member_id, _, _) => member_id == tx.user_id)
     tx.guard_rule(
@@ -89,5 +105,20 @@ pub State is saved_state.Stored {
       rules.published_shifts_are_playable(before, after),
     )
     proved require kept_playable
+
+    kept_players = tx.keeps_rule(
+      "only its player adds to a run, and only an open shift is begun",
+      rules.only_players_play(before, after, tx),
+    )
+    proved require kept_players
+
+    kept_final = tx.keeps_rule("placements are final", rules.placements_are_final(before, after))
+    proved require kept_final
+
+    kept_true_runs = tx.keeps_rule(
+      "a run fits in the lanes, and its score is the crane's",
+      rules.runs_are_true(before, after),
+    )
+    proved require kept_true_runs
   }
 }

@@ -12,7 +12,12 @@ fn put_plan(edit db: State, id: Str, shorthand: Str) {
   }))
 }
 
-// Sam has written three shifts, and each has its status for an id.
+fn put_run(edit db: State, id: Str, player: Str, placements: [Int], extra_moves: Int? = none) {
+  finish = extra_moves.map(moves => Finish { extra_moves: moves, at: Moment.epoch() })
+  db.runs.put((id, player), Private(player, Run { placements, finish }))
+}
+
+// Sam has written three shifts, and each has its status for an id. Ann has begun the closed one.
 fn sample() -> State {
   var db = State {}
   for status in Status.all {
@@ -20,6 +25,7 @@ fn sample() -> State {
     put_plan(edit db, status.name, "+milk +eggs +fish ?eggs")
   }
 
+  put_run(edit db, "closed", "ann", [1])
   db
 }
 
@@ -73,4 +79,26 @@ test "only a playable shift is published" {
     put_plan(edit db, "draft", "-wine")
     put_shift(edit db, "draft", :open)
   })
+}
+
+test "only its player adds to a run, and only an open shift is begun" {
+  expect is_allowed("ann", db => put_run(edit db, "closed", "ann", [1, 0]))
+  expect not is_allowed(each("bo", "sam", "admin"), db => put_run(edit db, "closed", "ann", [1, 0]))
+  expect is_allowed("bo", db => put_run(edit db, "open", "bo", [0]))
+  expect not is_allowed("bo", db => put_run(edit db, each("draft", "closed"), "bo", [0]))
+}
+
+test "placements are final" {
+  expect not is_allowed("ann", db => put_run(edit db, "closed", "ann", [0]))
+  expect not is_allowed("ann", db => put_run(edit db, "closed", "ann", [0, 1]))
+  expect not is_allowed("ann", db => put_run(edit db, "closed", "ann", []))
+  expect not is_allowed("ann", db => db.runs.remove(("closed", "ann")))
+}
+
+test "a run fits in the lanes, and its score is the crane's" {
+  expect is_allowed("ann", db => put_run(edit db, "closed", "ann", [1, 0, 0], extra_moves: 2))
+  expect not is_allowed("ann", db => put_run(edit db, "closed", "ann", [1, 0, 0], extra_moves: 0))
+  expect not is_allowed("ann", db => put_run(edit db, "closed", "ann", [1, 0, 0]))
+  expect not is_allowed("ann", db => put_run(edit db, "closed", "ann", [1, 0], extra_moves: 0))
+  expect not is_allowed("ann", db => put_run(edit db, "closed", "ann", [1, 1]))
 }

@@ -24,9 +24,36 @@
 
 .pallet-tag, .kind { display: inline-flex; align-items: center; gap: 0.35em; white-space: nowrap; vertical-align: middle }
 .pallet-tag { padding: 0.1em 0.5em; border-radius: 0.35em; font-weight: 600 }
-.kind { min-width: 5.2em; color: var(--muted-foreground) }
+.kind { min-width: 5.9em; color: var(--muted-foreground) }
 .kind-announced { color: var(--foreground); font-weight: 600 }
 .kind-surprise { color: var(--destructive); font-weight: 600 }
+
+/* A pallet's place in the order of announced collections. */
+.turn {
+  min-width: 1.35rem;
+  border-radius: 1rem;
+  color: var(--background);
+  background: var(--foreground);
+  font-size: 0.78rem;
+  font-weight: 700;
+  line-height: 1.35rem;
+  text-align: center;
+}
+
+.prompt { min-height: 3.25rem; padding: 0.4rem 1rem; border: 1px solid var(--border); border-radius: var(--radius); row-gap: 0 }
+.prompt p { font-size: 1.05rem; font-weight: 600 }
+
+/* The prompt may take two lines here, and the floor mustn't jump when it does. */
+@media (width < 40rem) {
+  .prompt { min-height: 4.5rem }
+}
+
+.score { grid-template-columns: repeat(3, 1fr) }
+
+.timeline { margin: 0; padding: 0; overflow-y: auto; border: 1px solid var(--border); border-radius: var(--radius); list-style: none }
+.timeline li { display: flex; align-items: center; gap: 0.5rem; padding: 0.35rem 0.75rem }
+.timeline li + li { border-top: 1px solid var(--border) }
+.timeline .end { margin-inline-start: auto }
 
 .own-name { max-width: 12rem; overflow: hidden; text-overflow: ellipsis }
 

@@ -5,6 +5,7 @@ import site
 import ./layout { Lobby }
 import ./account_screen
 import ./editor_screen
+import ./play_screen
 import ./shifts_screen
 import ./people_screen
 import ./reset_screens

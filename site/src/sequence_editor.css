@@ -7,3 +7,4 @@
 .choices { display: flex; flex-wrap: wrap; gap: 0.35rem; outline: 0 }
 .choices button { width: auto; padding: 0 }
 .choices button:hover { translate: 0 -1px; filter: saturate(1.5) }
+h3 { margin-bottom: -0.6rem }

@@ -1,0 +1,7 @@
+.game { outline: 0 }
+h2 { margin-bottom: -0.6rem }
+
+/* Each list ends partway through a row, to show that it scrolls. */
+.coming { max-height: 25.2rem }
+.history { max-height: 9.9rem }
+.turn.faint { color: var(--muted-foreground); background: var(--secondary) }

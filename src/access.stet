@@ -5,6 +5,7 @@ import server/backend { User }
 import server/private_rows { Private }
 import ../share/board { Board }
 import ../share/plan { Plan }
+import ./ranking { Score }
 import ./roles { Role }
 import ./state { Puzzle, Run, Shift, State }
 
@@ -32,6 +33,15 @@ pub fn shifts(db: State, user: User) -> List<(Text, Shift)> {
 pub fn shift(db: State, user: User, id: Str) -> Shift {
   if db.shifts.get(id) is some(saved) and may_see(user, saved) { return saved }
   fail calls.not_found("There's no such shift.")
+}
+
+fn published_shift(db: State, user: User, id: Str) -> Shift {
+  saved = shift(db, user, id)
+  if saved.status is :draft {
+    fail calls.forbidden("This shift hasn't been published yet.")
+  }
+
+  saved
 }
 
 // ## Writing
@@ -68,7 +78,7 @@ fn own_placements(db: State, user: User, id: Str) -> List<Int> {
 
 // This is all that a player gets of the sequence until they finish.
 pub fn own_board(db: State, user: User, id: Str) -> Board {
-  if shift(db, user, id).status is :draft { fail calls.forbidden("Publish this shift to play it.") }
+  _ = published_shift(db, user, id)
   board.replay(puzzle_of(db, id).plan, own_placements(db, user, id))
     else panic("a saved run can be replayed")
 }
@@ -82,6 +92,44 @@ pub fn own_run_with(db: State, user: User, id: Str, lane: Int, now: Moment) -> R
 
 // The sequence with its surprises.
 pub fn whole_plan(db: State, user: User, id: Str) -> Plan {
+  claim if succeeds { db.shifts.row(id)?.author_id == user.id }
+
   if shift(db, user, id).author_id != user.id { fail calls.forbidden("That isn't your shift.") }
   puzzle_of(db, id).plan
+}
+
+// A shift's secrets, and its ranked runs. `placements` is by player.
+pub data Results {
+  puzzle: Puzzle,
+  scores: List<Score> = [],
+  placements: Map<Text, List<Int>> = Map(),
+}
+
+pub fn may_review(db: State, user: User, id: Str, saved: Shift) -> Bool {
+  saved.status != :draft and (is_author(user, saved) or own_run(db, user, id)?.finish is not none)
+}
+
+// This is the only way to anyone else's run.
+pub fn results(db: State, user: User, id: Str) -> Results {
+  claim if succeeds {
+    db.shifts.row(id)?.author_id == user.id
+      or opened(db.runs.get((id, user.id)))?.finish is not none
+  }
+
+  saved = published_shift(db, user, id)
+  if not may_review(db, user, id, saved) {
+    fail calls.forbidden("Finish your own run to see the review.")
+  }
+
+  var found = Results { puzzle: puzzle_of(db, id) }
+  for row in db.runs.all().under(id) {
+    (_, player_id) = row.key()
+    run = opened(some(row.value())) else continue
+    finish = run.finish else continue
+    if player_id == saved.author_id { continue }
+    found.scores.push(Score { player_id, extra_moves: finish.extra_moves, finished_at: finish.at })
+    found.placements[player_id] = run.placements
+  }
+
+  found
 }

@@ -7,6 +7,7 @@ import ./crew { monday, supervisor }
 import ./drafts { Details }
 import ./main { play }
 import ./people { invited }
+import ./reviews
 
 // This fails if a user can see or change what's another's, or use what's only for staff. It finds
 // each export by itself.
@@ -20,7 +21,7 @@ test "each route keeps users apart" with scenarios {
     // A published shift is for everyone. The tests below cover what these routes have to hide.
     :grants_access("/_calls/drafts/publish"),
     :shared_reply("/_calls/shifts/list"),
-    :shared("/_calls/runs/*"),
+    :shared("/_calls/runs/* /_calls/reviews/*"),
   ])
 }
 
@@ -66,6 +67,10 @@ fn set_up_users(name: Str) -> Customer {
   expect signed_out.post("/_calls/sign_out", "").status() == 204
   (leaver, leaver_id) = invited("left-{name}", :supervisor)
   _ = leaver.send(Server.drafts.create(Details { ..monday(), title: "Left by {name}" }))
+  id = crew.published(author, monday())
+  crew.work(player, id, "AAABB")
+  winner = author.send(Server.reviews.overview(id)).standings[0].player_id
+  _ = author.send(Server.reviews.run_by(id, winner))
   write_shifts(author, name)
   Customer {
     people: [copy author, copy player],

@@ -23,6 +23,7 @@ claim never uses private_rows.read_as except [
   access.own_board,
   access.own_run_with,
   access.whole_plan,
+  access.results,
   state.State.rules,
 ]
 

@@ -1,10 +1,7 @@
 // Scenes run the real main on a simulated network, disk and clock.
 import server/scenarios
-
-// These are imported so that `stet eval src/main.stet` has them.
-import ./account { joined, signed_in }
-import ./crew { monday, published, supervisor, work }
-import ./playing { choose }
+import ./account { joined, signed_in }                 // so that stet eval has it
+import ./crew { monday, published, supervisor, work }  // so that stet eval has it
 
 // Starts the server and runs a scene. Put any settings that the server needs here, as in "LIMIT=5".
 pub fn play(scene: fn()) {

@@ -6,6 +6,7 @@ import ./account_mail
 import ./drafts
 import ./people
 import ./reset
+import ./reviews
 import ./runs
 import ./shifts
 import ./state { database }
@@ -23,6 +24,7 @@ pub fn add(edit router: backend.Router) {
   drafts.add_routes(edit router)
   people.add_routes(edit router)
   reset.add_routes(edit router)
+  reviews.add_routes(edit router)
   runs.add_routes(edit router)
   shifts.add_routes(edit router)
   backend.add_sign_out(edit router, database)

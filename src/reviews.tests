@@ -1,8 +1,10 @@
-import server/scenarios
+import test_tabs { css }
+import server/scenarios { wait }
 import ./account { joined, signed_in }
 import ./crew { monday, published, supervisor, work }
 import ./main { play }
 import ./people { invited }
+import ./playing { choose, draws }
 import ./drafts
 
 with scenarios
@@ -54,5 +56,69 @@ test "a draft has no review" {
     sam = supervisor("sam")
     id = sam.send(Server.drafts.create(monday()))
     expect sam.send(Server.reviews.overview(id)) fails e and e.kind is :forbidden
+  })
+}
+
+// ## Through the page
+
+test "a player finishes, and follows each extra move back to its placement" with test_tabs {
+  play(() => {
+    tab = joined("ann").open_tab("/shifts/{published(supervisor("sam"), monday())}")
+    choose(tab, "AAAAB")
+    tab.click("See the review")
+    expect tab.texts(css(".figures dd")) == ["1 of 1", "17", "8", "0"]
+    expect tab.texts(css(".charge h3"))
+      == ["Books in lane A +2", "Coffee in lane A +2", "Drums in lane A +4"]
+    expect tab.texts(css(".charge li")) == [
+      "Blocked Apples, a surprise collection",
+      "Blocked Apples, a surprise collection",
+      "Blocked Coffee, an announced collection",
+      "Blocked Books, an announced collection",
+    ]
+    expect tab.count(css(".charge p", text: "In lane B it would have blocked nothing.")) == 3
+
+    tab.click("Show placement 4")
+    expect draws(tab, ["Books in A1", "Coffee in A2", "Drums in A3"])
+    expect tab.is_visible("Move 9 of 17 · 4 extra so far")
+    tab.click("Next move")
+    expect tab.is_visible("Moving Drums aside to reach Coffee.")
+    expect tab.texts(css("[aria-current=step]")) == ["Out Coffee from A +2"]
+    tab.click("Play")
+    wait(10s)
+    expect tab.is_visible("Move 17 of 17 · 8 extra so far")
+    tab.type("Move", "0")
+    expect draws(tab, [])
+
+    tab.click("With hindsight")
+    expect tab.is_visible("Move 3 of 9 · 0 extra so far") and tab.count(css(".charge")) == 0
+  })
+}
+
+test "the ranking follows the runs as they finish, and ties share a rank" with test_tabs {
+  play(() => {
+    sam = supervisor("sam")
+    id = published(sam, monday())
+    tab = sam.open_tab("/shifts/{id}/review")
+    expect tab.is_visible("Nobody has finished this shift yet.")
+    expect tab.texts(css(".sequence li"))[2..5] == ["In Coffee", "Surprise Apples", "In Drums"]
+
+    work(joined("ann"), id, "AAAAB")
+    work(joined("di"), id, "AAABB")
+    work(joined("cy"), id, "ABBAA")
+    bo = joined("bo")
+    work(bo, id, "BAABB")
+    wait(5s)
+    expect tab.texts(css(".player .name")) == ["cy", "bo", "di", "ann"]
+    expect tab.texts(css(".rank")) == ["1", "1", "3", "4"]
+    expect tab.texts(css(".figure")) == ["9", "0", "9", "0", "13", "4", "17", "8"]
+    expect tab.texts(css(".traps li"))
+      == ["Books 2 of 4 runs", "Coffee 2 of 4 runs", "Drums 1 of 4 runs"]
+    expect tab.texts(css(".figures dd")) == ["4", "0"]
+
+    rival = bo.open_tab("/shifts/{id}/review?show=ranking")
+    expect rival.is_visible("bo (you)") and rival.texts(css(".figures dd"))[0] == "1 of 4"
+    rival.click(css(".name", text: "di"))
+    expect rival.is_visible("di's run") and rival.texts(css(".figures dd")) == ["3", "13", "4"]
+    expect rival.texts(css(".charge h3")) == ["Books in lane A +2", "Coffee in lane A +2"]
   })
 }

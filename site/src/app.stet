@@ -6,6 +6,7 @@ import ./layout { Lobby }
 import ./account_screen
 import ./editor_screen
 import ./play_screen
+import ./review_screens
 import ./shifts_screen
 import ./people_screen
 import ./reset_screens

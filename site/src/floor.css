@@ -1,5 +1,5 @@
 .floor {
-  --row: clamp(3.1rem, min((100dvh - 22rem) / (var(--aisle) + 1), 84vw / var(--columns)), 5.75rem);
+  --row: clamp(3.1rem, min((100dvh - var(--reserved-height, 22rem)) / (var(--aisle) + 1), 84vw / var(--columns)), 5.75rem);
   --column: calc(100% / var(--columns));
   --leg: 260ms;
   padding: 1.25rem 0.4rem 1.9rem;

@@ -22,5 +22,6 @@ view PlayScreen(id: Text) at "/shifts/{id}" in Shell {
     <p>
       "Shift finished, with {count_extra(@run.board.moves).with_noun("extra move", "extra moves")}."
     </p>
+    <a class="button primary end" href="/shifts/{id}/review">"See the review"</a>
   </Game>
 }

@@ -1,0 +1,147 @@
+// One finished run: a replay of it, and the placements that its extra moves came from.
+import icons { Icon }
+import ../../share/board { Board }
+import ../../share/plan { lane_name }
+import ../../share/trace { Charge }
+import ../../share/yard { count_extra }
+import ./floor { Floor }
+import ./game { move_time }
+import ./logbook { entries_of, EntryLine }
+import ./pallets { PalletTag }
+
+pub view RunReview(played: Board) {
+  live charges = trace.charges(played)
+  live total = played.moves.size
+  var shown = opening_position(played)
+
+  action play_to(end: Int) {
+    restart if running
+
+    while @shown < end {
+      await sleep(move_time)
+      @shown += 1
+    }
+  }
+
+  fn jump_to(position: Int) {
+    play_to.stop()
+    @shown = position.clamp(0, @total)
+  }
+
+  fn play_or_pause() {
+    if play_to.running { return play_to.stop() }
+    if @shown == @total { @shown = 0 }
+    play_to(@total)
+  }
+
+  <div class="with-sidebar">
+    <div class="stack replay" id="replay" tabindex="-1">
+      made = played.moves[..@shown]
+      <div class="prompt row" role="status">
+        if made.last() is some(move) {
+          <p class.danger={move.is_extra()}>{logbook.describe(move)}</p>
+        } else {
+          <p>"The lanes are empty."</p>
+        }
+        <small class="muted end">
+          "Move {@shown} of {@total} · {count_extra(made)} extra so far"
+        </small>
+      </div>
+      <Floor depths={played.depths} moves={made} is_replay on.choose={}/>
+      <div class="row controls">
+        <button
+          class="primary icon"
+          aria-label={if play_to.running { "Pause" } else { "Play" }}
+          on.click={play_or_pause()}
+        >
+          <Icon name={if play_to.running { icons.pause } else { icons.play }}/>
+        </button>
+        <button class="icon" aria-label="Previous move" on.click={jump_to(@shown - 1)}>
+          <Icon name={icons.chevron_left}/>
+        </button>
+        <button class="icon" aria-label="Next move" on.click={jump_to(@shown + 1)}>
+          <Icon name={icons.chevron_right}/>
+        </button>
+        <input
+          type="range"
+          aria-label="Move"
+          min="0"
+          max={@total}
+          value={edit @shown}
+          data-never-store=""
+          on.input={play_to.stop()}
+        />
+      </div>
+    </div>
+    <aside class="stack">
+      <h2>"Where the extra moves came from"</h2>
+      if @charges.is_empty() {
+        <p class="alert success">"There were none. No pallet was ever in the way."</p>
+      }
+      for charge in @charges {
+        <ChargeCard
+          charge={charge}
+          is_current={@shown == charge.stored_at + 1}
+          on.show={
+            jump_to(charge.stored_at + 1)
+            Window.focus("replay")
+          }
+        />
+      }
+      <h2>"Step by step"</h2>
+      <Steps played={played} shown={@shown} on.jump={jump_to(value)}/>
+    </aside>
+  </div>
+}
+
+// The replay opens at the first costly placement, or else just before the first collection.
+fn opening_position(played: Board) -> Int {
+  if trace.charges(played).first() is some(charge) { return charge.stored_at + 1 }
+  played.moves.find_where(move => move.motion is :ship) else 0
+}
+
+view ChargeCard(charge: Charge, is_current: Bool, on.show) {
+  <article class="card charge" class.current={is_current}>
+    <h3 class="row">
+      <PalletTag pallet={charge.pallet}/>
+      " in lane {lane_name(charge.lane)}"
+      <span class="badge danger end">" +{charge.extra_moves}"</span>
+    </h3>
+    <ul>
+      for step in charge.blocked key step {
+        <li>
+          "Blocked " <strong>{step.pallet.label}</strong>
+          if step.kind is :surprise {
+            ", a surprise collection"
+          } else {
+            ", an announced collection"
+          }
+        </li>
+      }
+    </ul>
+    <p class="muted">
+      if charge.clear_lanes.is_empty() {
+        "By then, it would have blocked something in any lane with room."
+      } else {
+        "In lane {charge.clear_lanes.map(lane_name).join(" or ")} it would have blocked nothing."
+      }
+    </p>
+    <button class="link" on.click={on.show()}>"Show placement {charge.placement}"</button>
+  </article>
+}
+
+view Steps(played: Board, shown: Int, on.jump: Int) {
+  <ol class="timeline">
+    for entry in entries_of(played.moves) {
+      <li>
+        <button
+          class="plain"
+          aria-current={if entry.start < shown <= entry.end { "step" }}
+          on.click={on.jump(entry.end)}
+        >
+          <EntryLine entry={entry}/>
+        </button>
+      </li>
+    }
+  </ol>
+}

@@ -48,3 +48,6 @@ Admins:
 - A run begins with its first placement. Nobody can begin a closed shift, but a run that's under
   way can still be finished. A closed shift is hidden from the players who never began it.
 - Runs with the same number of moves share a rank, and the one that finished first is listed first.
+- A supervisor can copy a shift of their own to a new draft.
+- A supervisor who is made a player loses sight of their drafts until they get the role back. They
+  can still review and close what they published.

@@ -55,6 +55,7 @@
 .timeline li + li { border-top: 1px solid var(--border) }
 .timeline .end { margin-inline-start: auto }
 
+.shift-cards { display: grid; grid-template-columns: repeat(auto-fill, minmax(min(100%, 19rem), 1fr)); gap: 1rem }
 .own-name { max-width: 12rem; overflow: hidden; text-overflow: ellipsis }
 
 .sign-in { width: 100%; max-width: 24rem; margin-inline: auto }

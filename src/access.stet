@@ -23,15 +23,29 @@ fn puzzle_of(db: State, id: Str) -> Puzzle {
 
 pub fn is_author(user: User, saved: Shift) -> Bool { saved.author_id == user.id }
 
-fn may_see(user: User, saved: Shift) -> Bool { saved.author_id == user.id or saved.status is :open }
+pub fn may_close(user: User, saved: Shift) -> Bool {
+  saved.status != :draft and (is_author(user, saved) or user.role >= Role.admin.rank())
+}
+
+fn may_see(db: State, user: User, id: Str, saved: Shift) -> Bool {
+  match saved.status {
+    :draft => is_author(user, saved) and may_write(user)
+    :open => true
+    :closed => may_close(user, saved) or db.runs.has((id, user.id))
+  }
+}
 
 // Every shift that the user may know of, with its id, newest first.
 pub fn shifts(db: State, user: User) -> List<(Text, Shift)> {
-  db.shifts.all().reversed().to_list().filter(((_, saved)) => may_see(user, saved))
+  db.shifts.all().reversed().to_list().filter(((id, saved)) => may_see(db, user, id, saved))
 }
 
 pub fn shift(db: State, user: User, id: Str) -> Shift {
-  if db.shifts.get(id) is some(saved) and may_see(user, saved) { return saved }
+  claim if succeeds and result.status is :draft { result.author_id == user.id }
+
+  found = db.shifts.get(id)
+  if found is some(saved) and may_see(db, user, id, saved) { return saved }
+  if found?.status == :closed { fail calls.not_found("This shift has been closed.") }
   fail calls.not_found("There's no such shift.")
 }
 
@@ -46,10 +60,21 @@ fn published_shift(db: State, user: User, id: Str) -> Shift {
 
 // ## Writing
 
+fn may_write(user: User) -> Bool { user.role >= Role.supervisor.rank() }
+
 pub fn check_may_write(user: User) {
-  if user.role < Role.supervisor.rank() {
-    fail calls.forbidden("Only a supervisor can write shifts.")
+  if not may_write(user) { fail calls.forbidden("Only a supervisor can write shifts.") }
+}
+
+pub fn may_copy(user: User, saved: Shift) -> Bool { is_author(user, saved) and may_write(user) }
+
+pub fn shift_to_close(db: State, user: User, id: Str) -> Shift {
+  saved = published_shift(db, user, id)
+  if not may_close(user, saved) {
+    fail calls.forbidden("Only its author or an admin can close or reopen a shift.")
   }
+
+  saved
 }
 
 pub fn own_draft(db: State, user: User, id: Str) -> Shift {

@@ -33,6 +33,17 @@ export query par(user: User, plan: Plan) -> Par? {
 }
 
 export mutation create(user: User, edit db: State, edit tx: Tx, details: Details) -> Text {
+  add(edit db, edit tx, user, details)
+}
+
+// A published shift can't be changed, so this is the way to a mended one, or to a rematch.
+export mutation duplicate(user: User, edit db: State, edit tx: Tx, id: Text) -> Text {
+  Shift { title, briefing, .. } = access.shift(db, user, id)
+  details = Details { title, briefing, plan: access.whole_plan(db, user, id) }
+  add(edit db, edit tx, user, details)
+}
+
+fn add(edit db: State, edit tx: Tx, user: User, details: Details) -> Text {
   access.check_may_write(user)
   id = tx.new_id()
   if db.shifts.has(id) { panic("a new id is never in use") }

@@ -1,7 +1,10 @@
-// The list of shifts.
+// The list of shifts, and closing one.
 import server/backend { User }
+import ../share/plan { Depths }
+import ../share/sequence { arrivals }
 import ./access
 import ./account
+import ./ranking
 import ./state { Shift, State, Status }
 
 // What anyone who can see a shift may know about it.
@@ -26,6 +29,61 @@ pub fn heading_of(db: State, user: User, id: Str, shift: Shift) -> Heading {
   }
 }
 
-export query list(user: User, db: State) -> List<Heading> {
-  access.shifts(db, user).map(((id, shift)) => heading_of(db, user, id, shift))
+pub data Listed {
+  heading: Heading,
+  depths: Depths,
+  pallets: Int,
+  may_close: Bool,
+  may_copy: Bool,
+
+  // These are about the user's own run.
+  placed: Int,
+  extra_moves: Int?,
+  rank: Int? = none,
+
+  ranked_runs: Int? = none,  // none until the user may see the review
+}
+
+export query list(user: User, db: State) -> List<Listed> {
+  access.shifts(db, user).map(((id, shift)) => listed(db, user, id, shift))
+}
+
+fn listed(db: State, user: User, id: Str, shift: Shift) -> Listed {
+  run = access.own_run(db, user, id)
+  placed = run?.placements.size else 0
+  (depths, waiting) = lanes_and_waiting(db, user, id, shift)
+  var row = Listed {
+    heading: heading_of(db, user, id, shift),
+    depths,
+    pallets: placed + waiting,
+    may_close: access.may_close(user, shift),
+    may_copy: access.may_copy(user, shift),
+    placed,
+    extra_moves: run?.finish?.extra_moves,
+  }
+
+  if access.may_review(db, user, id, shift) {
+    scores = access.results(db, user, id).scores
+    mine = scores.first_where(score => score.player_id == user.id)
+    row.rank = mine.map(score => ranking.rank_among(scores, score.extra_moves))
+    row.ranked_runs = scores.size
+  }
+
+  row
+}
+
+// A shift's lanes, and how many pallets the user has yet to place.
+fn lanes_and_waiting(db: State, user: User, id: Str, shift: Shift) -> (Depths, Int) {
+  if shift.status is :draft {
+    draft = access.whole_plan(db, user, id)
+    return (draft.depths, arrivals(draft.steps).size)
+  }
+
+  board = access.own_board(db, user, id)
+  (board.depths, arrivals(board.upcoming).size)
+}
+
+export mutation set_open(user: User, edit db: State, id: Text, is_open: Bool) {
+  saved = access.shift_to_close(db, user, id)
+  db.shifts.put(id, Shift { ..saved, status: if is_open { :open } else { :closed } })
 }

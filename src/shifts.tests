@@ -1,7 +1,11 @@
-import test_tabs { open_tab }
-import server/scenarios { anonymous }
-import ./account { join_by_form }
+import test_tabs { css, open_tab }
+import server/scenarios { anonymous, wait }
+import ./account { join_by_form, joined, signed_in }
+import ./crew { monday, published, supervisor, work }
+import ./drafts { Details }
 import ./main { play }
+import ./reviews
+import ./runs
 
 test "a newcomer to an empty server is told so, and can sign out" with scenarios, test_tabs {
   play(() => {
@@ -12,5 +16,66 @@ test "a newcomer to an empty server is told so, and can sign out" with scenarios
     tab.click("Sign out")
     expect tab.is_visible("Sign in")
     expect anonymous().send(Server.shifts.list()) fails e and e.kind is :signed_out
+  })
+}
+
+test "each card says how far its reader has got" with scenarios, test_tabs {
+  play(() => {
+    (sam, ann, bo) = (supervisor("sam"), joined("ann"), joined("bo"))
+    ids = ["Done", "Begun", "New"].map(title => published(sam, Details { ..monday(), title }))
+    _ = sam.send(Server.drafts.create(monday(shorthand: "+milk")))
+    for id in ids[..2] { work(bo, id, "ABBAA") }
+    work(ann, ids[0], "AAABB")
+    work(ann, ids[1], "ABB")
+
+    tab = ann.open_tab("/")
+    expect tab.texts(css("[aria-label='To play'] h3")) == ["New", "Begun"]
+    expect tab.texts(css("[aria-label='Finished'] h3")) == ["Done"]
+    expect tab.count(css(".facts", text: "2 lanes · 5 pallets · by sam")) == 3
+    expect tab.texts(css(".outcome"))
+      == ["Not begun", "3 of 5 placed", "Rank 2 of 2 · 4 extra moves"]
+
+    office = sam.open_tab("/")
+    expect office.texts(css(".outcome"))
+      == ["Not published", "0 ranked runs", "1 ranked run", "2 ranked runs"]
+    expect office.texts(css(".facts"))[0] == "2 lanes · 1 pallet · by sam"
+  })
+}
+
+test "a closed shift can be finished, but not begun until it's reopened" with scenarios, test_tabs {
+  play(() => {
+    (sam, ann, bo) = (supervisor("sam"), joined("ann"), joined("bo"))
+    id = published(sam, monday())
+    work(ann, id, "A")
+    (office, latecomer) = (sam.open_tab("/"), bo.open_tab("/shifts/{id}"))
+    office.click("More for Monday")
+    office.click("Close to new players")
+    wait(5s)
+    expect latecomer.has_text(css("body"), "This shift has been closed.")
+    expect bo.send(Server.runs.place(id, :apples, 0)) fails e
+      and e.message == "This shift has been closed."
+    expect sam.send(Server.runs.place(id, :apples, 0)) fails e and e.kind is :forbidden
+    expect bo.send(Server.shifts.list()).is_empty()
+    expect ann.send(Server.reviews.overview(id)) fails e and e.kind is :forbidden
+    work(ann, id, "BBAA")
+
+    signed_in("admin").send(Server.shifts.set_open(id, true))
+    work(bo, id, "A")
+  })
+}
+
+test "nobody else closes or copies a shift, and reopening doesn't publish a draft" with scenarios {
+  play(() => {
+    sam = supervisor("sam")
+    id = published(sam, monday())
+    for other in [joined("ann"), supervisor("sue")] {
+      expect other.send(Server.shifts.set_open(id, false)) fails e and e.kind is :forbidden
+      expect other.send(Server.drafts.duplicate(id)) fails e and e.kind is :forbidden
+    }
+
+    expect signed_in("admin").send(Server.drafts.duplicate(id)) fails e and e.kind is :forbidden
+    draft = sam.send(Server.drafts.duplicate(id))
+    expect sam.send(Server.shifts.set_open(draft, true)) fails e and e.kind is :forbidden
+    expect sam.send(Server.drafts.get(draft)) == monday()
   })
 }

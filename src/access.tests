@@ -1,9 +1,8 @@
-import calls { Edit, Seen }
 import server/access_test { Customer }
-import server/scenarios { anonymous, TestClient }
+import server/scenarios { anonymous }
 import server/two_worlds
 import ./account { joined, signed_in }
-import ./crew { monday, supervisor }
+import ./crew { monday, supervisor, write_shifts }
 import ./drafts { Details }
 import ./main { play }
 import ./people { invited }
@@ -82,15 +81,4 @@ fn set_up_users(name: Str) -> Customer {
     ],
     leavers: [(leaver, admin.new_call(Server.people.set_disabled(leaver_id, true)))],
   }
-}
-
-// Only the draft has the name in it, since what's published is no secret.
-fn write_shifts(author: TestClient, name: Str) {
-  secret = Details { ..monday(), title: "{name}'s draft" }
-  kept = author.send(Server.drafts.create(monday()))
-  _ = author.send(Server.drafts.save(kept, Edit.of(monday(), secret)))
-  scrapped = author.send(Server.drafts.create(monday()))
-  author.send(Server.drafts.delete(scrapped, Seen.of(monday())))
-  _ = author.send(Server.drafts.par(monday().plan))
-  crew.work(author, crew.published(author, monday()), "A")
 }

@@ -1,5 +1,5 @@
 // The people and the shift that most scenes start from.
-import calls { Seen }
+import calls { Edit, Seen }
 import server/scenarios { TestClient }
 import ../share/plan { Plan }
 import ../share/sequence { written }
@@ -33,4 +33,16 @@ pub fn work(player: TestClient, id: Text, lanes: Str) {
     pallet = player.send(Server.runs.mine(id)).board.at_dock() else panic("the run is over")
     player.send(Server.runs.place(id, pallet, Int(letter - 'A')))
   }
+}
+
+// Uses each of a supervisor's routes, for the tests that learn requests by example.
+// Only the draft has the name in it, since what's published is no secret.
+pub fn write_shifts(author: TestClient, name: Str) {
+  secret = Details { ..monday(), title: "{name}'s draft" }
+  kept = author.send(Server.drafts.create(monday()))
+  _ = author.send(Server.drafts.save(kept, Edit.of(monday(), secret)))
+  scrapped = author.send(Server.drafts.create(monday()))
+  author.send(Server.drafts.delete(scrapped, Seen.of(monday())))
+  _ = author.send(Server.drafts.par(monday().plan))
+  work(author, published(author, monday()), "A")
 }

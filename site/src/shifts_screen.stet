@@ -41,6 +41,7 @@ view ShiftsScreen() at "/" in Shell {
           "They'll appear here when a supervisor publishes one."
         }
       </p>
+      <a class="button" href="/practice">"Practice meanwhile"</a>
     </div>
   }
   for group in Group.all key group {

@@ -1,0 +1,69 @@
+// The rules, and a warehouse to learn them in. This is played on the page alone, and isn't saved.
+import random
+import ../../share/board
+import ../../share/plan { Plan }
+import ../../share/sequence
+import ../../share/shuffle
+import ../../share/yard { count_extra }
+import ./game { Game }
+import ./layout { Shell }
+import ./run_review { RunReview }
+
+const first_lesson = "+tents +milk +books +eggs -eggs +radios ?tents +fish -milk -fish -books"
+
+view PracticeScreen() at "/practice" in Shell {
+  var round = 0
+  var lesson = Plan { depths: [3, 3, 2], steps: sequence.written(first_lesson) }
+
+  fn deal() {
+    var rng = random.new(Random.below(1 << 50))
+    @lesson = shuffle.random_plan(edit rng, [3, 3, 3])
+    @round += 1
+  }
+
+  <title>"Practice"</title>
+  <header>
+    <hgroup>
+      <h1>"Practice"</h1>
+      <p>"Nothing here is saved or ranked."</p>
+    </hgroup>
+    <button on.click={@round += 1}>"Start over"</button>
+    <button on.click={deal()}>"New sequence"</button>
+  </header>
+  <Round key={@round} lesson={@lesson}/>
+  <section>
+    <h2>"How it works"</h2>
+    <div class="columns">
+      <Rule title="Lanes are dead ends">
+        "Each pallet goes as far back as it can, in the lane that you choose. Only the one at the front can leave."
+      </Rule>
+      <Rule title="Blockers cost two moves">
+        "To reach a buried pallet, the crane sets aside each one in front of it, and then puts them back."
+      </Rule>
+      <Rule title="Some trucks don't call ahead">
+        "A pallet with no number may stay to the end, or be wanted at any moment. Cover it at your own risk."
+      </Rule>
+    </div>
+  </section>
+}
+
+view Rule(title: Str, children: view()) {
+  <div><h3>{title}</h3><p class="muted">children()</p></div>
+}
+
+view Round(lesson: Plan) {
+  var placements: List<Int> = []
+  var is_reviewing = false
+  live replayed = board.replay(lesson, @placements)
+
+  played = @replayed else return
+
+  if @is_reviewing {
+    <RunReview played={played}/>
+  } else {
+    <Game played={played} on.place={@placements.push(value.lane)}>
+      <p>"Finished, with {count_extra(played.moves)} extra moves."</p>
+      <button class="primary end" on.click={@is_reviewing = true}>"See the review"</button>
+    </Game>
+  }
+}

@@ -1,0 +1,22 @@
+import test_tabs { css }
+import server/scenarios
+import ./account { joined }
+import ./main { play }
+import ./playing { choose }
+
+test "a newcomer practices on a server with no shifts" with scenarios, test_tabs {
+  play(() => {
+    tab = joined("ann").open_tab("/")
+    tab.click("Practice meanwhile")
+    choose(tab, "ABCCAC")
+    expect tab.is_visible("Finished, with 2 extra moves.")
+    tab.click("See the review")
+    expect tab.texts(css(".charge h3")) == ["Radios in lane A +2"]
+
+    tab.click("Start over")
+    expect tab.texts(css(".score dd")) == ["0/6", "0", "0"]
+    choose(tab, "A")
+    tab.click("New sequence")
+    expect tab.texts(css(".score dd")) == ["0/12", "0", "0"]
+  })
+}

@@ -9,6 +9,9 @@
   --hazard: #f2b705;
 }
 
+/* The line above a section is hazard tape. */
+.flow > section { border-top: 5px solid; border-image: repeating-linear-gradient(-45deg, var(--hazard) 0 8px, transparent 8px 16px) 5 }
+
 .with-sidebar { display: grid; grid-template-columns: minmax(0, 1fr) 23rem; gap: 1.5rem; align-items: start }
 
 @media (width < 56rem) {

@@ -94,3 +94,17 @@ test "a choice that another device has overtaken is refused, and says why" with 
     expect draws(tab, ["Apples in A1", "Books at the dock, due out 2"])
   })
 }
+
+test "pallets are drawn in their lanes, from the back wall forward" with test_tabs {
+  play(() => {
+    (id, ann) = (published(supervisor("sam"), monday()), joined("ann"))
+    work(ann, id, "BB")
+    tab = ann.open_tab("/shifts/{id}")
+    (deep, shallow) = (tab.bounding_box("Lane A"), tab.bounding_box("Lane B"))
+    [apples, books, coffee] = tab.bounding_boxes(css(".crate")) else panic("three are drawn")
+    expect deep.x < shallow.x and deep.y < shallow.y
+    expect apples.overlaps(shallow) and books.overlaps(shallow) and not apples.overlaps(deep)
+    expect 0.0 < apples.y - shallow.y < 10.0 and apples.y + apples.height < books.y
+    expect coffee.y > shallow.y + shallow.height
+  })
+}

@@ -78,7 +78,7 @@
   border: 1px solid var(--goods-edge);
   border-bottom: 5px solid #a9793f;
   border-radius: 6px;
-  font-size: clamp(0.62rem, var(--row) * 0.17, 0.9rem);
+  font-size: clamp(0.62rem, var(--row) * 0.19, 0.9rem);
   font-weight: 650;
   line-height: 1.1;
   pointer-events: none;
@@ -90,6 +90,11 @@
 .crate.held { z-index: 1; box-shadow: 0 0 0 2px var(--foreground), 0 6px 14px #0004 }
 .picture { width: calc(var(--row) * 0.34); height: calc(var(--row) * 0.34) }
 .turn { position: absolute; top: -4px; right: -4px }
+
+@media (width < 40rem) {
+  .crate { width: calc(var(--column) - 6px); margin-inline: 3px }
+  .turn { top: -6px; min-width: 1.1rem; font-size: 0.7rem; line-height: 1.1rem }
+}
 
 @keyframes appear { from { opacity: 0; scale: 0.85 } }
 

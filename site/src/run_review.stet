@@ -123,11 +123,18 @@ view ChargeCard(charge: Charge, is_current: Bool, on.show) {
       if charge.clear_lanes.is_empty() {
         "By then, it would have blocked something in any lane with room."
       } else {
-        "In lane {charge.clear_lanes.map(lane_name).join(" or ")} it would have blocked nothing."
+        "In lane {either_of(charge.clear_lanes)} it would have blocked nothing."
       }
     </p>
     <button class="link" on.click={on.show()}>"Show placement {charge.placement}"</button>
   </article>
+}
+
+// Gives "B", "B or C", or "B, C or D".
+fn either_of(lanes: [Int]) -> Text {
+  var names = lanes.map(lane_name)
+  last = names.pop() else return ""
+  if names.is_empty() { last } else { "{names.join(", ")} or {last}" }
 }
 
 view Steps(played: Board, shown: Int, on.jump: Int) {

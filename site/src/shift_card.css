@@ -1,5 +1,6 @@
 article { display: grid; grid-template-rows: auto 1fr auto; gap: 0.75rem; overflow-wrap: anywhere }
 .top { display: grid; grid-template-columns: auto 1fr auto; align-items: center; gap: 0.9rem }
+article > *, h3 { margin: 0 }
 h3 { font-size: 1.1rem }
 .outcome { font-weight: 600 }
 

@@ -24,16 +24,22 @@ pub view Standings(review: Review) {
 
 view RankingTable(shift_id: Text, standings: List<Standing>) {
   live columns = [
-    column("rank", "Rank", width: 80, cell_class: "card-top"),
-    column("name", "Player", cell_class: "card-top wrap"),
-    column("moves", "Crane moves"),
+    column("rank", "Rank", width: 64),
+    column("name", "Player", cell_class: "wrap"),
+    column("moves", "Moves"),
     column("extra_moves", "Extra"),
-    column("finished_at", "Finished", cell_class: "wide-only"),
+    column("finished_at", "Finished"),
   ]
   live ranking = data_table.table(standings, it => it.player_id, @columns, default_sort: "rank")
 
   <div class="stack">
-    <data_table.Table table={@ranking} label="Ranking" empty="Nobody has finished this shift yet.">
+    <data_table.Table
+      table={@ranking}
+      label="Ranking"
+      cards={false}
+      class="ranking"
+      empty="Nobody has finished this shift yet."
+    >
       view cell(standing, field) {
         match field {
           "rank" => <span class="rank rank-{standing.rank}">"{standing.rank}"</span>

@@ -87,3 +87,20 @@ test "a board is the same with or without the surprises that are still to come" 
     expect played(made, so_far) == played(Plan { ..made, steps: calm }, so_far)
   }
 }
+
+test "a plan that has been meddled with is only called playable if it is" (seed: Int) {
+  var rng = random.new(seed), placements = List<Int>()
+  var steps: List<Step> = random_plan(edit rng, [2, 1, 2]).steps
+  moved = rng.choice(steps) else never
+  if rng.chance(0.8) { steps.retain(step => step != moved) }
+  steps.insert(rng.below(steps.size + 1), moved)
+  made = Plan { depths: [2, 1, 2], steps }
+  for _ in arrivals(steps) {
+    placements.push(
+      [0, 1].first_where(lane => replay(made, placements + [lane]) is not none) else 2
+    )
+  }
+
+  has_no_repeats = Set.of(steps).size == steps.size
+  expect made.is_playable() == (has_no_repeats and replay(made, placements) is not none)
+}

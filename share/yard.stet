@@ -42,6 +42,9 @@ pub fn Yard.store(edit self, step: Step, lane: Int) {
 
 // Returns false, and moves nothing, if the pallet isn't in any lane.
 pub fn Yard.collect(edit self, step: Step) -> Bool {
+  claim result == (any it in old @lanes { it.pallets.has(step.pallet) })
+  claim result or identical(self, old self)
+
   lane = @lanes.find_where(it => it.pallets.has(step.pallet)) else return false
   slot = @lanes[lane].pallets.find(step.pallet) else return false
   @dig_out(step, lane, slot)
@@ -71,6 +74,16 @@ fn Yard.make(edit self, move: Move) {
 
   // A pallet leaves a lane only when nothing stands in front of it.
   proved require if not move.enters_lane() { @lanes[move.lane].pallets.last() == move.pallet }
+
+  // The lane changes just as the move says, and the move is counted.
+  spec stood = (old @lanes)[move.lane].pallets
+  claim if move.enters_lane() {
+    @lanes[move.lane].pallets == stood + [move.pallet]
+  } else {
+    @lanes[move.lane].pallets + [move.pallet] == stood
+  }
+
+  claim @moves == old @moves + [move]
 
   edit lane = @lanes[move.lane]
   if move.enters_lane() { lane.pallets.push(move.pallet) } else { _ = lane.pallets.pop() }

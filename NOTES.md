@@ -29,7 +29,7 @@ Players:
 - Until I finish, I can't see an unannounced collection before it happens.
 - Until I finish, I can't see anything of a rival's run, not even that there is one.
 - My score is the number of moves that the crane really made for me.
-- Only finished runs are ranked, and nobody is ranked below someone who took as many moves or more.
+- Only finished runs are ranked or shown to others, and nobody is ranked below someone who took as many moves or more.
 
 Supervisors:
 - Only a supervisor or an admin writes shifts, and only in their own name.

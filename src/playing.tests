@@ -35,7 +35,9 @@ test "a player sees the floor, the schedule and the score at each turn" with tes
     expect not tab.received_text().contains(`"kind":"surprise"`)
 
     tab.click("Lane A")
-    wait(1500ms)
+    wait(300ms)
+    expect tab.is_visible("Storing Coffee in lane A.") and not tab.screen().contains("Surprise")
+    wait(1200ms)
     expect tab.is_visible("Surprise! Moving Books aside to reach Apples.")
     expect draws(tab, ["Apples in A1", "Books set aside, due out 2", "Coffee set aside, due out 1"])
     wait(10s)

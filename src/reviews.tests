@@ -113,6 +113,7 @@ test "the ranking follows the runs as they finish, and ties share a rank" with t
     expect tab.texts(css(".figure")) == ["9", "0", "9", "0", "13", "4", "17", "8"]
     expect tab.texts(css(".traps li"))
       == ["Books 2 of 4 runs", "Coffee 2 of 4 runs", "Drums 1 of 4 runs"]
+    expect tab.attribute(css(".traps li:first-child progress"), "value") == "2"
     expect tab.texts(css(".figures dd")) == ["4", "0"]
 
     rival = bo.open_tab("/shifts/{id}/review?show=ranking")

@@ -59,8 +59,14 @@ test "a closed shift can be finished, but not begun until it's reopened" with sc
     expect ann.send(Server.reviews.overview(id)) fails e and e.kind is :forbidden
     work(ann, id, "BBAA")
 
-    signed_in("admin").send(Server.shifts.set_open(id, true))
+    admin = signed_in("admin").open_tab("/")
+    admin.click("More for Monday")
+    admin.click("Reopen")
     work(bo, id, "A")
+
+    office.click("More for Monday")
+    office.click("Copy to a new draft")
+    expect office.value("Title") == "Monday" and office.count(css(".step")) == 9
   })
 }
 

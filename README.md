@@ -23,7 +23,7 @@ NOTES.md has the rules, and the choices that the brief left open.
 ## What's only tested
 `stet test --scripts` covers these.
 
-- That no reply hints at a draft, a coming surprise or a rival's run. Scenes are played with and without the secret, and the replies are compared. How long a reply takes isn't.
+- That no reply hints at a draft, a coming surprise or a rival's run. Scenes are played with and without the secret, and the replies are compared. That leaves out how long a reply takes, and in some scenes the routes that edit a draft.
 - That whatever is allowed works, including through races, lost replies, crashes and restarts.
 - The trace of extra moves, and the hindsight run. On a large shift its search may miss a better run, and the page then says so.
 - Accounts and roles, and everything that the page shows.

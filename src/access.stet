@@ -110,6 +110,7 @@ pub fn own_board(db: State, user: User, id: Str) -> Board {
 
 // What the user's run would be after one more placement, or none if that can't be made.
 pub fn own_run_with(db: State, user: User, id: Str, lane: Int, now: Moment) -> Run? {
+  if own_run(db, user, id)?.finish is not none { return none }
   state.scored_run(puzzle_of(db, id).plan, own_placements(db, user, id) + [lane], now)
 }
 

@@ -82,3 +82,12 @@ pub fn runs_are_true(before: State, after: State) -> Bool {
     }
   })
 }
+
+// The time orders the runs that tie, so it can't be chosen, or changed later.
+pub fn finishes_are_final(before: State, after: State, tx: Tx) -> Bool {
+  after.runs.all_changes(before.runs, (_, old_run, new_run) => {
+    finish = opened(new_run)?.finish
+    if opened(old_run)?.finish is some(earlier) { return finish == earlier }
+    finish is none or finish?.at == tx.now
+  })
+}

@@ -120,5 +120,11 @@ pub State is saved_state.Stored {
       rules.runs_are_true(before, after),
     )
     proved require kept_true_runs
+
+    kept_finishes = tx.keeps_rule(
+      "a run finishes at the time of its last placement, and is then never changed",
+      rules.finishes_are_final(before, after, tx),
+    )
+    proved require kept_finishes
   }
 }

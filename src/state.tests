@@ -12,12 +12,23 @@ fn put_plan(edit db: State, id: Str, shorthand: Str) {
   }))
 }
 
-fn put_run(edit db: State, id: Str, player: Str, placements: [Int], extra_moves: Int? = none) {
-  finish = extra_moves.map(moves => Finish { extra_moves: moves, at: Moment.epoch() })
+// The time of each change that's tried.
+const now = Moment.epoch() + 24h
+
+fn put_run(
+  edit db: State,
+  id: Str,
+  player: Str,
+  placements: [Int],
+  extra_moves: Int? = none,
+  at: Moment = now,
+) {
+  finish = extra_moves.map(moves => Finish { extra_moves: moves, at })
   db.runs.put((id, player), Private(player, Run { placements, finish }))
 }
 
-// Sam has written three shifts, and each has its status for an id. Ann has begun the closed one.
+// Sam has written three shifts, and each has its status for an id. Ann has begun the closed one,
+// and Cy has finished it.
 fn sample() -> State {
   var db = State {}
   for status in Status.all {
@@ -26,6 +37,7 @@ fn sample() -> State {
   }
 
   put_run(edit db, "closed", "ann", [1])
+  put_run(edit db, "closed", "cy", [1, 0, 0], extra_moves: 2, at: now - 1h)
   db
 }
 
@@ -38,7 +50,7 @@ table role_of(user_id: Str) -> Role {
 fn is_allowed(user_id: Str, make_edit: fn(edit State)) -> Bool {
   before = sample()
   var after = copy before
-  var tx = saved_state.fake_tx(user_id, Moment.epoch(), role_of(user_id).rank())
+  var tx = saved_state.fake_tx(user_id, now, role_of(user_id).rank())
   make_edit(edit after)
   saved_state.run_rules(before, after, edit tx)
   tx.broken_rule is none
@@ -101,4 +113,16 @@ test "a run fits in the lanes, and its score is the crane's" {
   expect not is_allowed("ann", db => put_run(edit db, "closed", "ann", [1, 0, 0]))
   expect not is_allowed("ann", db => put_run(edit db, "closed", "ann", [1, 0], extra_moves: 0))
   expect not is_allowed("ann", db => put_run(edit db, "closed", "ann", [1, 1]))
+}
+
+test "a run finishes at the time of its last placement, and is then never changed" {
+  expect is_allowed("ann", db => put_run(edit db, "closed", "ann", [1, 0, 0], extra_moves: 2))
+  for at in [now - 1ms, now + 1ms] {
+    expect not is_allowed("ann", db => put_run(edit db, "closed", "ann", [1, 0, 0], 2, at))
+    expect not is_allowed("bo", db => put_run(edit db, "open", "bo", [1, 0, 0], 2, at))
+  }
+
+  for at in [now - 2h, now] {
+    expect not is_allowed("cy", db => put_run(edit db, "closed", "cy", [1, 0, 0], 2, at))
+  }
 }

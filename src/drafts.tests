@@ -2,6 +2,8 @@ import server/scenarios
 import ./account { joined, signed_in }
 import ./crew { monday, published, supervisor }
 import ./main { play }
+import ./people { invited }
+import ./reviews
 import ./shifts
 
 with scenarios
@@ -30,6 +32,28 @@ test "a player can't write a shift" {
   play(() => {
     expect joined("ann").send(Server.drafts.create(monday())) fails e
       and e.message == "Only a supervisor can write shifts."
+  })
+}
+
+test "a supervisor who is made a player loses their drafts until they get the role back" {
+  play(() => {
+    ((sam, sam_id), admin) = (invited("sam", :supervisor), signed_in("admin"))
+    (id, open_id) = (sam.send(Server.drafts.create(monday())), published(sam, monday()))
+    admin.send(Server.people.set_role(sam_id, :player))
+
+    (change, seen) = (Edit.of(monday(), monday(shorthand: "")), Seen.of(monday()))
+    expect sam.send(Server.shifts.list()).map(it => it.heading.id) == [open_id]
+    expect sam.send(Server.drafts.get(id)) fails e and e.kind is :forbidden
+    expect sam.send(Server.drafts.save(id, change)) fails e and e.kind is :forbidden
+    expect sam.send(Server.drafts.publish(id, seen)) fails e and e.kind is :forbidden
+    expect sam.send(Server.drafts.delete(id, seen)) fails e and e.kind is :forbidden
+    expect sam.send(Server.drafts.duplicate(open_id)) fails e and e.kind is :forbidden
+
+    sam.send(Server.shifts.set_open(open_id, false))
+    expect sam.send(Server.reviews.overview(open_id)).steps == monday().plan.steps
+
+    admin.send(Server.people.set_role(sam_id, :supervisor))
+    expect sam.send(Server.drafts.get(id)) == monday()
   })
 }
 

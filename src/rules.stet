@@ -13,12 +13,18 @@ fn opened<T: Copy>(stored: Private<T>?) -> T? {
   row.read(private_rows.read_as(row.owner))
 }
 
+// An author who has been made a player can still close and reopen a shift, which isn't writing.
 pub fn only_supervisors_write(before: State, after: State, tx: Tx) -> Bool {
-  after.shifts.all_new_values(
+  is_supervisor = tx.role >= Role.supervisor.rank()
+  in_own_name = after.shifts.all_new_values(
     before.shifts,
     shift => shift.author_id,
-    id => id == tx.user_id and tx.role >= Role.supervisor.rank(),
+    id => id == tx.user_id and is_supervisor,
   )
+
+  same_drafts = after.shifts.all_old_rows(before.shifts, shift => shift.status != :draft)
+  same_puzzles = after.puzzles.all_changes(before.puzzles, (_, _, _) => false)
+  in_own_name and (is_supervisor or (same_drafts and same_puzzles))
 }
 
 pub fn only_authors_change(before: State, after: State, tx: Tx) -> Bool {

@@ -48,9 +48,13 @@ table role_of(user_id: Str) -> Role {
 }
 
 fn is_allowed(user_id: Str, make_edit: fn(edit State)) -> Bool {
+  is_allowed_as(user_id, role_of(user_id), make_edit)
+}
+
+fn is_allowed_as(user_id: Str, role: Role, make_edit: fn(edit State)) -> Bool {
   before = sample()
   var after = copy before
-  var tx = saved_state.fake_tx(user_id, now, role_of(user_id).rank())
+  var tx = saved_state.fake_tx(user_id, now, role.rank())
   make_edit(edit after)
   saved_state.run_rules(before, after, edit tx)
   tx.broken_rule is none
@@ -66,6 +70,18 @@ test "only a supervisor writes a shift, in their own name" {
   expect not is_allowed(each("sue", "admin"), db => put_shift(edit db, "new", :draft))
   anns = Shift { author_id: "ann", title: "Mine", briefing: "" }
   expect not is_allowed("ann", db => db.shifts.put("new", anns))
+}
+
+test "a supervisor who is made a player can't touch their draft, but can close what they published" {
+  role = each(Role.player, Role.supervisor)
+  may_write = role is :supervisor
+  expect is_allowed_as("sam", role, db => put_plan(edit db, "draft", "+wine")) == may_write
+  expect is_allowed_as("sam", role, db => put_shift(edit db, "draft", :draft, "Friday"))
+    == may_write
+  expect is_allowed_as("sam", role, db => put_shift(edit db, "draft", :open)) == may_write
+  expect is_allowed_as("sam", role, db => db.shifts.remove("draft")) == may_write
+  expect is_allowed_as("sam", role, db => put_shift(edit db, "open", :closed))
+  expect is_allowed_as("sam", role, db => put_shift(edit db, "closed", :open))
 }
 
 test "only its author changes a shift, though an admin can close it" {

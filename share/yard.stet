@@ -1,5 +1,6 @@
 // The lanes, and the crane that works them. Other modules can look at a lane, but only `Yard.make`
 // changes one.
+import ./rulebook { digging, left_behind, lifts }
 import ./sequence { Pallet, Step }
 
 pub const max_depth = 6
@@ -28,6 +29,14 @@ pub type Yard { pub readonly lanes: List<Lane>, pub readonly moves: List<Move> =
 
 pub fn Yard.new(depths: [Depth]) -> Yard { Yard { lanes: depths.map(depth => Lane { depth }) } }
 
+// Nothing about the lanes is different, apart from the pallets in this one.
+pub spec fn Yard.differs_only_in(self, before: Yard, lane: Int) -> Bool {
+  @lanes.size == before.lanes.size and every other, it in @lanes {
+    it.depth == before.lanes[other].depth
+      and (other == lane or it.pallets == before.lanes[other].pallets)
+  }
+}
+
 pub fn Yard.has_room_in(self, lane: Int) -> Bool {
   0 <= lane < @lanes.size and @lanes[lane].has_room()
 }
@@ -35,15 +44,28 @@ pub fn Yard.has_room_in(self, lane: Int) -> Bool {
 pub fn Yard.store(edit self, step: Step, lane: Int) {
   proved require @has_room_in(lane)
   claim @lanes[lane].pallets == (old @lanes)[lane].pallets + [step.pallet]
+  claim @differs_only_in(old self, lane)
   claim @moves == old @moves + [Move { motion: :store, pallet: step.pallet, lane, step }]
 
   @make(Move { motion: :store, pallet: step.pallet, lane, step })
+}
+
+pub spec fn Yard.has_dug_out(self, before: Yard, step: Step, lane: Int) -> Bool {
+  require 0 <= lane < before.lanes.size
+
+  stood = before.lanes[lane].pallets
+  @differs_only_in(before, lane)
+    and @lanes[lane].pallets == left_behind(stood, step.pallet)
+    and @moves == before.moves + digging(stood, lane, step)
 }
 
 // Returns false, and moves nothing, if the pallet isn't in any lane.
 pub fn Yard.collect(edit self, step: Step) -> Bool {
   claim result == (any it in old @lanes { it.pallets.has(step.pallet) })
   claim result or identical(self, old self)
+  claim if (old @lanes).find_where(it => it.pallets.has(step.pallet)) is some(found) {
+    @has_dug_out(old self, step, found)
+  }
 
   lane = @lanes.find_where(it => it.pallets.has(step.pallet)) else return false
   slot = @lanes[lane].pallets.find(step.pallet) else return false
@@ -52,7 +74,8 @@ pub fn Yard.collect(edit self, step: Step) -> Bool {
 }
 
 fn Yard.dig_out(edit self, step: Step, lane: Int, slot: Int) {
-  proved require 0 <= lane < @lanes.size and @lanes[lane].pallets.get(slot) == step.pallet
+  proved require 0 <= lane < @lanes.size and @lanes[lane].pallets.find(step.pallet) == slot
+  claim @has_dug_out(old self, step, lane)
 
   // Only the pallet that was called for is gone, and the rest stand in their old order.
   spec stood = (old @lanes)[lane].pallets
@@ -63,9 +86,22 @@ fn Yard.dig_out(edit self, step: Step, lane: Int, slot: Int) {
   claim @moves.size == (old @moves).size + 1 + 2 * (stood.size - slot - 1)
 
   blockers: List<Pallet> = @lanes[lane].pallets[slot + 1..]
-  for pallet in reverse blockers { @make(Move { motion: :set_aside, pallet, lane, step }) }
+  for left, pallet in reverse blockers {
+    invariant @differs_only_in(old self, lane) and @lanes[lane].pallets == stood[..slot + 1 + left]
+    invariant @moves == old @moves + lifts(:set_aside, blockers[left..].reversed(), lane, step)
+
+    @make(Move { motion: :set_aside, pallet, lane, step })
+  }
+
   @make(Move { motion: :ship, pallet: step.pallet, lane, step })
-  for pallet in blockers { @make(Move { motion: :put_back, pallet, lane, step }) }
+  spec until_shipped = @moves
+  for back, pallet in blockers {
+    invariant @differs_only_in(old self, lane)
+    invariant @lanes[lane].pallets == stood[..slot] + blockers[..back]
+    invariant @moves == until_shipped + lifts(:put_back, blockers[..back], lane, step)
+
+    @make(Move { motion: :put_back, pallet, lane, step })
+  }
 }
 
 fn Yard.make(edit self, move: Move) {
@@ -83,6 +119,7 @@ fn Yard.make(edit self, move: Move) {
     @lanes[move.lane].pallets + [move.pallet] == stood
   }
 
+  claim @differs_only_in(old self, move.lane)
   claim @moves == old @moves + [move]
 
   edit lane = @lanes[move.lane]

@@ -1,5 +1,6 @@
 // Plays a plan with someone's placements, and gives what they may know at that point.
 import ./plan { Depths, Plan }
+import ./rulebook { deliveries, Floor, reach, worked }
 import ./sequence { Pallet, Step }
 import ./yard { Move, Yard }
 
@@ -15,14 +16,42 @@ pub fn Board.is_finished(self) -> Bool { @upcoming.is_empty() }
 // `placements` has a lane for each delivery so far. The sequence runs until a delivery needs
 // another. Returns none if the placements couldn't have been made.
 pub fn replay(plan: Plan, placements: [Int]) -> Board? {
+  claim never panics
+  claim terminates
+
   // What's to come never includes an unannounced collection.
   claim if result is some(board) {
     every step in board.upcoming { step.kind != :surprise }
   }
 
+  // The crane has done just what the rulebook says, up to the pallet at the dock.
+  spec dock = reach(plan.steps, placements.size)
+  spec by_the_book = worked(plan.depths, plan.steps[..dock], placements)
+  claim (result is none) == (by_the_book is none or placements.size > deliveries(plan.steps))
+  claim if result is some(board) {
+    board.depths == plan.depths
+      and board.moves == by_the_book?.moves
+      and board.upcoming == plan.steps[dock..].filter(step => step.kind != :surprise)
+  }
+
   var warehouse = Yard(plan.depths), placed = 0, reached = 0
-  for step in plan.steps {
+  for at, step in plan.steps {
+    invariant reached == at
+      and at <= dock
+      and placed == deliveries(plan.steps[..at])
+      and placed <= placements.size
+    invariant warehouse.lanes.map(lane => lane.depth) == plan.depths
+    invariant worked(plan.depths, plan.steps[..at], placements) == some(warehouse.floor())
+
+    // If this step can't be taken, then nor can the ones after it.
+    prove if at < dock and worked(plan.depths, plan.steps[..at + 1], placements) is none {
+      by_the_book is none
+    } by {
+      rulebook.stays_refused(plan.depths, plan.steps[..dock], placements, at + 1)
+    }
+
     if step.is_delivery() {
+      proof rulebook.stops_at_next_delivery(plan.steps, at)
       lane = placements.get(placed) else break
       if not warehouse.has_room_in(lane) { return none }
       warehouse.store(step, lane)

@@ -1,5 +1,6 @@
 // The game, written slowly and plainly for the claims to refer to. None of this is ever run. Keep
 // it apart from the code that it checks, so that one slip can't change both.
+import ./plan { Depths }
 import ./sequence { Pallet, Step }
 import ./yard { Motion, Move }
 
@@ -24,4 +25,101 @@ pub spec fn digging(stood: [Pallet], lane: Int, step: Step) -> [Move] {
 pub spec fn left_behind(stood: [Pallet], pallet: Pallet) -> [Pallet] {
   slot = stood.find(pallet) else return stood
   stood[..slot] + stood[slot + 1..]
+}
+
+// What stands in each lane, from the back wall to the front, and the moves that put it there.
+pub spec data Floor { lanes: [[Pallet]], moves: [Move] }
+
+pub spec fn deliveries(steps: [Step]) -> Int { steps.count(step => step.kind is :delivery) }
+
+// The pallet goes to the front of the chosen lane. This is none if that has no room.
+pub spec fn Floor.delivered(self, depths: Depths, step: Step, lane: Int) -> Floor? {
+  (stood, depth) = (try @lanes.get(lane), try depths.get(lane))
+  if stood.size >= depth { return none }
+  Floor {
+    lanes: @lanes.with_item_at(lane, stood + [step.pallet]),
+    moves: @moves + [Move { motion: :store, pallet: step.pallet, lane, step }],
+  }
+}
+
+// This is none if the pallet isn't there.
+pub spec fn Floor.collected(self, step: Step) -> Floor? {
+  require @lanes.size <= Int.max_value()
+
+  lane = try @lanes.find_where(stood => stood.has(step.pallet))
+  Floor {
+    lanes: @lanes.with_item_at(lane, left_behind(@lanes[lane], step.pallet)),
+    moves: @moves + digging(@lanes[lane], lane, step),
+  }
+}
+
+// The floor after all of these steps, where the nth delivery goes to the nth placement. This is
+// none if a step can't be taken.
+pub spec fn worked(depths: Depths, steps: [Step], placements: [Int]) -> Floor? {
+  claim if result is some(floor) { floor.lanes.size == depths.size }
+
+  step = steps.last() else return Floor { lanes: depths.map(_ => []), moves: [] }
+  earlier = steps[..steps.size - 1]
+  floor = try worked(depths, earlier, placements)
+  if step.kind != :delivery { return floor.collected(step) }
+  floor.delivered(depths, step, try placements.get(deliveries(earlier)))
+}
+
+// How many steps have happened once this many pallets are placed: all those before the next
+// delivery.
+pub spec fn reach(steps: [Step], placed: Int) -> Int {
+  require placed >= 0
+  claim 0 <= result <= steps.size
+  claim deliveries(steps[..result]) == min(placed, deliveries(steps))
+  claim result == steps.size or steps[result].kind is :delivery
+  claim (result == steps.size) == (deliveries(steps) <= placed)
+
+  if deliveries(steps) <= placed { steps.size } else { reach(steps[..steps.size - 1], placed) }
+}
+
+pub proof fn stops_at_next_delivery(steps: [Step], at: Int) {
+  require 0 <= at < steps.size and steps[at].kind is :delivery
+  claim reach(steps, deliveries(steps[..at])) == at
+}
+
+pub proof fn stays_refused(depths: Depths, steps: [Step], placements: [Int], at: Int) {
+  require 0 <= at <= steps.size and worked(depths, steps[..at], placements) is none
+  claim worked(depths, steps, placements) is none
+}
+
+// The moves that the sequence itself asks for, as opposed to the extra ones.
+pub spec fn asked_for(moves: [Move]) -> [Move] {
+  moves.filter(move => move.motion is :store | :ship)
+}
+
+pub spec fn stores(moves: [Move]) -> [Move] { moves.filter(move => move.motion is :store) }
+
+pub proof fn digging_ships_once(stood: [Pallet], lane: Int, step: Step) {
+  require 0 <= lane <= Int.max_value() and stood.has(step.pallet)
+  claim asked_for(digging(stood, lane, step))
+    == [Move { motion: :ship, pallet: step.pallet, lane, step }]
+  claim stores(digging(stood, lane, step)).is_empty()
+}
+
+pub proof fn work_follows_steps(depths: Depths, steps: [Step], placements: [Int], floor: Floor) {
+  require worked(depths, steps, placements) == floor
+  claim asked_for(floor.moves).map(move => move.step) == steps
+  claim every move in asked_for(floor.moves) {
+    move.pallet == move.step.pallet and (move.motion is :store) == (move.step.kind is :delivery)
+  }
+
+  claim deliveries(steps) <= placements.size
+    and stores(floor.moves).map(move => move.lane) == placements[..deliveries(steps)]
+
+  step = steps.last() else return
+  earlier = steps[..steps.size - 1]
+  before = worked(depths, earlier, placements) else return
+  work_follows_steps(depths, earlier, placements, before)
+  if before.lanes.find_where(stood => stood.has(step.pallet)) is some(lane) {
+    digging_ships_once(before.lanes[lane], lane, step)
+  }
+}
+
+pub proof fn the_rest_are_extra(moves: [Move]) {
+  claim asked_for(moves).size + moves.count(move => move.is_extra()) == moves.size
 }

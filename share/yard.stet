@@ -1,6 +1,6 @@
 // The lanes, and the crane that works them. Other modules can look at a lane, but only `Yard.make`
 // changes one.
-import ./rulebook { digging, left_behind, lifts }
+import ./rulebook { digging, Floor, left_behind, lifts }
 import ./sequence { Pallet, Step }
 
 pub const max_depth = 6
@@ -28,6 +28,10 @@ pub fn count_extra(moves: [Move]) -> Int { moves.count(move => move.is_extra()) 
 pub type Yard { pub readonly lanes: List<Lane>, pub readonly moves: List<Move> = [] }
 
 pub fn Yard.new(depths: [Depth]) -> Yard { Yard { lanes: depths.map(depth => Lane { depth }) } }
+
+pub spec fn Yard.floor(self) -> Floor {
+  Floor { lanes: @lanes.map(lane => lane.pallets), moves: @moves }
+}
 
 // Nothing about the lanes is different, apart from the pallets in this one.
 pub spec fn Yard.differs_only_in(self, before: Yard, lane: Int) -> Bool {

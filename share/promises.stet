@@ -1,0 +1,37 @@
+// What a player can rely on, in their own terms. `replay` is proved to follow the rulebook, and
+// these would catch a mistake that's in both. Nothing calls them.
+import ./board { Board, replay }
+import ./plan { Plan }
+import ./rulebook { asked_for, deliveries, reach, stores, worked }
+import ./yard { count_extra }
+
+pub proof fn a_run_follows_its_sequence(plan: Plan, placements: [Int], board: Board) {
+  require replay(plan, placements) == board
+
+  // Each pallet is stored in the lane that was chosen for it.
+  claim stores(board.moves).map(move => move.lane) == placements
+
+  // No step is skipped, repeated or taken out of turn, and each moves its own pallet the right way.
+  claim asked_for(board.moves).map(move => move.step).is_prefix_of(plan.steps)
+  claim every move in asked_for(board.moves) {
+    move.pallet == move.step.pallet and (move.motion is :store) == (move.step.kind is :delivery)
+  }
+
+  // The crane stops at a delivery, which is the pallet at the dock, or else at the very end.
+  claim match plan.steps.get(asked_for(board.moves).size) {
+    some(next) =>
+      next.kind is :delivery and board.at_dock() == next.pallet and not board.is_finished()
+    none => board.at_dock() is none and board.is_finished()
+  }
+
+  // A run ends with its last placement, and its score is all the moves beyond one for each step.
+  claim board.is_finished() == (placements.size == deliveries(plan.steps))
+  claim if board.is_finished() {
+    count_extra(board.moves) == board.moves.size - plan.steps.size
+  }
+
+  so_far = plan.steps[..reach(plan.steps, placements.size)]
+  floor = worked(plan.depths, so_far, placements) else return
+  rulebook.work_follows_steps(plan.depths, so_far, placements, floor)
+  rulebook.the_rest_are_extra(board.moves)
+}

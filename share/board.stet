@@ -27,7 +27,7 @@ pub fn replay(plan: Plan, placements: [Int]) -> Board? {
   // The crane has done just what the rulebook says, up to the pallet at the dock.
   spec dock = reach(plan.steps, placements.size)
   spec by_the_book = worked(plan.depths, plan.steps[..dock], placements)
-  claim (result is none) == (by_the_book is none or placements.size > deliveries(plan.steps))
+  claim (result is not none) == rulebook.can_be_made(plan, placements)
   claim if result is some(board) {
     board.depths == plan.depths
       and board.moves == by_the_book?.moves

@@ -1,4 +1,5 @@
 // What a supervisor sets up: the lanes, and the sequence that everyone works through.
+import ./rulebook { is_delivered, is_in_stock, is_sound }
 import ./sequence { Pallet, Step }
 import ./yard { Depth }
 
@@ -24,8 +25,14 @@ pub data Mistake { step: Int?, message: Text }
 // Everything that stops a plan from being played. Blockers go back where they were, so a delivery
 // finds room whenever the warehouse as a whole has some, whatever a player has chosen before.
 pub fn Plan.mistakes(self) -> List<Mistake> {
+  claim result.is_empty()
+    == (is_sound(@depths, @steps) and any step in @steps { step.kind != :delivery })
+
   var mistakes = List<Mistake>(), delivered = List<Pallet>(), stored = List<Pallet>()
   for at, step in @steps {
+    invariant mistakes.is_empty() == is_sound(@depths, @steps[..at])
+    invariant if mistakes.is_empty() { are_tallies_of(@steps[..at], delivered, stored) }
+
     if objection(step, delivered, stored) is some(message) {
       mistakes.push(Mistake { step: at, message })
     } else if step.is_delivery() {
@@ -39,6 +46,7 @@ pub fn Plan.mistakes(self) -> List<Mistake> {
       delivered.push(step.pallet)
       stored.push(step.pallet)
     } else {
+      proof rulebook.leaving_out(stored, step.pallet)
       stored.retain(pallet => pallet != step.pallet)
     }
   }
@@ -48,6 +56,14 @@ pub fn Plan.mistakes(self) -> List<Mistake> {
   }
 
   mistakes
+}
+
+spec fn are_tallies_of(steps: [Step], delivered: [Pallet], stored: [Pallet]) -> Bool {
+  stored.size == rulebook.stock(steps) and every pallet: Pallet {
+    delivered.has(pallet) == is_delivered(steps, pallet)
+      and stored.count_of(pallet) == Int(is_in_stock(steps, pallet))
+      and (delivered.has(pallet) or not rulebook.is_collected(steps, pallet))
+  }
 }
 
 fn objection(step: Step, delivered: [Pallet], stored: [Pallet]) -> Text? {

@@ -35,3 +35,20 @@ pub proof fn a_run_follows_its_sequence(plan: Plan, placements: [Int], board: Bo
   rulebook.work_follows_steps(plan.depths, so_far, placements, floor)
   rulebook.the_rest_are_extra(board.moves)
 }
+
+// A run ends with its last placement, as above. So one that can always go on can be finished.
+pub proof fn nobody_gets_stuck(plan: Plan, placements: [Int]) {
+  require plan.is_playable()
+  claim replay(plan, []) is not none
+
+  // If no lane will take another pallet, that's because the run is over.
+  claim if replay(plan, placements) is some(board)
+      and every lane in 0..plan.depths.size { replay(plan, placements + [lane]) returns none } {
+    board.is_finished()
+  }
+
+  rulebook.can_begin(plan)
+  board = replay(plan, placements) else return
+  a_run_follows_its_sequence(plan, placements, board)
+  if not board.is_finished() { rulebook.can_go_on(plan, placements) }
+}

@@ -1,8 +1,10 @@
 // The game, written slowly and plainly for the claims to refer to. None of this is ever run. Keep
 // it apart from the code that it checks, so that one slip can't change both.
-import ./plan { Depths }
+part lemmas
+
+import ./plan { Depths, Plan }
 import ./sequence { Pallet, Step }
-import ./yard { Motion, Move }
+import ./yard { Depth, Motion, Move }
 
 pub spec fn lifts(motion: Motion, pallets: [Pallet], lane: Int, step: Step) -> [Move] {
   require 0 <= lane <= Int.max_value()
@@ -77,14 +79,27 @@ pub spec fn reach(steps: [Step], placed: Int) -> Int {
   if deliveries(steps) <= placed { steps.size } else { reach(steps[..steps.size - 1], placed) }
 }
 
-pub proof fn stops_at_next_delivery(steps: [Step], at: Int) {
-  require 0 <= at < steps.size and steps[at].kind is :delivery
-  claim reach(steps, deliveries(steps[..at])) == at
+pub spec fn is_delivered(steps: [Step], pallet: Pallet) -> Bool {
+  any step in steps { step.pallet == pallet and step.kind is :delivery }
 }
 
-pub proof fn stays_refused(depths: Depths, steps: [Step], placements: [Int], at: Int) {
-  require 0 <= at <= steps.size and worked(depths, steps[..at], placements) is none
-  claim worked(depths, steps, placements) is none
+pub spec fn is_collected(steps: [Step], pallet: Pallet) -> Bool {
+  any step in steps { step.pallet == pallet and step.kind != :delivery }
+}
+
+pub spec fn is_in_stock(steps: [Step], pallet: Pallet) -> Bool {
+  is_delivered(steps, pallet) and not is_collected(steps, pallet)
+}
+
+pub spec fn stock(steps: [Step]) -> Int { deliveries(steps) - (steps.size - deliveries(steps)) }
+
+// A pallet comes once, when the warehouse has room, and is only collected while it's there.
+pub spec fn is_sound(depths: Depths, steps: [Step]) -> Bool {
+  step = steps.last() else return true
+  earlier = steps[..steps.size - 1]
+  if not is_sound(depths, earlier) { return false }
+  if step.kind != :delivery { return is_in_stock(earlier, step.pallet) }
+  not is_delivered(earlier, step.pallet) and stock(earlier) < depths.sum(depth => Int(depth))
 }
 
 // The moves that the sequence itself asks for, as opposed to the extra ones.
@@ -94,32 +109,8 @@ pub spec fn asked_for(moves: [Move]) -> [Move] {
 
 pub spec fn stores(moves: [Move]) -> [Move] { moves.filter(move => move.motion is :store) }
 
-pub proof fn digging_ships_once(stood: [Pallet], lane: Int, step: Step) {
-  require 0 <= lane <= Int.max_value() and stood.has(step.pallet)
-  claim asked_for(digging(stood, lane, step))
-    == [Move { motion: :ship, pallet: step.pallet, lane, step }]
-  claim stores(digging(stood, lane, step)).is_empty()
-}
-
-pub proof fn work_follows_steps(depths: Depths, steps: [Step], placements: [Int], floor: Floor) {
-  require worked(depths, steps, placements) == floor
-  claim asked_for(floor.moves).map(move => move.step) == steps
-  claim every move in asked_for(floor.moves) {
-    move.pallet == move.step.pallet and (move.motion is :store) == (move.step.kind is :delivery)
-  }
-
-  claim deliveries(steps) <= placements.size
-    and stores(floor.moves).map(move => move.lane) == placements[..deliveries(steps)]
-
-  step = steps.last() else return
-  earlier = steps[..steps.size - 1]
-  before = worked(depths, earlier, placements) else return
-  work_follows_steps(depths, earlier, placements, before)
-  if before.lanes.find_where(stood => stood.has(step.pallet)) is some(lane) {
-    digging_ships_once(before.lanes[lane], lane, step)
-  }
-}
-
-pub proof fn the_rest_are_extra(moves: [Move]) {
-  claim asked_for(moves).size + moves.count(move => move.is_extra()) == moves.size
+pub spec fn can_be_made(plan: Plan, placements: [Int]) -> Bool {
+  placements.size <= deliveries(plan.steps)
+    and worked(plan.depths, plan.steps[..reach(plan.steps, placements.size)], placements)
+      is not none
 }

@@ -16,6 +16,9 @@ pub proof fn digging_ships_once(stood: [Pallet], lane: Int, step: Step) {
   claim asked_for(digging(stood, lane, step))
     == [Move { motion: :ship, pallet: step.pallet, lane, step }]
   claim stores(digging(stood, lane, step)).is_empty()
+  claim every move in digging(stood, lane, step) {
+    move.motion != :store and stood.has(move.pallet)
+  }
 }
 
 pub proof fn work_follows_steps(depths: Depths, steps: [Step], placements: [Int], floor: Floor) {
@@ -133,4 +136,41 @@ pub proof fn can_go_on(plan: Plan, placements: [Int]) {
 
 pub proof fn leaving_out(pallets: [Pallet], gone: Pallet) {
   claim pallets.count(pallet => pallet != gone) == pallets.size - pallets.count_of(gone)
+}
+
+// Whatever stands in a lane, or has been lifted, was stored once for each time that it came.
+pub proof fn pallets_are_stored_once(
+  depths: Depths,
+  steps: [Step],
+  placements: [Int],
+  floor: Floor,
+) {
+  require is_sound(depths, steps) and worked(depths, steps, placements) == floor
+  claim every pallet: Pallet {
+    times_stored(floor.moves, pallet) == Int(is_delivered(steps, pallet))
+  }
+
+  claim every stood in floor.lanes {
+    every pallet in stood { is_delivered(steps, pallet) }
+  }
+
+  claim every move in floor.moves { is_delivered(steps, move.pallet) }
+
+  step = steps.last() else return
+  earlier = steps[..steps.size - 1]
+  before = worked(depths, earlier, placements) else return
+  pallets_are_stored_once(depths, earlier, placements, before)
+  prove every pallet: Pallet {
+    is_delivered(steps, pallet)
+      == (is_delivered(earlier, pallet) or step == Step { kind: :delivery, pallet })
+  }
+
+  if before.lanes.find_where(stood => stood.has(step.pallet)) is some(lane) {
+    digging_ships_once(before.lanes[lane], lane, step)
+  }
+}
+
+pub proof fn nth_store(moves: [Move], at: Int) {
+  require 0 <= at < moves.size and moves[at].motion is :store
+  claim stores(moves).get(stores(moves[..at]).size) == moves[at]
 }

@@ -3,7 +3,8 @@
 import ./board { Board, replay }
 import ./plan { Plan }
 import ./rulebook { asked_for, deliveries, reach, stores, worked }
-import ./yard { count_extra }
+import ./trace { Charge }
+import ./yard { count_extra, Move }
 
 pub proof fn a_run_follows_its_sequence(plan: Plan, placements: [Int], board: Board) {
   require replay(plan, placements) == board
@@ -51,4 +52,51 @@ pub proof fn nobody_gets_stuck(plan: Plan, placements: [Int]) {
   board = replay(plan, placements) else return
   a_run_follows_its_sequence(plan, placements, board)
   if not board.is_finished() { rulebook.can_go_on(plan, placements) }
+}
+
+pub proof fn each_extra_move_is_charged_once(
+  plan: Plan,
+  placements: [Int],
+  board: Board,
+  charges: [Charge],
+) {
+  require plan.is_playable() and replay(plan, placements) == board
+  require trace.charges(board) == charges
+
+  // An extra move is charged to the pallet that it lifts, and the charges add up to the score.
+  claim every move in board.moves {
+    if move.is_extra() { charges.count(charge => charge.pallet == move.pallet) == 1 }
+  }
+
+  claim charges.sum(charge => charge.extra_moves) == count_extra(board.moves)
+
+  // Each charge names a placement that the player really made.
+  claim every charge in charges { placements.get(charge.placement - 1) == charge.lane }
+
+  dock = reach(plan.steps, placements.size)
+  floor = worked(plan.depths, plan.steps[..dock], placements) else return
+  rulebook.is_sound_so_far(plan.depths, plan.steps, dock)
+  rulebook.pallets_are_stored_once(plan.depths, plan.steps[..dock], placements, floor)
+  prove every move in board.moves {
+    if move.is_extra() { charges.count(charge => charge.pallet == move.pallet) == 1 }
+  }
+
+  charges_add_up(charges, board.moves)
+  a_run_follows_its_sequence(plan, placements, board)
+  prove every charge in charges { placements.get(charge.placement - 1) == charge.lane } by {
+    rulebook.nth_store(board.moves, charge.stored_at)
+  }
+}
+
+// Adding up by charge is the same as adding up by move.
+proof fn charges_add_up(charges: [Charge], moves: [Move]) {
+  require every charge in charges {
+    charge.extra_moves == rulebook.extra_moves_of(moves, charge.pallet)
+  }
+
+  claim charges.sum(charge => charge.extra_moves) == moves.sum(move => {
+    if move.is_extra() { charges.count(charge => charge.pallet == move.pallet) } else { 0 }
+  })
+
+  if charges.size > 0 { charges_add_up(charges[..charges.size - 1], moves) }
 }

@@ -114,3 +114,11 @@ pub spec fn can_be_made(plan: Plan, placements: [Int]) -> Bool {
     and worked(plan.depths, plan.steps[..reach(plan.steps, placements.size)], placements)
       is not none
 }
+
+pub spec fn times_stored(moves: [Move], pallet: Pallet) -> Int {
+  moves.count(move => move.motion is :store and move.pallet == pallet)
+}
+
+pub spec fn extra_moves_of(moves: [Move], pallet: Pallet) -> Int {
+  moves.count(move => move.is_extra() and move.pallet == pallet)
+}

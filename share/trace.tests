@@ -1,6 +1,6 @@
-import ./board { played, random_run }
+import ./board { played, random_run, replay }
 import ./plan { Plan }
-import ./sequence { arrivals, written }
+import ./sequence { arrivals, collected_at, written }
 import ./yard { count_extra }
 
 test "a pallet that's in the way twice is charged twice" {
@@ -36,5 +36,24 @@ test "every extra move is charged once, to a placement that the player made" (se
     expect charge.lane == placements[charge.placement - 1]
       and not charge.clear_lanes.has(charge.lane)
     expect charge.extra_moves == 2 * charge.blocked.size
+  }
+}
+
+test "the clear lanes are all those where the pallet would have fitted and blocked nothing" (
+  seed: Int,
+) {
+  (made, placements) = random_run(seed, largest: 4)
+  goes = arrivals(made.steps).map(pallet => collected_at(made.steps, pallet) else made.steps.size)
+  for charge in charges(played(made, placements)) {
+    earlier = placements[..charge.placement - 1]
+    comes = made.steps.find(Step { kind: :delivery, pallet: charge.pallet }) else never
+    for lane in 0..made.depths.size {
+      var is_clear = replay(made, earlier + [lane]) is not none
+      for other, other_lane in earlier {
+        if other_lane == lane and comes < goes[other] < goes[earlier.size] { is_clear = false }
+      }
+
+      expect charge.clear_lanes.has(lane) == is_clear
+    }
   }
 }

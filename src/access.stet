@@ -131,6 +131,40 @@ pub data Results {
   placements: Map<Text, List<Int>> = Map(),
 }
 
+pub spec fn saved_run(db: State, id: Text, player_id: Text) -> Run? {
+  opened(db.runs.row((id, player_id)))
+}
+
+// A run is ranked if it's finished, and isn't the author's.
+pub spec fn ranked_run(db: State, id: Text, player_id: Text) -> Run? {
+  run = try saved_run(db, id, player_id)
+  if run.finish is none or db.shifts.row(id)?.author_id == player_id { none } else { run }
+}
+
+pub spec fn is_ranked(db: State, id: Text, score: Score) -> Bool {
+  finish = ranked_run(db, id, score.player_id)?.finish else return false
+  finish.extra_moves == score.extra_moves and finish.at == score.finished_at
+}
+
+// Each ranked run of the shift is here once, with its saved score, and nothing else is.
+pub spec fn are_scores_of(db: State, id: Text, scores: [Score]) -> Bool {
+  scores.all_distinct(score => score.player_id)
+    and (every score in scores { is_ranked(db, id, score) })
+    and every player_id: Text {
+      if ranked_run(db, id, player_id) is not none {
+        any score in scores { score.player_id == player_id }
+      }
+    }
+}
+
+pub spec fn is_rank_of(db: State, id: Text, player_id: Text, rank: Int) -> Bool {
+  finish = ranked_run(db, id, player_id)?.finish else return false
+  any scores: List<Score> {
+    are_scores_of(db, id, scores)
+      and rank == 1 + scores.count(score => score.extra_moves < finish.extra_moves)
+  }
+}
+
 pub fn may_review(db: State, user: User, id: Str, saved: Shift) -> Bool {
   saved.status != :draft and (is_author(user, saved) or own_run(db, user, id)?.finish is not none)
 }
@@ -142,6 +176,14 @@ pub fn results(db: State, user: User, id: Str) -> Results {
       or opened(db.runs.get((id, user.id)))?.finish is not none
   }
 
+  claim if succeeds { are_scores_of(db, id, result.scores) }
+  claim if succeeds { result.puzzle == opened(db.puzzles.row(id)) }
+  claim if succeeds {
+    every player_id: Text {
+      result.placements.get(player_id) == ranked_run(db, id, player_id)?.placements
+    }
+  }
+
   saved = published_shift(db, user, id)
   if not may_review(db, user, id, saved) {
     fail calls.forbidden("Finish your own run to see the review.")
@@ -149,6 +191,21 @@ pub fn results(db: State, user: User, id: Str) -> Results {
 
   var found = Results { puzzle: puzzle_of(db, id) }
   for row in db.runs.all().under(id) {
+    invariant found.puzzle == opened(db.puzzles.row(id))
+    invariant found.scores.all_distinct(score => score.player_id)
+    invariant every score in found.scores {
+      is_ranked(db, id, score) and not _rest.rows_left().has((id, score.player_id))
+    }
+
+    invariant every other: Text {
+      if ranked_run(db, id, other) is some(ranked) and not _rest.rows_left().has((id, other)) {
+        found.placements.get(other) == ranked.placements
+          and any score in found.scores { score.player_id == other }
+      } else {
+        not found.placements.has(other)
+      }
+    }
+
     (_, player_id) = row.key()
     run = opened(some(row.value())) else continue
     finish = run.finish else continue

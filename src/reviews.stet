@@ -8,7 +8,7 @@ import ../share/sequence { Pallet, Step }
 import ../share/trace
 import ./access
 import ./account
-import ./ranking { Score }
+import ./ranking { rank_among, Score }
 import ./shifts { Heading, heading_of }
 import ./state { State }
 
@@ -24,6 +24,31 @@ pub data Standing {
 
 pub Standing is fields.Fields
 
+spec fn Standing.score(self) -> Score {
+  Score { player_id: @player_id, extra_moves: @extra_moves, finished_at: @finished_at }
+}
+
+// A rank is one more than the number of better runs. The best come first, and within a tie, the
+// first to finish.
+spec fn are_in_order(standings: [Standing]) -> Bool {
+  (every mine in standings {
+    mine.rank == 1 + standings.count(theirs => theirs.extra_moves < mine.extra_moves)
+  })
+    and every at in 1..standings.size {
+      (above, below) = (standings[at - 1], standings[at])
+      above.extra_moves < below.extra_moves
+        or (above.extra_moves == below.extra_moves and above.finished_at <= below.finished_at)
+    }
+}
+
+// Nobody is ranked below someone who took as many moves or more, or level with someone who took
+// more.
+spec fn are_fair(standings: [Standing]) -> Bool {
+  every mine in standings {
+    every theirs in standings { (mine.rank < theirs.rank) == (mine.moves < theirs.moves) }
+  }
+}
+
 // A pallet, and how many of the ranked runs put it in another's way.
 pub data Trap { key pallet: Pallet, caught: Int }
 
@@ -38,6 +63,20 @@ pub data Review {
 }
 
 export query overview(user: User, db: State, id: Text) -> Review {
+  claim if succeeds {
+    access.are_scores_of(db, id, result.standings.map(it => it.score()))
+  }
+
+  claim if succeeds {
+    are_in_order(result.standings) and are_fair(result.standings)
+  }
+
+  claim if succeeds {
+    every it in result.standings {
+      it.moves == result.steps.size + it.extra_moves and it.is_me == (it.player_id == user.id)
+    }
+  }
+
   results = access.results(db, user, id)
   plan = results.puzzle.plan
   best = results.puzzle.best else panic("publishing saves the best run")
@@ -56,6 +95,13 @@ export query overview(user: User, db: State, id: Text) -> Review {
 pub data RivalRun { shift: Heading, standing: Standing, board: Board }
 
 export query run_by(user: User, db: State, id: Text, player_id: Text) -> RivalRun {
+  // It only shows a ranked run, and that's the one that was asked for.
+  claim if succeeds {
+    result.standing.player_id == player_id and access.is_ranked(db, id, result.standing.score())
+  }
+
+  claim if succeeds { access.is_rank_of(db, id, player_id, result.standing.rank) }
+
   results = access.results(db, user, id)
   standing = standings_of(db, user, results).first_where(it => it.player_id == player_id)
     else fail calls.not_found("They have no finished run of this shift.")
@@ -72,12 +118,31 @@ fn board_of(plan: Plan, placements: [Int]) -> Board {
 }
 
 fn standings_of(db: State, user: User, results: access.Results) -> List<Standing> {
+  claim is_permutation(result.map(it => it.score()), results.scores)
+  claim are_in_order(result) and are_fair(result)
+  claim every it in result {
+    it.moves == results.puzzle.plan.steps.size + it.extra_moves
+      and it.is_me == (it.player_id == user.id)
+      and results.scores.has(it.score())
+      and it.rank == rank_among(results.scores, it.extra_moves)
+  }
+
+  prove every mine in results.scores {
+    every theirs in results.scores {
+      (rank_among(results.scores, mine.extra_moves)
+          < rank_among(results.scores, theirs.extra_moves))
+        == (mine.extra_moves < theirs.extra_moves)
+    }
+  } by {
+    ranking.ranks_are_fair(results.scores, mine, theirs)
+  }
+
   ranking.best_first(results.scores)
     .map((Score { player_id, extra_moves, finished_at }) => Standing {
       player_id,
       name: account.name_of(db, player_id),
       is_me: player_id == user.id,
-      rank: ranking.rank_among(results.scores, extra_moves),
+      rank: rank_among(results.scores, extra_moves),
       moves: results.puzzle.plan.steps.size + extra_moves,
       extra_moves,
       finished_at,

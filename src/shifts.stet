@@ -44,11 +44,26 @@ pub data Listed {
   ranked_runs: Int? = none,  // none until the user may see the review
 }
 
+// It has a rank just when the user's run is ranked, and that's their rank among all the ranked
+// runs.
+spec fn Listed.has_true_rank(self, db: State, user: User) -> Bool {
+  match @rank {
+    some(rank) => access.is_rank_of(db, @heading.id, user.id, rank)
+    none => access.ranked_run(db, @heading.id, user.id) is none or @heading.status is :draft
+  }
+}
+
 export query list(user: User, db: State) -> List<Listed> {
+  claim if succeeds {
+    every row in result { row.has_true_rank(db, user) }
+  }
+
   access.shifts(db, user).map(((id, shift)) => listed(db, user, id, shift))
 }
 
 fn listed(db: State, user: User, id: Str, shift: Shift) -> Listed {
+  claim if succeeds { result.has_true_rank(db, user) }
+
   run = access.own_run(db, user, id)
   placed = run?.placements.size else 0
   (depths, waiting) = lanes_and_waiting(db, user, id, shift)

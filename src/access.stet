@@ -19,6 +19,17 @@ fn puzzle_of(db: State, id: Str) -> Puzzle {
   opened(db.puzzles.get(id)) else panic("every shift has a puzzle")
 }
 
+// Claims read the private rows with these, which can't be run.
+pub spec fn saved_plan(db: State, id: Text) -> Plan? { opened(db.puzzles.row(id))?.plan }
+
+pub spec fn saved_run(db: State, id: Text, player_id: Text) -> Run? {
+  opened(db.runs.row((id, player_id)))
+}
+
+pub spec fn saved_board(db: State, id: Text, player_id: Text) -> Board? {
+  board.replay(try saved_plan(db, id), saved_run(db, id, player_id)?.placements else [])
+}
+
 // ## Shifts
 
 pub fn is_author(user: User, saved: Shift) -> Bool { saved.author_id == user.id }
@@ -129,10 +140,6 @@ pub data Results {
   puzzle: Puzzle,
   scores: List<Score> = [],
   placements: Map<Text, List<Int>> = Map(),
-}
-
-pub spec fn saved_run(db: State, id: Text, player_id: Text) -> Run? {
-  opened(db.runs.row((id, player_id)))
 }
 
 // A run is ranked if it's finished, and isn't the author's.

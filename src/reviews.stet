@@ -77,6 +77,9 @@ export query overview(user: User, db: State, id: Text) -> Review {
     }
   }
 
+  claim if succeeds { result.steps == access.saved_plan(db, id)?.steps }
+  claim if succeeds and result.own is some(board) { board == access.saved_board(db, id, user.id) }
+
   results = access.results(db, user, id)
   plan = results.puzzle.plan
   best = results.puzzle.best else panic("publishing saves the best run")
@@ -101,6 +104,7 @@ export query run_by(user: User, db: State, id: Text, player_id: Text) -> RivalRu
   }
 
   claim if succeeds { access.is_rank_of(db, id, player_id, result.standing.rank) }
+  claim if succeeds { result.board == access.saved_board(db, id, player_id) }
 
   results = access.results(db, user, id)
   standing = standings_of(db, user, results).first_where(it => it.player_id == player_id)

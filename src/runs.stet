@@ -3,6 +3,7 @@ import calls
 import server/backend { Tx, User }
 import server/private_rows { Private }
 import ../share/board { Board }
+import ../share/rulebook
 import ../share/sequence { Pallet }
 import ./access
 import ./shifts { Heading, heading_of }
@@ -10,7 +11,16 @@ import ./state { State }
 
 pub data OwnRun { shift: Heading, board: Board }
 
+// The shift is open, or it was closed after the user began it.
+spec fn may_play(db: State, user: User, id: Text) -> Bool {
+  status = db.shifts.row(id)?.status
+  status == :open or (status == :closed and access.saved_run(db, id, user.id) is not none)
+}
+
 export query mine(user: User, db: State, id: Text) -> OwnRun {
+  claim if succeeds { result.board == access.saved_board(db, id, user.id) }
+  claim if may_play(db, user, id) { succeeds }
+
   shift = access.shift(db, user, id)
   OwnRun { shift: heading_of(db, user, id, shift), board: access.own_board(db, user, id) }
 }
@@ -25,6 +35,18 @@ export mutation place(
   pallet: Pallet,
   lane: Int,
 ) {
+  spec so_far = access.saved_run(old db, id, user.id)
+  spec chosen = (so_far?.placements else []) + [lane]
+
+  // It accepts every fair placement and no other, and saves the lane that was chosen.
+  claim succeeds
+    == (may_play(old db, user, id)
+      and so_far?.finish is none
+      and access.saved_board(old db, id, user.id)?.at_dock() == pallet
+      and access.saved_plan(old db, id) is some(plan)
+      and rulebook.can_be_made(plan, chosen))
+  claim if succeeds { access.saved_run(db, id, user.id)?.placements == chosen }
+
   access.check_may_play(db, user, id)
   waiting = access.own_board(db, user, id).at_dock()
     else fail calls.invalid("You've already finished this shift.")

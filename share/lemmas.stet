@@ -174,3 +174,9 @@ pub proof fn nth_store(moves: [Move], at: Int) {
   require 0 <= at < moves.size and moves[at].motion is :store
   claim stores(moves).get(stores(moves[..at]).size) == moves[at]
 }
+
+pub proof fn deliveries_are_no_surprise(steps: [Step], at: Int) {
+  require 0 <= at <= steps.size
+  claim deliveries(steps)
+    == deliveries(steps[..at]) + deliveries(steps[at..].filter(step => step.kind != :surprise))
+}

@@ -2,7 +2,7 @@
 // these would catch a mistake that's in both. Nothing calls them.
 import ./board { Board, replay }
 import ./plan { Plan }
-import ./rulebook { asked_for, deliveries, reach, stores, worked }
+import ./rulebook { asked_for, can_be_made, deliveries, reach, stores, worked }
 import ./trace { Charge }
 import ./yard { count_extra, Move }
 
@@ -52,6 +52,29 @@ pub proof fn nobody_gets_stuck(plan: Plan, placements: [Int]) {
   board = replay(plan, placements) else return
   a_run_follows_its_sequence(plan, placements, board)
   if not board.is_finished() { rulebook.can_go_on(plan, placements) }
+}
+
+pub proof fn surprises_stay_hidden(plan: Plan, other: Plan, placements: [Int], lane: Int) {
+  require rulebook.look_alike(plan, other, placements.size)
+
+  // A board is the same whatever the surprises to come are, and however many.
+  claim replay(plan, placements) == replay(other, placements)
+
+  // Nor can a player probe for them with a placement that's refused.
+  claim if plan.is_playable() and other.is_playable() and can_be_made(plan, placements) {
+    can_be_made(plan, placements + [lane]) == can_be_made(other, placements + [lane])
+  }
+
+  dock = reach(plan.steps, placements.size)
+  rulebook.deliveries_are_no_surprise(plan.steps, dock)
+  rulebook.deliveries_are_no_surprise(other.steps, dock)
+  if not (plan.is_playable() and other.is_playable()) or placements.size >= deliveries(plan.steps) {
+    return
+  }
+
+  floor = worked(plan.depths, plan.steps[..dock], placements) else return
+  rulebook.room_is_enough(plan, placements, floor, lane)
+  rulebook.room_is_enough(other, placements, floor, lane)
 }
 
 pub proof fn each_extra_move_is_charged_once(

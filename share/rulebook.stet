@@ -122,3 +122,15 @@ pub spec fn times_stored(moves: [Move], pallet: Pallet) -> Int {
 pub spec fn extra_moves_of(moves: [Move], pallet: Pallet) -> Int {
   moves.count(move => move.is_extra() and move.pallet == pallet)
 }
+
+// For someone who has placed this many pallets, they differ only in the surprises still to come.
+pub spec fn look_alike(plan: Plan, other: Plan, placed: Int) -> Bool {
+  require placed >= 0
+
+  dock = reach(plan.steps, placed)
+  plan.depths == other.depths
+    and dock == reach(other.steps, placed)
+    and plan.steps[..dock] == other.steps[..dock]
+    and plan.steps[dock..].filter(step => step.kind != :surprise)
+      == other.steps[dock..].filter(step => step.kind != :surprise)
+}

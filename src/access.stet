@@ -172,6 +172,14 @@ pub spec fn is_rank_of(db: State, id: Text, player_id: Text, rank: Int) -> Bool 
   }
 }
 
+pub spec fn Results.are_those_of(self, db: State, id: Text) -> Bool {
+  @puzzle == opened(db.puzzles.row(id))
+    and are_scores_of(db, id, @scores)
+    and every player_id: Text {
+      @placements.get(player_id) == ranked_run(db, id, player_id)?.placements
+    }
+}
+
 pub fn may_review(db: State, user: User, id: Str, saved: Shift) -> Bool {
   saved.status != :draft and (is_author(user, saved) or own_run(db, user, id)?.finish is not none)
 }
@@ -183,18 +191,19 @@ pub fn results(db: State, user: User, id: Str) -> Results {
       or opened(db.runs.get((id, user.id)))?.finish is not none
   }
 
-  claim if succeeds { are_scores_of(db, id, result.scores) }
-  claim if succeeds { result.puzzle == opened(db.puzzles.row(id)) }
-  claim if succeeds {
-    every player_id: Text {
-      result.placements.get(player_id) == ranked_run(db, id, player_id)?.placements
-    }
-  }
+  claim if succeeds { result.are_those_of(db, id) }
 
   saved = published_shift(db, user, id)
   if not may_review(db, user, id, saved) {
     fail calls.forbidden("Finish your own run to see the review.")
   }
+
+  gathered(db, id, saved)
+}
+
+fn gathered(db: State, id: Str, saved: Shift) -> Results {
+  proved require db.shifts.row(id) == saved
+  claim result.are_those_of(db, id)
 
   var found = Results { puzzle: puzzle_of(db, id) }
   for row in db.runs.all().under(id) {

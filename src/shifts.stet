@@ -46,7 +46,7 @@ pub data Listed {
 
 // It has a rank just when the user's run is ranked, and that's their rank among all the ranked
 // runs.
-spec fn Listed.has_true_rank(self, db: State, user: User) -> Bool {
+pub spec fn Listed.has_true_rank(self, db: State, user: User) -> Bool {
   match @rank {
     some(rank) => access.is_rank_of(db, @heading.id, user.id, rank)
     none => access.ranked_run(db, @heading.id, user.id) is none or @heading.status is :draft
@@ -58,11 +58,27 @@ export query list(user: User, db: State) -> List<Listed> {
     every row in result { row.has_true_rank(db, user) }
   }
 
+  // It has every open shift, and nobody else's draft.
+  claim if succeeds {
+    every id: Text {
+      if db.shifts.row(id)?.status == :open {
+        any row in result { row.heading.id == id }
+      }
+    }
+  }
+
+  claim if succeeds {
+    every row in result {
+      db.shifts.row(row.heading.id) is some(saved)
+        and (saved.status != :draft or saved.author_id == user.id)
+    }
+  }
+
   access.shifts(db, user).map(((id, shift)) => listed(db, user, id, shift))
 }
 
-fn listed(db: State, user: User, id: Str, shift: Shift) -> Listed {
-  claim if succeeds { result.has_true_rank(db, user) }
+pub fn listed(db: State, user: User, id: Str, shift: Shift) -> Listed {
+  claim if succeeds { result.heading.id == id and result.has_true_rank(db, user) }
 
   run = access.own_run(db, user, id)
   placed = run?.placements.size else 0

@@ -2,7 +2,7 @@ import server/access_test { Customer }
 import server/scenarios { anonymous }
 import server/two_worlds
 import ./account { joined, signed_in }
-import ./crew { monday, supervisor, write_shifts }
+import ./crew { guess_at, monday, supervisor, write_shifts }
 import ./drafts { Details }
 import ./main { play }
 import ./people { invited }
@@ -30,12 +30,15 @@ test "only staff can tell what a member's email address is" with scenarios {
   set_time_limit(5m)
   two_worlds.run(play, worlds => {
     (admin, (bo, _)) = (signed_in("admin"), invited("bo"))
+    draft = admin.send(Server.drafts.create(monday()))
     _ = worlds.secretly_either(
       owner: admin,
       outsiders: [bo, anonymous()],
       () => admin.post_call(Server.people.invite("Ann", "ann@example.com", :player)),
       () => admin.post_call(Server.people.invite("Ann", "amy@example.com", :player)),
     )
+
+    for outsider in [bo, anonymous()] { guess_at(outsider, draft, monday()) }
   })
 }
 
@@ -45,9 +48,11 @@ test "nobody else can tell that a supervisor has a draft" with scenarios {
     (sam, sue, admin) = (supervisor("sam"), supervisor("sue"), signed_in("admin"))
     write_shifts(sue, "sue")
     write_shifts(admin, "admin")
-    _ = worlds.secretly(owner: sam, outsiders: [sue, admin], () => {
+    created = worlds.secretly(owner: sam, outsiders: [sue, admin], () => {
       sam.post_call(Server.drafts.create(monday()))
     })
+
+    for outsider in [sue, admin] { guess_at(outsider, created.text_at(""), monday()) }
   })
 }
 
@@ -66,8 +71,10 @@ fn set_up_users(name: Str) -> Customer {
   expect signed_out.post("/_calls/sign_out", "").status() == 204
   (leaver, leaver_id) = invited("left-{name}", :supervisor)
   _ = leaver.send(Server.drafts.create(Details { ..monday(), title: "Left by {name}" }))
-  id = crew.published(author, monday())
-  crew.work(player, id, "AAABB")
+
+  // The author publishes last, so that the test can have the player try that request first.
+  id = crew.published(admin, monday())
+  for person in [player, author] { crew.work(person, id, "AAABB") }
   winner = author.send(Server.reviews.overview(id)).standings[0].player_id
   _ = author.send(Server.reviews.run_by(id, winner))
   write_shifts(author, name)

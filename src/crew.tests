@@ -2,7 +2,7 @@
 import calls { Edit, Seen }
 import server/scenarios { TestClient }
 import ../share/plan { Plan }
-import ../share/sequence { written }
+import ../share/sequence { Pallet, written }
 import ./drafts { Details }
 import ./people { invited }
 import ./runs
@@ -45,4 +45,21 @@ pub fn write_shifts(author: TestClient, name: Str) {
   author.send(Server.drafts.delete(scrapped, Seen.of(monday())))
   _ = author.send(Server.drafts.par(monday().plan))
   work(author, published(author, monday()), "A")
+
+  // A test only tries the goods that it has seen in an example.
+  all_goods = monday(shorthand: Pallet.all.map(it => "+{it.name} -{it.name}").join(" "))
+  _ = author.send(Server.drafts.par(all_goods.plan))
+  last = author.send(Server.drafts.create(all_goods))
+  _ = author.send(Server.drafts.save(last, Edit.of(all_goods, all_goods)))
+  author.send(Server.drafts.publish(last, Seen.of(all_goods)))
+}
+
+// Tries each route that takes a whole plan, which a test can't make up. Some compare it with what's
+// saved, so a refusal could confirm a guess, and a new draft's id could count what came before it.
+pub fn guess_at(outsider: TestClient, id: Text, guess: Details) {
+  _ = outsider.post_call(Server.drafts.par(guess.plan))
+  _ = outsider.post_call(Server.drafts.create(guess))
+  _ = outsider.post_call(Server.drafts.save(id, Edit.of(guess, Details { ..guess, title: "Mine" })))
+  _ = outsider.post_call(Server.drafts.publish(id, Seen.of(guess)))
+  _ = outsider.post_call(Server.drafts.delete(id, Seen.of(guess)))
 }

@@ -4,7 +4,7 @@ import calls { Edit, Seen }
 import server/scenarios { Reply, TestClient }
 import server/two_worlds
 import ./account { joined, signed_in }
-import ./crew { monday, published, supervisor, work }
+import ./crew { guess_at, monday, published, supervisor, work }
 import ./drafts
 import ./main { play }
 import ./runs
@@ -30,7 +30,9 @@ test "nothing tells a player about the surprises that are still to come" {
 
     work(ann, id, "BB")
     expect ann.send(Server.runs.place(id, :coffee, 1)) fails _
-    guess_at(admin, id, "+apples +books +coffee +eggs -eggs")
+    for outsider in [ann, admin] {
+      guess_at(outsider, id, monday(shorthand: "+apples +books +coffee +eggs -eggs"))
+    }
   }, except: playing_on)
 }
 
@@ -40,23 +42,17 @@ fn publish_as(author: TestClient, id: Text, shorthand: Str) -> Reply {
   author.post_call(Server.drafts.publish(id, Seen.of(details)))
 }
 
-// These routes compare what they're sent with what's saved, so a refusal could confirm a guess.
-fn guess_at(outsider: TestClient, id: Text, shorthand: Str) {
-  guess = monday(shorthand: shorthand)
-  _ = outsider.post_call(Server.drafts.save(id, Edit.of(guess, monday())))
-  _ = outsider.post_call(Server.drafts.publish(id, Seen.of(guess)))
-  _ = outsider.post_call(Server.drafts.delete(id, Seen.of(guess)))
-}
-
 test "nothing tells a player who hasn't finished that a rival has" {
   set_time_limit(5m)
   two_worlds.run(play, worlds => {
     (id, ann, bo) = (published(supervisor("sam"), monday()), joined("ann"), joined("bo"))
-    _ = worlds.secretly(owner: bo, outsiders: [ann, signed_in("admin")], () => {
+    admin = signed_in("admin")
+    _ = worlds.secretly(owner: bo, outsiders: [ann, admin], () => {
       work(bo, id, "ABBA")
       bo.post_call(Server.runs.place(id, :eggs, 0))
     })
 
     work(ann, id, "AAAB")
+    for outsider in [ann, admin] { guess_at(outsider, id, monday()) }
   }, except: playing_on)
 }

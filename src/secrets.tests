@@ -8,6 +8,7 @@ import ./crew { guess_at, monday, published, supervisor, work }
 import ./drafts
 import ./main { play }
 import ./runs
+import ./shifts
 
 with scenarios
 
@@ -54,5 +55,66 @@ test "nothing tells a player who hasn't finished that a rival has" {
 
     work(ann, id, "AAAB")
     for outsider in [ann, admin] { guess_at(outsider, id, monday()) }
+  }, except: playing_on)
+}
+
+test "nothing tells the author, or a player who has finished, of a run that's under way" {
+  set_time_limit(5m)
+  is_open = each(true, false)
+  two_worlds.run(play, worlds => {
+    (sam, ann, bo) = (supervisor("sam"), joined("ann"), joined("bo"))
+    id = published(sam, monday())
+    work(ann, id, "AAAAB")
+
+    // Bo has made extra moves by now, but fewer than Ann, so he could show in a trap or a rank.
+    _ = worlds.secretly(owner: bo, outsiders: [sam, ann], () => {
+      work(bo, id, "AAA")
+      bo.post_call(Server.runs.place(id, :drums, 1))
+    })
+
+    sam.send(Server.shifts.set_open(id, is_open))
+    for outsider in [sam, ann] { guess_at(outsider, id, monday()) }
+  })
+}
+
+test "nothing tells a player who has finished of the author's own run" {
+  set_time_limit(5m)
+  two_worlds.run(play, worlds => {
+    (sam, ann) = (supervisor("sam"), joined("ann"))
+    id = published(sam, monday())
+    work(ann, id, "AAAAB")
+    _ = worlds.secretly(owner: sam, outsiders: [ann], () => {
+      work(sam, id, "AAAB")
+      sam.post_call(Server.runs.place(id, :eggs, 1))
+    })
+
+    guess_at(ann, id, monday())
+  })
+}
+
+// Ann has begun, and Cy hasn't. The admin can still see the shift, and can reopen it.
+test "closing a shift gives away neither its surprises nor a finished run" {
+  set_time_limit(5m)
+  two_worlds.run(play, worlds => {
+    (sam, ann, bo) = (supervisor("sam"), joined("ann"), joined("bo"))
+    outsiders = [copy ann, joined("cy"), signed_in("admin")]
+    id = sam.send(Server.drafts.create(monday()))
+    _ = worlds.secretly_either(
+      owner: sam,
+      outsiders: outsiders,
+      () => {
+        reply = publish_as(sam, id, "+apples +books ?apples -books")
+        work(bo, id, "AA")
+        reply
+      },
+      () => publish_as(sam, id, "+apples +books -books"),
+    )
+
+    work(ann, id, "A")
+    sam.send(Server.shifts.set_open(id, false))
+    for outsider in outsiders {
+      expect outsider.send(Server.runs.place(id, :apples, 0)) fails _
+      guess_at(outsider, id, monday(shorthand: "+apples +books -books"))
+    }
   }, except: playing_on)
 }

@@ -27,6 +27,7 @@ claim never uses private_rows.read_as except [
   access.whole_plan,
   access.results,
   state.State.rules,
+  state.State.invariants,
 ]
 
 fn main() {

@@ -1,4 +1,5 @@
-// The tests behind `State.rules`. Each compares the State before a change with the one after it.
+// The tests behind `State.rules` and `State.invariants`. Each compares the State before a change
+// with the one after it.
 import server/private_rows { Private }
 import server/saved_state { Tx }
 import ../share/board

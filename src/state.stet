@@ -100,12 +100,6 @@ pub State is saved_state.Stored {
     )
     proved require kept_published
 
-    kept_playable = tx.keeps_rule(
-      "only a playable shift is published",
-      rules.published_shifts_are_playable(before, after),
-    )
-    proved require kept_playable
-
     kept_players = tx.keeps_rule(
       "only its player adds to a run, and only an open shift is begun",
       rules.only_players_play(before, after, tx),
@@ -115,16 +109,26 @@ pub State is saved_state.Stored {
     kept_final = tx.keeps_rule("placements are final", rules.placements_are_final(before, after))
     proved require kept_final
 
-    kept_true_runs = tx.keeps_rule(
-      "a run fits in the lanes, and its score is the crane's",
-      rules.runs_are_true(before, after),
-    )
-    proved require kept_true_runs
-
     kept_finishes = tx.keeps_rule(
       "a run finishes at the time of its last placement, and is then never changed",
       rules.finishes_are_final(before, after, tx),
     )
     proved require kept_finishes
+  }
+
+  // This runs after every change too, and on all the saved rows when a new release starts. So a
+  // release whose crane would strand a player, or change a score, doesn't start.
+  fn invariants(before: State, after: State, edit checks: saved_state.Checks) {
+    kept_playable = checks.keeps_rule(
+      "only a playable shift is published",
+      rules.published_shifts_are_playable(before, after),
+    )
+    proved require kept_playable
+
+    kept_true_runs = checks.keeps_rule(
+      "a run fits in the lanes, and its score is the crane's",
+      rules.runs_are_true(before, after),
+    )
+    proved require kept_true_runs
   }
 }

@@ -11,6 +11,8 @@ pub table Role.rank(self) -> Int {
   :admin      => 5
 }
 
+claim Role.player.rank() < Role.supervisor.rank() < Role.admin.rank()
+
 pub fn with_rank(rank: Int) -> Role {
   Role.all.filter(role => role.rank() <= rank).max_by(role => role.rank()) else :player
 }

@@ -1,3 +1,4 @@
+import tasks
 import server/scenarios
 import ./account { joined, signed_in }
 import ./crew { monday, published, supervisor }
@@ -87,5 +88,26 @@ test "not even its author can change or delete a published shift" {
     refusal = "This shift has been published, so it can't be changed."
     expect sam.send(Server.drafts.save(id, change)) fails e and e.message == refusal
     expect sam.send(Server.drafts.delete(id, Seen.of(monday()))) fails e and e.message == refusal
+  })
+}
+
+test "when a draft is spoiled and published at once, just one of those happens" {
+  play(() => {
+    (sam, flawed) = (supervisor("sam"), monday(shorthand: "-milk"))
+    id = sam.send(Server.drafts.create(monday()))
+    simulate(only: [], () => {
+      replies = tasks.map_index(2, i => if i == 0 {
+        sam.post_call(Server.drafts.save(id, Edit.of(monday(), flawed)))
+      } else {
+        sam.post_call(Server.drafts.publish(id, Seen.of(monday())))
+      })
+
+      expect replies.count(reply => reply.status() == 200) == 1
+      if replies[0].status() == 200 {
+        expect sam.send(Server.drafts.get(id)) == flawed
+      } else {
+        expect sam.send(Server.reviews.overview(id)).steps == monday().plan.steps
+      }
+    })
   })
 }

@@ -63,6 +63,13 @@ pub data Review {
 }
 
 export query overview(user: User, db: State, id: Text) -> Review {
+  // It's open to the author of a published shift, and to each player who has finished it.
+  claim succeeds
+    == (db.shifts.row(id) is some(saved)
+      and saved.status != :draft
+      and (saved.author_id == user.id or access.saved_run(db, id, user.id)?.finish is not none))
+
+  // It ranks exactly the finished runs, less the author's.
   claim if succeeds {
     access.are_scores_of(db, id, result.standings.map(it => it.score()))
   }

@@ -53,9 +53,16 @@ pub spec fn Listed.has_true_rank(self, db: State, user: User) -> Bool {
   }
 }
 
+pub spec fn Listed.has_true_count(self, db: State) -> Bool {
+  count = @ranked_runs else return @rank is none
+  any scores: List<ranking.Score> {
+    access.are_scores_of(db, @heading.id, scores) and scores.size == count
+  }
+}
+
 export query list(user: User, db: State) -> List<Listed> {
   claim if succeeds {
-    every row in result { row.has_true_rank(db, user) }
+    every row in result { row.has_true_rank(db, user) and row.has_true_count(db) }
   }
 
   // It has every open shift, and nobody else's draft.
@@ -78,7 +85,9 @@ export query list(user: User, db: State) -> List<Listed> {
 }
 
 pub fn listed(db: State, user: User, id: Str, shift: Shift) -> Listed {
-  claim if succeeds { result.heading.id == id and result.has_true_rank(db, user) }
+  claim if succeeds {
+    result.heading.id == id and result.has_true_rank(db, user) and result.has_true_count(db)
+  }
 
   run = access.own_run(db, user, id)
   placed = run?.placements.size else 0

@@ -29,6 +29,7 @@ Players:
 - Until I finish, I can't see an unannounced collection before it happens.
 - Until I finish, I can't see anything of a rival's run, not even that there is one.
 - My score is the number of moves that the crane really made for me.
+- My run finishes when I make its last placement, and nobody can change that time.
 - Only finished runs are ranked or shown to others, and nobody is ranked below someone who took as many moves or more.
 
 Supervisors:

@@ -9,27 +9,43 @@ Open http://127.0.0.1:8081, sign in, and press Write a shift, Shuffle and Publis
 NOTES.md has the rules, and the choices that the brief left open.
 
 ## What's proved
-`stet prove` shows these, taking Stet's store on trust.
+`stet prove` shows these. It takes Stet's store and sign-in on trust, and a claim about a route says nothing of a call that panics. The proofs stop at the server's replies and the functions in share/, so they don't cover what the page draws.
 
 - **The crane** (share/yard.stet). A pallet leaves a lane only from the front, and no lane holds more than its depth. Digging a pallet out takes one move, and two for each one in front of it, and leaves the rest in their order.
-- **Every change to saved data** (src/rules.stet). These are also checked as each change is made.
+- **A run** (share/promises.stet, src/runs.stet). Each pallet is stored in the lane that its player chose. Each step happens once and in order, and the crane stops at the pallet at the dock. A score is all the moves beyond one for each step.
+- **Nobody gets stuck** (the same files). On a shift that has passed the check for mistakes, some lane always takes the next pallet, whatever was chosen before, and the last placement finishes the run. The server accepts each such placement, even if the shift was closed after the run began.
+- **The trace** (share/promises.stet, share/trace.stet). Every extra move is charged to exactly one placement, that of the pallet which was lifted, and the charges add up to the score. Each names the lane that was chosen, and the collections that it blocked.
+- **Ranks** (src/reviews.stet, src/shifts.stet). A review ranks exactly the finished runs, less the author's, each once and with its saved score. One outranks another exactly when it took fewer moves, and a tie is listed in order of finishing. The list of shifts and a rival's page give the same ranks, and that page replays the run that was asked for.
+- **Secrets** (src/privacy.stet, src/access.stet).
+  - A review opens for the author and for those who have finished, and for nobody else.
+  - For anyone else, no query about that shift depends on its surprises to come, its hindsight run or a rival's run, even in a refusal. Nor do those surprises decide whether a lane is accepted.
+  - Someone else's draft isn't listed, and a query about it gets the same reply as for no shift at all.
+  - This covers the five queries that privacy.stet lists, of which one is the shift's own row in the list. The compiler checks that just five functions, and the rules, can look inside a saved sequence or run.
+- **Roles** (src/people.stet). Only an admin changes a member's role, or invites someone as more than a player. The first admin comes from the settings.
+- **Every change to saved data** (src/rules.stet).
   - Placements are final, only its player adds to a run, and only an open shift is begun.
-  - A saved run is one that the replay accepts, with the score that the replay counts. That the replay follows the sequence is only tested.
-  - Only a supervisor or an admin writes a shift, and only its author changes it, though an admin can close or reopen it.
-  - A published shift is never rewritten or deleted, and has passed the check for mistakes. That such a shift can always be finished is only tested.
-- **Secrets** (src/access.stet, share/board.stet). The list of what's coming never has an unannounced collection in it. The function that hands out rivals' runs and the whole sequence only does so for the author, or for someone who has finished. The compiler checks that just five functions, and the rules, can look inside a saved sequence or run.
-- **Ranks** (src/ranking.stet). One run outranks another exactly when it took fewer moves. Gathering the runs to rank is only tested.
+  - A run finishes at the server's time for its last placement, and that time and its score never change.
+  - A saved run is one that the crane could have made, with the score that it really took.
+  - Only someone who is now a supervisor or an admin creates, edits, publishes or deletes a draft, and only their own. Only its author or an admin closes or reopens a shift.
+  - A published shift is never rewritten or deleted, and has passed the check for mistakes.
+
+## What's checked at run time
+- The rules on saved data are also checked as each change is made. One more is only checked: that nobody but a supervisor or an admin sets another's name.
+- The proofs don't cover rows that another release saved. So when the game's code has changed, the server first checks that each published shift is still playable, and that each run still has its score. If not, it doesn't start (`stet doc STORE-RULES.invariants`).
 
 ## What's only tested
 `stet test --scripts` covers these.
 
-- That no reply hints at a draft, a coming surprise or a rival's run. Scenes are played with and without the secret, and the replies are compared. That leaves out how long a reply takes, and in some scenes the routes that edit a draft.
-- That whatever is allowed works, including through races, lost replies, crashes and restarts.
-- The trace of extra moves, and the hindsight run. On a large shift its search may miss a better run, and the page then says so.
-- Accounts and roles, and everything that the page shows.
+- That a secret doesn't leak in any other way: in a mutation's reply, in a reply about another shift, or to someone who may see the review, as an unfinished run or the author's could. Scenes are played with and without the secret, on open and closed shifts, and every route's replies are compared. That leaves out how long a reply takes, and when an open page is told to refresh.
+- That writing, publishing, copying and closing a shift work, and that placing works through races, lost replies, crashes and restarts. The races are tried in about a dozen orders each.
+- The lanes that a charge suggests instead, and the pallets that were most often in the way.
+- The hindsight run. On a large shift its search may miss a better run, and the page then says so.
+- The rest of accounts, and everything that the page shows.
+
+The access test notes that drafts/par shows nothing of anyone's. That's right, since it reads no saved data. It isn't listed as an exception, so that the test would notice if that changed.
 
 ## Finding your way
-- share/ is the game, which the server and the page both use. Start with yard.stet and board.stet.
+- share/ is the game, which the server and the page both use. Start with yard.stet and board.stet. rulebook.stet states the game a second time for the proofs, so a change to the game goes in both.
 - src/ is the server. state.stet has the data, and access.stet says who may see and do what.
 - site/src/ is the page, with a file for each screen. floor.stet draws the warehouse.
 

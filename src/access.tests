@@ -78,6 +78,7 @@ fn set_up_users(name: Str) -> Customer {
   winner = author.send(Server.reviews.overview(id)).standings[0].player_id
   _ = author.send(Server.reviews.run_by(id, winner))
   write_shifts(author, name)
+  crew.write_with_all_goods(author)
   Customer {
     people: [copy author, copy player],
     staff: [copy admin],

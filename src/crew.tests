@@ -45,8 +45,10 @@ pub fn write_shifts(author: TestClient, name: Str) {
   author.send(Server.drafts.delete(scrapped, Seen.of(monday())))
   _ = author.send(Server.drafts.par(monday().plan))
   work(author, published(author, monday()), "A")
+}
 
-  // A test only tries the goods that it has seen in an example.
+// The access test only tries the goods that it has seen in an example.
+pub fn write_with_all_goods(author: TestClient) {
   all_goods = monday(shorthand: Pallet.all.map(it => "+{it.name} -{it.name}").join(" "))
   _ = author.send(Server.drafts.par(all_goods.plan))
   last = author.send(Server.drafts.create(all_goods))

@@ -79,3 +79,12 @@ test "a shuffled draft is ready to publish, and can be deleted instead" with tes
     expect tab.address() == "/" and sam.send(Server.shifts.list()).is_empty()
   })
 }
+
+test "a sequence that hasn't been saved is still there after a reload" with test_tabs {
+  play(() => {
+    tab = supervisor("sam").open_tab("/")
+    for button in ["Write a shift", "Deliver Milk", "Collect Milk"] { tab.click(button) }
+    tab.reload()
+    expect tab.texts(css(".step .pallet-tag")) == ["Milk", "Milk"]
+  })
+}

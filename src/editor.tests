@@ -1,6 +1,6 @@
 // Scenes of a supervisor at the editor.
 import test_tabs { BrowserTab, css }
-import server/scenarios
+import server/scenarios { wait }
 import ../share/sequence { written }
 import ./crew { monday, supervisor }
 import ./drafts
@@ -80,11 +80,58 @@ test "a shuffled draft is ready to publish, and can be deleted instead" with tes
   })
 }
 
+// ## Unsaved work
+
 test "a sequence that hasn't been saved is still there after a reload" with test_tabs {
   play(() => {
     tab = supervisor("sam").open_tab("/")
     for button in ["Write a shift", "Deliver Milk", "Collect Milk"] { tab.click(button) }
     tab.reload()
     expect tab.texts(css(".step .pallet-tag")) == ["Milk", "Milk"]
+  })
+}
+
+type Change = title | briefing | add_lane | shuffle | announcement
+type Detour = reload | link_and_back | closed_tab
+
+fn make(tab: BrowserTab, change: Change) {
+  match change {
+    :title => tab.type("Title", "Tuesday")
+    :briefing => tab.type("Briefing", "Mind the drums.")
+    :add_lane => tab.click("Add a lane")
+    :shuffle => tab.click("Shuffle")
+    :announcement => tab.click("Announce Coffee")
+  }
+}
+
+fn work_shown(tab: BrowserTab) -> List<Text> {
+  tab.texts(css(".lanes .number, .step")) + [tab.value("Title"), tab.value("Briefing")]
+}
+
+test "unsaved work outlasts any way of leaving the editor, and can then be saved" with test_tabs {
+  set_time_limit(2m)
+  play(() => {
+    sam = supervisor("sam")
+    id = sam.send(Server.drafts.create(monday()))
+    var tab = sam.open_tab("/shifts/{id}/edit")
+    make(tab, each(Change.all))
+    made = work_shown(tab)
+    match each(Detour.all) {
+      :reload => tab.reload()
+      :link_and_back => {
+        tab.click("Practice")
+        tab.back()
+      }
+      :closed_tab => {
+        tab.close()
+        tab = sam.open_tab("/shifts/{id}/edit")
+      }
+    }
+
+    wait(1s)
+    expect work_shown(tab) == made and sam.send(Server.drafts.get(id)) == monday()
+    tab.click("Save draft")
+    expect work_shown(tab) == made and tab.is_visible("Only you can see this draft.")
+    expect sam.send(Server.drafts.get(id)) != monday()
   })
 }

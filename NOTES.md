@@ -46,6 +46,8 @@ Admins:
 - A shift has 2 to 6 lanes, each 1 to 6 deep, and up to 24 pallets, each of different goods.
 - A shift needs at least one collection. A pallet that's never collected stays in its lane.
 - A draft can be saved while its sequence has mistakes, but can't be published.
+- Unsaved work in the editor stays on that device through a reload, a link or a closed tab. It's
+  erased when its author signs out, since the next person there may be a player.
 - A run begins with its first placement. Nobody can begin a closed shift, but a run that's under
   way can still be finished. A closed shift is hidden from the players who never began it.
 - Runs with the same number of moves share a rank, and the one that finished first is listed first.

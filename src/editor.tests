@@ -1,7 +1,8 @@
 // Scenes of a supervisor at the editor.
-import test_tabs { BrowserTab, css }
+import test_tabs { BrowserTab, css, TabStorageArea }
 import server/scenarios { wait }
 import ../share/sequence { written }
+import ./account { sign_in_by_form }
 import ./crew { monday, supervisor }
 import ./drafts
 import ./main { play }
@@ -133,5 +134,31 @@ test "unsaved work outlasts any way of leaving the editor, and can then be saved
     tab.click("Save draft")
     expect work_shown(tab) == made and tab.is_visible("Only you can see this draft.")
     expect sam.send(Server.drafts.get(id)) != monday()
+  })
+}
+
+fn is_on_device(tab: BrowserTab, word: Str) -> Bool {
+  TabStorageArea.all.any(area => {
+    tab.stored_keys(area).any(key => tab.stored(area, key)?.contains(word) == true)
+  })
+}
+
+test "a sequence leaves the device once it's saved or deleted, or its author signs out"
+    with test_tabs {
+  set_time_limit(2m)
+  play(() => {
+    tab = supervisor("sam").open_tab("/")
+    for button in ["Write a shift", "Deliver Milk", "Collect Milk"] { tab.click(button) }
+    wait(5s)
+    expect is_on_device(tab, "milk")
+    for button in each("Save draft", "Publish,Publish it", "Delete,Delete it", "Account,Sign out")
+        .split(',') {
+      tab.click(button)
+    }
+
+    // A tab only lists what's stored for whoever is signed in.
+    if tab.is_visible("Clock in") { sign_in_by_form(tab, "sam", "a-password") }
+    wait(5s)
+    expect not is_on_device(tab, "milk")
   })
 }

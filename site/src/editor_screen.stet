@@ -1,5 +1,6 @@
 // Where a supervisor writes a draft and publishes it.
 import calls { Seen }
+import drafts as unsaved
 import editing { Draft }
 import icons { Icon }
 import random
@@ -71,6 +72,7 @@ view EditorScreen(id: Text) at "/shifts/{id}/edit" in Shell {
         </button>
       </div>
     </header>
+    <unsaved.Autosave name="shift"/>
     <div class="with-sidebar">
       <div class="stack">
         <Field label="Title" value={edit @draft.title} required/>
@@ -144,6 +146,7 @@ view DeleteButton(id: Text, saved: Details) {
         is_destructive: true,
       ) {
         await Server.drafts.delete(id, @decision.seen)
+        for work in unsaved.all.filter(it => it.path == "/shifts/{id}/edit") { unsaved.discard(work) }
         router.push("/")
       }
     }

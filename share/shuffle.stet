@@ -10,8 +10,10 @@ pub fn random_plan(edit rng: Rng, depths: Depths) -> Plan {
   var waiting = rng.sample(Pallet.all, room + room / 3)
   var steps = List<Step>(), stored = List<Pallet>()
 
-  // A few pallets stay to the end, so that silence about one doesn't give away a surprise.
-  while not waiting.is_empty() or stored.size > room / 4 {
+  // Some pallets may stay to the end, so that silence about one doesn't give away a surprise. Their
+  // number varies, or a player could subtract it from the silent ones.
+  staying = rng.between(0, min(room, waiting.size) / 2)
+  while not waiting.is_empty() or stored.size > staying {
     // Deliveries slow down as the lanes fill, which keeps the warehouse busy but seldom full.
     fullness = F64(stored.size) / F64(room)
     if stored.size < room

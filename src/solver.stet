@@ -1,5 +1,6 @@
 // Looks for the cheapest run of a plan, knowing every collection. It's a beam search: after each
 // delivery it keeps only the cheapest ways to have got that far.
+import server/http
 import ../share/plan { Plan }
 import ../share/sequence { arrivals, Step }
 import ../share/yard { Depth }
@@ -15,8 +16,13 @@ data Arrival { bit: u32, present: u32, leaving_first: u32 }
 
 data Attempt { lanes: List<(Depth, u32)>, placements: List<Int> = [], extra_moves: Int = 0 }
 
-// The plan has to be playable.
-pub fn solve(plan: Plan, width: Size = usual_width) -> Solution {
+// The plan has to be playable. A large one takes over 100 ms, so other calls are served meanwhile.
+// That needs a port, which keeps this out of transactions, where every other save would wait.
+pub fn best_run(request: http.Request, plan: Plan) -> Solution {
+  request.compute(() => solve(plan))
+}
+
+fn solve(plan: Plan, width: Size = usual_width) -> Solution {
   var attempts: List<Attempt> = [Attempt { lanes: plan.depths.map(depth => (depth, u32(0))) }]
   var cheapest_dropped = Int.max_value()
   for arrival in describe_arrivals(plan.steps) {

@@ -1,10 +1,11 @@
 // How a supervisor writes a shift and publishes it.
 import calls { Edit, Seen }
-import server/backend { Tx, User }
+import server/backend { After, Tx, User }
+import server/http
 import server/private_rows { Private }
 import ../share/plan { Plan }
 import ./access
-import ./solver
+import ./solver { Solution }
 import ./state { Briefing, Puzzle, Shift, State, Title }
 
 pub data Details { title: Title, briefing: Briefing, plan: Plan }
@@ -24,12 +25,16 @@ export query get(user: User, db: State, id: Text) -> Details { read(db, user, id
 // How well a plan can be played by someone who knows every collection.
 pub data Par { extra_moves: Int, is_optimal: Bool }
 
+export query par(request: http.Request, user: User, plan: Plan) -> Par? {
+  Solution { extra_moves, is_optimal, .. } = try best_run_of(request, user, plan)
+  Par { extra_moves, is_optimal }
+}
+
 // This is none for a plan that can't be played.
-export query par(user: User, plan: Plan) -> Par? {
+fn best_run_of(request: http.Request, user: User, plan: Plan) -> Solution? {
   access.check_may_write(user)
   if not plan.is_playable() { return none }
-  solver.Solution { extra_moves, is_optimal, .. } = solver.solve(plan)
-  Par { extra_moves, is_optimal }
+  solver.best_run(request, plan)
 }
 
 export mutation create(user: User, edit db: State, edit tx: Tx, details: Details) -> Text {
@@ -57,19 +62,30 @@ export mutation save(user: User, edit db: State, id: Text, change: Edit<Details>
   details
 }
 
-// There's no way back from this, so it only publishes the draft that its author was looking at.
-export mutation publish(user: User, edit db: State, id: Text, seen: Seen<Details>) {
-  details = read(db, user, id)
-  seen.check_unchanged(details)
-  if not details.plan.is_playable() {
-    fail calls.invalid("This can't be published yet. {details.plan.mistakes()[0].message}")
-  }
+// The search comes first, and Publication's `save` is the transaction.
+export mutation publish(
+  request: http.Request,
+  user: User,
+  id: Text,
+  seen: Seen<Details>,
+) -> After<Publication, ()> {
+  After(Publication { id, seen, best: best_run_of(request, user, seen.value.plan) })
+}
 
-  db.shifts.put(id, Shift { ..access.own_draft(db, user, id), status: :open })
-  db.puzzles.put(id, Private(user.id, Puzzle {
-    plan: details.plan,
-    best: solver.solve(details.plan),
-  }))
+data Publication { id: Text, seen: Seen<Details>, best: Solution? }
+
+Publication is backend.Change {
+  // There's no way back from this, so it only publishes the draft that its author was looking at.
+  fn save(self, user: User, edit db: State, edit _tx: Tx) {
+    details = read(db, user, @id)
+    @seen.check_unchanged(details)
+    if not details.plan.is_playable() {
+      fail calls.invalid("This can't be published yet. {details.plan.mistakes()[0].message}")
+    }
+
+    db.shifts.put(@id, Shift { ..access.own_draft(db, user, @id), status: :open })
+    db.puzzles.put(@id, Private(user.id, Puzzle { plan: details.plan, best: @best }))
+  }
 }
 
 export mutation delete(user: User, edit db: State, id: Text, seen: Seen<Details>) {

@@ -13,7 +13,8 @@ import ./review_screens
 import ./shifts_screen
 import ./welcome { Welcome }
 
-// Unsaved work in the editor has surprises in it, and the next person at the device may be a player.
+// Unsaved work in the editor has surprises in it, and the next person at the device may be a
+// player.
 const config = site.Config { erase_unsent_at_sign_out: true }
 
 // This takes a screen's place if there's no such address, or if a query that the screen awaits is

@@ -146,7 +146,10 @@ view DeleteButton(id: Text, saved: Details) {
         is_destructive: true,
       ) {
         await Server.drafts.delete(id, @decision.seen)
-        for work in unsaved.all.filter(it => it.path == "/shifts/{id}/edit") { unsaved.discard(work) }
+        for work in unsaved.all.filter(it => it.path == "/shifts/{id}/edit") {
+          unsaved.discard(work)
+        }
+
         router.push("/")
       }
     }

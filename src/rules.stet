@@ -63,6 +63,17 @@ pub fn published_shifts_are_playable(before: State, after: State) -> Bool {
   })
 }
 
+// Without one that can be replayed, the shift's review would panic for good.
+pub fn hindsight_runs_are_true(before: State, after: State) -> Bool {
+  after.shifts.all_changes(before.shifts, (id, _, new_shift) => {
+    if new_shift?.status is not some(:open | :closed) { return true }
+    puzzle = opened(after.puzzles.get(id)) else return false
+    best = puzzle.best else return false
+    played = board.replay(puzzle.plan, best.placements) else return false
+    played.is_finished() and best.extra_moves == yard.count_extra(played.moves)
+  })
+}
+
 pub fn only_players_play(before: State, after: State, tx: Tx) -> Bool {
   after.runs.all_changes(before.runs, ((shift_id, player_id), old_run, _) => {
     player_id == tx.user_id

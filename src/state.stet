@@ -130,5 +130,11 @@ pub State is saved_state.Stored {
       rules.runs_are_true(before, after),
     )
     proved require kept_true_runs
+
+    // The search isn't proved, so its answer is checked.
+    checks.guard_rule(
+      "a shift is published with a hindsight run that the crane could make",
+      rules.hindsight_runs_are_true(before, after),
+    )
   }
 }

@@ -6,9 +6,12 @@ fn put_shift(edit db: State, id: Str, status: Status, title: Title = "Monday") {
   db.shifts.put(id, Shift { author_id: "sam", title, briefing: "", status })
 }
 
-fn put_plan(edit db: State, id: Str, shorthand: Str) {
+const sample_best = Solution { placements: [0, 1, 0], extra_moves: 0, is_optimal: true }
+
+fn put_plan(edit db: State, id: Str, shorthand: Str, best: Solution? = sample_best) {
   db.puzzles.put(id, Private("sam", Puzzle {
     plan: Plan { depths: [2, 1], steps: written(shorthand) },
+    best,
   }))
 }
 
@@ -104,9 +107,24 @@ test "a published shift is never rewritten or deleted" {
 test "only a playable shift is published" {
   expect is_allowed("sam", db => put_shift(edit db, "draft", :open))
   expect not is_allowed("sam", db => {
-    put_plan(edit db, "draft", "-wine")
+    put_plan(edit db, "draft", each("-wine", "+milk +eggs +fish"))
     put_shift(edit db, "draft", :open)
   })
+}
+
+fn may_publish_with(best: Solution?) -> Bool {
+  is_allowed("sam", db => {
+    put_plan(edit db, "draft", "+milk +eggs +fish ?eggs", best)
+    put_shift(edit db, "draft", :open)
+  })
+}
+
+test "a shift is published with a hindsight run that the crane could make" {
+  expect may_publish_with(Solution { ..sample_best, placements: [1, 0, 0], extra_moves: 2 })
+  expect not may_publish_with(none)
+  expect not may_publish_with(Solution { ..sample_best, placements: [1, 0, 0] })
+  expect not may_publish_with(Solution { ..sample_best, placements: [0, 1] })
+  expect not may_publish_with(Solution { ..sample_best, placements: [0, 1, 1] })
 }
 
 test "only its player adds to a run, and only an open shift is begun" {

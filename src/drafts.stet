@@ -77,6 +77,10 @@ data Publication { id: Text, seen: Seen<Details>, best: Solution? }
 Publication is backend.Change {
   // There's no way back from this, so it only publishes the draft that its author was looking at.
   fn save(self, user: User, edit db: State, edit _tx: Tx) {
+    claim if succeeds {
+      db.shifts.row(@id)?.status == :open and access.saved_plan(db, @id) == @seen.value.plan
+    }
+
     details = read(db, user, @id)
     @seen.check_unchanged(details)
     if not details.plan.is_playable() {

@@ -85,7 +85,12 @@ export query overview(user: User, db: State, id: Text) -> Review {
   }
 
   claim if succeeds { result.steps == access.saved_plan(db, id)?.steps }
-  claim if succeeds and result.own is some(board) { board == access.saved_board(db, id, user.id) }
+
+  // Whoever has finished gets their own run to trace.
+  claim if succeeds {
+    access.saved_board(db, id, user.id) is some(board)
+      and if board.is_finished() { result.own == board } else { result.own is none }
+  }
 
   results = access.results(db, user, id)
   plan = results.puzzle.plan

@@ -12,7 +12,7 @@ import ./state { State }
 pub data OwnRun { shift: Heading, board: Board }
 
 // The shift is open, or it was closed after the user began it.
-spec fn may_play(db: State, user: User, id: Text) -> Bool {
+pub spec fn may_play(db: State, user: User, id: Text) -> Bool {
   status = db.shifts.row(id)?.status
   status == :open or (status == :closed and access.saved_run(db, id, user.id) is not none)
 }

@@ -5,6 +5,7 @@ import ../share/sequence { arrivals }
 import ./access
 import ./account
 import ./ranking
+import ./runs
 import ./state { Shift, State, Status }
 
 // What anyone who can see a shift may know about it.
@@ -53,6 +54,11 @@ pub spec fn Listed.has_true_rank(self, db: State, user: User) -> Bool {
   }
 }
 
+pub spec fn Listed.has_true_run(self, db: State, user: User) -> Bool {
+  run = access.saved_run(db, @heading.id, user.id)
+  @placed == (run?.placements.size else 0) and @extra_moves == run?.finish?.extra_moves
+}
+
 pub spec fn Listed.has_true_count(self, db: State) -> Bool {
   count = @ranked_runs else return @rank is none
   any scores: List<ranking.Score> {
@@ -65,10 +71,14 @@ export query list(user: User, db: State) -> List<Listed> {
     every row in result { row.has_true_rank(db, user) and row.has_true_count(db) }
   }
 
-  // It has every open shift, and nobody else's draft.
+  claim if succeeds {
+    every row in result { row.has_true_run(db, user) }
+  }
+
+  // It has every shift that the user may play, and nobody else's draft.
   claim if succeeds {
     every id: Text {
-      if db.shifts.row(id)?.status == :open {
+      if runs.may_play(db, user, id) {
         any row in result { row.heading.id == id }
       }
     }
@@ -88,6 +98,8 @@ pub fn listed(db: State, user: User, id: Str, shift: Shift) -> Listed {
   claim if succeeds {
     result.heading.id == id and result.has_true_rank(db, user) and result.has_true_count(db)
   }
+
+  claim if succeeds { result.has_true_run(db, user) }
 
   run = access.own_run(db, user, id)
   placed = run?.placements.size else 0

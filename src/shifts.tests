@@ -85,3 +85,16 @@ test "nobody else closes or copies a shift, and reopening doesn't publish a draf
     expect sam.send(Server.drafts.get(draft)) == monday()
   })
 }
+
+test "an author can go on with their trial run after closing the shift" with scenarios, test_tabs {
+  play(() => {
+    sam = supervisor("sam")
+    id = published(sam, monday())
+    work(sam, id, "A")
+    sam.send(Server.shifts.set_open(id, false))
+    tab = sam.open_tab("/")
+    tab.click("More for Monday")
+    tab.click("Try it yourself")
+    expect tab.texts(css(".score dd"))[0] == "1/5"
+  })
+}

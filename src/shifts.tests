@@ -98,3 +98,21 @@ test "an author can go on with their trial run after closing the shift" with sce
     expect tab.texts(css(".score dd"))[0] == "1/5"
   })
 }
+
+test "a card leads to the floor just when its reader can place a pallet" with scenarios, test_tabs {
+  set_time_limit(2m)
+  play(() => {
+    (sam, _) = (supervisor("sam"), joined("ann"))
+    id = published(sam, monday(shorthand: "+milk +eggs -milk"))
+    reader = signed_in(each("sam", "ann", "admin"))
+    lanes = each("", "A", "AA")
+    work(reader, id, lanes)
+    sam.send(Server.shifts.set_open(id, each(true, false)))
+
+    tab = reader.open_tab("/")
+    if tab.is_visible("More for Monday") { tab.click("More for Monday") }
+    has_link = tab.is_visible(css("a[href='/shifts/{id}']"))
+    placing = Server.runs.place(id, if lanes.is_empty() { :milk } else { :eggs }, 0)
+    expect has_link == (reader.post_call(placing).status() == 200)
+  })
+}

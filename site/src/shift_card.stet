@@ -60,7 +60,7 @@ view MoreMenu(shift: Listed) {
 
   <menus.Menu aria-label="More for {shift.heading.title}" class="ghost icon">
     view label() { <Icon name={icons.ellipsis}/> }
-    if shift.heading.is_mine and @is_open and shift.extra_moves is none {
+    if shift.heading.is_mine and (@is_open or shift.placed > 0) and shift.extra_moves is none {
       <menus.MenuLink href="/shifts/{@id}">"Try it yourself"</menus.MenuLink>
     }
     if shift.may_copy {

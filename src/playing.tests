@@ -110,3 +110,13 @@ test "pallets are drawn in their lanes, from the back wall forward" with test_ta
     expect coffee.y > shallow.y + shallow.height
   })
 }
+
+test "a web address in the briefing fits on a phone" with test_tabs {
+  play(() => {
+    var details = monday()
+    details.briefing = "Read https://example.com/handbook/warehouse/storing_pallets_in_deep_lanes"
+    tab = joined("ann").open_tab("/shifts/{published(supervisor("sam"), details)}")
+    tab.resize(390, 800)
+    expect not tab.overflows_horizontally(css("html"))
+  })
+}

@@ -12,6 +12,9 @@
 /* The line above a section is hazard tape. */
 .flow > section { border-top: 5px solid; border-image: repeating-linear-gradient(-45deg, var(--hazard) 0 8px, transparent 8px 16px) 5 }
 
+/* A heading holds people's own words, which may have no spaces to break at. */
+hgroup { overflow-wrap: anywhere }
+
 .with-sidebar { display: grid; grid-template-columns: minmax(0, 1fr) 23rem; gap: 1.5rem; align-items: start }
 
 @media (width < 56rem) {

@@ -52,6 +52,19 @@ test "a supervisor can't give a role, or change their equals or an admin" with s
   })
 }
 
+// The claim on inviting allows anyone to be made a player, so this rests on Stet's own check.
+test "a supervisor can't demote or remove invited staff" with scenarios {
+  play(() => {
+    ((ann, _), admin) = (invited("ann", :supervisor), signed_in("admin"))
+    admin.send(Server.people.invite("bo", "bo@example.com", each(Role.supervisor, Role.admin)))
+    everyone = admin.send(Server.people.list())
+    inviting = Server.people.invite("cy", "bo@example.com", :player)
+    expect ann.send(inviting) fails e and e.kind is :forbidden
+    expect ann.send(Server.people.withdraw(id_of(ann, "bo"))) fails e and e.kind is :forbidden
+    expect admin.send(Server.people.list()) == everyone
+  })
+}
+
 test "an admin can disable another, even the first, but not themselves" with scenarios {
   play(() => {
     ((ann, ann_id), first) = (invited("ann", :admin), signed_in("admin"))

@@ -11,8 +11,19 @@ The brief is silent on these. Each has the answer that the app gives today.
   there are, though a player may work out that the lanes can't hold everything without one.
 - **May a supervisor play their own shift?** Yes, to try it. They know what's coming, so that run
   is never ranked. On anyone else's shift, a supervisor or an admin is a player like any other.
-- **What stops someone from scouting a shift with a second account?** Nothing, while anyone may
-  join. For a contest that matters, turn that off in share/joining.stet, and invite the players.
+- **What stops someone from scouting a shift with a second account?** Nothing. Turning joining off
+  in share/joining.stet stops players, but a supervisor or an admin can still invite a second
+  address of their own. The alternative is to have only invited players, and not rank staff.
+- **Should a copy of a shift keep its surprises?** It does. So if it's published as it is, whoever
+  finishes one knows the other's surprises, and is ranked beside those who don't. The alternative
+  is to leave such a player's second run unranked.
+- **Should a disabled player's runs stay ranked?** They do, so nobody can take a cheat's run or
+  name out of a ranking. The alternative is to hide them while the account is disabled.
+- **Should a supervisor be able to disable a rival, or undo what an admin did?** They can disable
+  any player partway through a run, and enable one whom an admin disabled. An author can reopen a
+  shift that an admin closed. The alternative is to leave all three to admins.
+- **Must names differ?** No, so a player can join under a rival's name, and a ranking shows both
+  alike. The alternative is to refuse a name that's taken.
 
 ## Rules that always hold
 A *shift* is one puzzle: its lanes, and its sequence of deliveries and collections. A *run* is one
@@ -47,10 +58,12 @@ Admins:
 - A shift needs at least one collection. A pallet that's never collected stays in its lane.
 - A draft can be saved while its sequence has mistakes, but can't be published.
 - Unsaved work in the editor stays on that device through a reload, a link or a closed tab. It's
-  erased when its author signs out, since the next person there may be a player.
+  erased when its author signs out, or the site is opened after their session has ended, since the
+  next person there may be a player.
+- A shuffled sequence leaves a random number of pallets uncollected, up to half of the places.
 - A run begins with its first placement. Nobody can begin a closed shift, but a run that's under
   way can still be finished. A closed shift is hidden from the players who never began it.
 - Runs with the same number of moves share a rank, and the one that finished first is listed first.
 - A supervisor can copy a shift of their own to a new draft.
 - A supervisor who is made a player loses sight of their drafts until they get the role back. They
-  can still review and close what they published.
+  can still review, close and reopen what they published.

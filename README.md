@@ -13,15 +13,16 @@ NOTES.md has the rules, and the choices that the brief left open.
 
 - **The crane** (share/yard.stet). A pallet leaves a lane only from the front, and no lane holds more than its depth. Digging a pallet out takes one move, and two for each one in front of it, and leaves the rest in their order.
 - **A run** (share/promises.stet, src/runs.stet). Each pallet is stored in the lane that its player chose. Each step happens once and in order, and the crane stops at the pallet at the dock. A score is all the moves beyond one for each step.
-- **Nobody gets stuck** (the same files). On a shift that has passed the check for mistakes, some lane always takes the next pallet, whatever was chosen before, and the last placement finishes the run. The server accepts each such placement, even if the shift was closed after the run began.
-- **The trace** (share/promises.stet, share/trace.stet). Every extra move is charged to exactly one placement, that of the pallet which was lifted, and the charges add up to the score. Each names the lane that was chosen, and the collections that it blocked.
-- **Ranks** (src/reviews.stet, src/shifts.stet). A review ranks exactly the finished runs, less the author's, each once and with its saved score. One outranks another exactly when it took fewer moves, and a tie is listed in order of finishing. The list of shifts and a rival's page give the same ranks, and that page replays the run that was asked for.
+- **Nobody gets stuck** (the same files). On a shift that has passed the check for mistakes, some lane always takes the next pallet, whatever was chosen before, and the last placement finishes the run. The server accepts each such placement, even if the shift was closed after the run began, and the shift stays in that player's list.
+- **The trace** (share/promises.stet, share/trace.stet, src/reviews.stet). Whoever finishes is sent their own run. Every extra move is charged to exactly one placement, that of the pallet which was lifted, and the charges add up to the score. Each names the lane that was chosen, and the collections that it blocked.
+- **Ranks** (src/reviews.stet, src/shifts.stet). A review ranks exactly the finished runs, less the author's, each once and with its saved score. One outranks another exactly when it took fewer moves, and a tie is listed in order of finishing. The list of shifts and a rival's page give the same ranks, and that page replays the run that was asked for. The list also has its reader's saved score.
 - **Secrets** (src/privacy.stet, src/access.stet).
   - A review opens for the author and for those who have finished, and for nobody else.
   - For anyone else, no query about that shift depends on its surprises to come, its hindsight run or a rival's run, even in a refusal. Nor do those surprises decide whether a lane is accepted.
   - Someone else's draft isn't listed, and a query about it gets the same reply as for no shift at all.
   - This covers the five queries that privacy.stet lists, of which one is the shift's own row in the list. The compiler checks that just five functions, and the rules, can look inside a saved sequence or run.
-- **Roles** (src/people.stet). Only an admin changes a member's role, or invites someone as more than a player. The first admin comes from the settings.
+- **Roles** (src/people.stet). Only an admin changes a member's role, or invites someone as more than a player. That a supervisor can't demote someone by inviting them again is only tested. The first admin comes from the settings.
+- **Publishing** (src/drafts.stet). The lanes and the sequence that are published are those that the author's page sent for it.
 - **Every change to saved data** (src/rules.stet).
   - Placements are final, only its player adds to a run, and only an open shift is begun.
   - A run finishes at the server's time for its last placement, and that time and its score never change.
@@ -30,16 +31,17 @@ NOTES.md has the rules, and the choices that the brief left open.
   - A published shift is never rewritten or deleted, and has passed the check for mistakes.
 
 ## What's checked at run time
-- The rules on saved data are also checked as each change is made. One more is only checked: that nobody but a supervisor or an admin sets another's name.
-- The proofs don't cover rows that another release saved. So when the game's code has changed, the server first checks that each published shift is still playable, and that each run still has its score. If not, it doesn't start (`stet doc STORE-RULES.invariants`).
+- The rules on saved data are also checked as each change is made. Two more are only checked: that nobody but a supervisor or an admin sets another's name, and that a published shift has a hindsight run which the crane could make, with its true score.
+- The proofs don't cover rows that another release saved. So when the game's code has changed, the server first checks that each published shift is still playable, and that each run, with hindsight or not, still has its score. If not, it doesn't start (`stet doc STORE-RULES.invariants`).
 
 ## What's only tested
 `stet test --scripts` covers these.
 
 - That a secret doesn't leak in any other way: in a mutation's reply, in a reply about another shift, or to someone who may see the review, as an unfinished run or the author's could. Scenes are played with and without the secret, on open and closed shifts, and every route's replies are compared. That leaves out how long a reply takes, and when an open page is told to refresh.
+- That a player can't be sure how many surprises a shuffled shift has from how many pallets have no announcement. The proofs say nothing of what can be guessed from how a sequence was made, or from a copy of it.
 - That writing, publishing, copying and closing a shift work, and that placing works through races, lost replies, crashes and restarts. The races are tried in about a dozen orders each.
 - The lanes that a charge suggests instead, and the pallets that were most often in the way.
-- The hindsight run. On a large shift its search may miss a better run, and the page then says so.
+- That the hindsight run is the best, and that its search holds up no other call. On a large shift it may miss a better run, and the page then says so.
 - The rest of accounts, and everything that the page shows.
 
 The access test notes that drafts/par shows nothing of anyone's. That's right, since it reads no saved data. It isn't listed as an exception, so that the test would notice if that changed.

@@ -1,29 +1,11 @@
 # Notes
 
 ## Open questions
-The brief is silent on these. Each has the answer that the app gives today.
+The ticket is silent on this. It has the answer that the app gives today.
 
-- **Where do blockers go?** They wait in the aisle, and then go back into their own lane in their
-  old order. So a placement really is final, and a full warehouse can't get stuck. Each blocker
-  costs two extra moves, one out and one back.
-- **How much does an announcement tell?** From the start, players see every delivery and every
-  announced collection, in order. Nothing marks where an unannounced collection falls, or how many
-  there are, though a player may work out that the lanes can't hold everything without one.
-- **May a supervisor play their own shift?** Yes, to try it. They know what's coming, so that run
-  is never ranked. On anyone else's shift, a supervisor or an admin is a player like any other.
-- **What stops someone from scouting a shift with a second account?** Nothing. Turning joining off
-  in share/joining.stet stops players, but a supervisor or an admin can still invite a second
-  address of their own. The alternative is to have only invited players, and not rank staff.
-- **Should a copy of a shift keep its surprises?** It does. So if it's published as it is, whoever
-  finishes one knows the other's surprises, and is ranked beside those who don't. The alternative
-  is to leave such a player's second run unranked.
-- **Should a disabled player's runs stay ranked?** They do, so nobody can take a cheat's run or
-  name out of a ranking. The alternative is to hide them while the account is disabled.
-- **Should a supervisor be able to disable a rival, or undo what an admin did?** They can disable
-  any player partway through a run, and enable one whom an admin disabled. An author can reopen a
-  shift that an admin closed. The alternative is to leave all three to admins.
-- **Must names differ?** No, so a player can join under a rival's name, and a ranking shows both
-  alike. The alternative is to refuse a name that's taken.
+- **May an author publish a copy of a shift that an admin closed?** Yes, while they're a supervisor.
+  It's a new shift with its own ranking, which an admin can close too. To stop that, make them a
+  player. The alternative is to refuse the copy, though they could still write it out by hand.
 
 ## Rules that always hold
 A *shift* is one puzzle: its lanes, and its sequence of deliveries and collections. A *run* is one
@@ -42,28 +24,63 @@ Players:
 - My score is the number of moves that the crane really made for me.
 - My run finishes when I make its last placement, and nobody can change that time.
 - Only finished runs are ranked or shown to others, and nobody is ranked below someone who took as many moves or more.
+- Nobody joins or is invited under a name that another account has, even if two try at once.
 
 Supervisors:
 - Only a supervisor or an admin writes shifts, and only in their own name.
 - Nobody else sees or changes my draft.
 - A published shift can always be played to its end, whichever lanes a player chooses.
-- A published shift is never rewritten or deleted. Its author or an admin can close and reopen it.
+- A published shift is never rewritten or deleted. Its author or an admin can close it.
+- The warning that a draft's surprises are known never depends on anyone else's shift.
 - I can see the sequence and the finished runs of my own shift at any time.
 
 Admins:
 - Only an admin gives out roles. Being one shows them nobody's sequence or run.
+- Only an admin disables or enables an account, or withdraws a disabled invitation.
+- Once an admin closes someone else's shift, only an admin can reopen it.
 
 ## Other rules
+The game:
+- Blockers wait in the aisle, and then go back into their own lane in their old order. Each costs
+  two extra moves, one out and one back.
+- From the start, players see every delivery and every announced collection, in order. Nothing
+  marks where an unannounced collection falls, or how many there are.
+- A run begins with its first placement. Nobody can begin a closed shift, but a run that's under
+  way can still be finished. A closed shift is hidden from the players who never began it.
+- Runs with the same number of moves share a rank, and the one that finished first is listed first.
+- An author may try their own shift, and that run is never ranked. On anyone else's shift, a
+  supervisor or an admin is ranked like any other player.
+- A disabled player's finished runs stay ranked, since people who leave keep their results.
+
+Writing a shift:
 - A shift has 2 to 6 lanes, each 1 to 6 deep, and up to 24 pallets, each of different goods.
 - A shift needs at least one collection. A pallet that's never collected stays in its lane.
 - A draft can be saved while its sequence has mistakes, but can't be published.
 - Unsaved work in the editor stays on that device through a reload, a link or a closed tab. It's
   erased when its author signs out, or the site is opened after their session has ended, since the
   next person there may be a player.
+- The editor searches for the best run when it opens, and when the lanes or the sequence change.
 - A shuffled sequence leaves a random number of pallets uncollected, up to half of the places.
-- A run begins with its first placement. Nobody can begin a closed shift, but a run that's under
-  way can still be finished. A closed shift is hidden from the players who never began it.
-- Runs with the same number of moves share a rank, and the one that finished first is listed first.
+  Shifts that an earlier release shuffled stay as they were published.
 - A supervisor can copy a shift of their own to a new draft.
+- The Publish dialog warns when the draft has a surprise, and the same deliveries and collections,
+  in the same order, as one of its author's published shifts, open or closed. Lanes, titles and
+  which collections are announced don't matter. The author may still publish, and runs are ranked
+  as usual.
 - A supervisor who is made a player loses sight of their drafts until they get the role back. They
-  can still review, close and reopen what they published.
+  can still review and close what they published, and reopen it unless an admin closed it.
+
+Closing a shift:
+- When an admin closes someone else's shift, its author's card says "Closed by an admin". Closing
+  it again doesn't lift that. Once an admin reopens it, the author can close and reopen it again.
+- An admin's closing counts even if the author had just closed the shift. An admin who closes their
+  own shift does so as its author.
+- A shift that was closed before the app recorded who did it counts as closed by its author.
+
+Accounts:
+- A supervisor can invite players, and withdraw a player's invitation that isn't disabled.
+- Names are compared without capitals or outer spaces, and a run of spaces counts as one. Someone
+  who's joining is told that their name is taken when they enter their code, which they can use again.
+- Invited and disabled accounts hold their names, and withdrawing an invitation frees its name.
+- An address can be invited again under its own name. Accounts that already share a name keep it,
+  and an admin who's added from the settings is called "Admin" even if someone else is.

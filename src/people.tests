@@ -1,9 +1,11 @@
 import test_tabs { open_tab }
 import server/scenarios { TestClient, anonymous, checkpoint }
 import ./account { mailed_code, signed_in }
+import ./crew { monday, published, supervisor, work }
 import ./main { play }
 import ./people
 import ./reset
+import ./reviews
 import ./roles { Role }
 
 // Returns someone whom the admin has invited, and their account's id.
@@ -14,7 +16,7 @@ pub fn invited(name: Str, role: Role = :player) -> (TestClient, Text) {
   (signed_in(name), id_of(admin, name))
 }
 
-fn id_of(staff: TestClient, name: Str) -> Text {
+pub fn id_of(staff: TestClient, name: Str) -> Text {
   everyone = staff.send(Server.people.list())
   copy (everyone.first_where(it => it.email == "{name}@example.com") else panic("not listed")).id
 }
@@ -71,5 +73,44 @@ test "an admin can disable another, even the first, but not themselves" with sce
     ann.send(Server.people.set_disabled(id_of(ann, "admin"), true))
     expect first.send(Server.people.list()) fails e and e.kind is :signed_out
     expect ann.send(Server.people.set_disabled(ann_id, true)) fails e and e.kind is :forbidden
+  })
+}
+
+// ## Disabling
+
+test "a supervisor can't lock out a rival, or let in someone whom an admin disabled"
+    with scenarios, test_tabs {
+  play(() => {
+    (sue, (ann, ann_id), (bo, bo_id)) = (supervisor("sue"), invited("ann"), invited("bo"))
+    id = published(supervisor("sam"), monday())
+    work(ann, id, "AA")
+    expect sue.send(Server.people.set_disabled(ann_id, true)) fails e and e.kind is :forbidden
+    expect not sue.open_tab("/people").is_visible("Change ann@example.com")
+    work(ann, id, "ABB")
+
+    work(bo, id, "ABBAA")
+    signed_in("admin").send(Server.people.set_disabled(bo_id, true))
+    expect sue.send(Server.people.set_disabled(bo_id, false)) fails e and e.kind is :forbidden
+    expect bo.send(Server.account.my_name()) fails e and e.kind is :signed_out
+    standings = ann.send(Server.reviews.overview(id)).standings
+    expect standings.map(it => "{it.rank} {it.name} {it.moves}") == ["1 bo 9", "2 ann 13"]
+  })
+}
+
+test "a supervisor withdraws a player's invitation, unless an admin has disabled it"
+    with scenarios, test_tabs {
+  play(() => {
+    (sue, admin) = (supervisor("sue"), signed_in("admin"))
+    sue.send(Server.people.invite("Ivy", "ivy@example.com", :player))
+    ivy_id = id_of(sue, "ivy")
+    admin.send(Server.people.set_disabled(ivy_id, true))
+    expect sue.send(Server.people.withdraw(ivy_id)) fails e and e.kind is :forbidden
+    admin.send(Server.people.withdraw(ivy_id))
+
+    sue.send(Server.people.invite("Jo", "jo@example.com", :player))
+    office = sue.open_tab("/people")
+    office.click("Change jo@example.com")
+    office.click("Withdraw the invitation")
+    expect admin.send(Server.people.list()).map(it => it.name).sorted() == ["Admin", "sue"]
   })
 }

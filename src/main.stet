@@ -34,6 +34,12 @@ claim never uses private_rows.read_as except [
 // Only these change a role, and each has a claim about who may.
 claim never uses members.set_role except [people.set_role, people.Invitation.save]
 
+// The same goes for locking someone out, letting them back in, and removing them.
+claim never uses members.disable except [people.set_disabled]
+claim never uses members.enable except [people.set_disabled]
+claim never uses members.withdraw_invitation except [people.withdraw]
+claim never uses members.remove_account except [people.withdraw]
+
 fn main() {
   system.private_file_modes()  // so that this machine's other users can't read what it saves
   host = settings.host("HOST") else "127.0.0.1"

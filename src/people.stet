@@ -78,6 +78,11 @@ Invitation is backend.Change {
 
 // Removes someone who hasn't accepted, which ends their link and frees their address.
 export mutation withdraw(staff: Staff, edit db: State, edit tx: Tx, id: Text) {
+  // Only an admin withdraws a disabled invitation, since its address could then be invited afresh.
+  claim before members.withdraw_invitation(_, withdrawn, _, _) {
+    staff.role >= Role.admin.rank() or (old tx.members.get(withdrawn))?.disabled != true
+  }
+
   members.withdraw_invitation(edit tx, id, members.as_staff(staff), database)
   db.names.remove(id)
 }
@@ -98,6 +103,10 @@ export mutation set_disabled(
   id: Text,
   is_disabled: Bool,
 ) {
+  // Only an admin disables or enables anyone.
+  claim before members.disable(_, _, _, _) { staff.role >= Role.admin.rank() }
+  claim before members.enable(_, _, _, _) { staff.role >= Role.admin.rank() }
+
   if is_disabled {
     members.disable(edit tx, id, members.as_staff(staff), database)
   } else {

@@ -1,4 +1,4 @@
-import test_tabs { open_tab }
+import test_tabs { BrowserTab, open_tab, role }
 import server/scenarios { TestClient, anonymous, checkpoint }
 import ./account { mailed_code, signed_in }
 import ./crew { monday, published, supervisor, work }
@@ -112,5 +112,65 @@ test "a supervisor withdraws a player's invitation, unless an admin has disabled
     office.click("Change jo@example.com")
     office.click("Withdraw the invitation")
     expect admin.send(Server.people.list()).map(it => it.name).sorted() == ["Admin", "sue"]
+  })
+}
+
+// Adds a player and an invitation of each kind, and returns everyone.
+fn with_all_kinds_of_player(admin: TestClient) -> List<Person> {
+  _ = ["ann", "bo"].map(name => invited(name))
+  for name in ["ivy", "jo"] {
+    admin.send(Server.people.invite(name, "{name}@example.com", :player))
+  }
+
+  for name in ["bo", "jo"] {
+    admin.send(Server.people.set_disabled(id_of(admin, name), true))
+  }
+
+  admin.send(Server.people.list())
+}
+
+test "nothing that a supervisor sends changes who is disabled" with scenarios {
+  play(() => {
+    (sue, admin) = (supervisor("sue"), signed_in("admin"))
+    everyone = with_all_kinds_of_player(admin)
+    for person in everyone {
+      for request in [
+        sue.new_call(Server.people.set_disabled(person.id, not person.is_disabled)),
+        sue.new_call(Server.people.invite(person.name, person.email, :player)),
+        sue.new_call(Server.people.set_role(person.id, :player)),
+        sue.new_call(Server.people.withdraw(person.id)),
+      ] {
+        _ = request.send()
+        expect admin.send(Server.people.list()).filter(it => it.is_disabled)
+          == everyone.filter(it => it.is_disabled)
+      }
+    }
+  })
+}
+
+// This is none if their row has no menu.
+fn choices_for(tab: BrowserTab, name: Str) -> List<Text>? {
+  if not tab.is_visible("Change {name}@example.com") { return none }
+  tab.click("Change {name}@example.com")
+  choices = tab.texts(role(:menuitem))
+  tab.press("escape")
+  choices
+}
+
+test "the People screen offers staff just what they may do" with scenarios, test_tabs {
+  play(() => {
+    (sue, admin) = (supervisor("sue"), signed_in("admin"))
+    _ = with_all_kinds_of_player(admin)
+    (tab, withdraw) = (sue.open_tab("/people"), "Withdraw the invitation")
+    for name in ["admin", "sue", "ann", "bo", "jo"] { expect choices_for(tab, name) is none }
+    expect choices_for(tab, "ivy") == [withdraw]
+
+    office = admin.open_tab("/people")
+    promote: List<Text> = ["Make supervisor", "Make admin"]
+    expect choices_for(office, "admin") is none
+    expect choices_for(office, "ann") == promote + ["Disable"]
+    expect choices_for(office, "bo") == promote + ["Enable"]
+    expect choices_for(office, "ivy") == promote + ["Disable", withdraw]
+    expect choices_for(office, "jo") == promote + ["Enable", withdraw]
   })
 }

@@ -4,7 +4,7 @@ A warehouse puzzle for a group. A supervisor writes a *shift*: some dead-end lan
 
     ADMIN_EMAIL=you@example.com ADMIN_PASSWORD=choose-one stet run --watch
 
-Open http://127.0.0.1:8081, sign in, and press Write a shift, Shuffle and Publish. Anyone can join as a player, with a mailed code that `stet run` prints. On the People screen, admins make supervisors and can demote or disable each other, and supervisors can invite and disable players. `--watch` and the tests need Node 22.15 or later.
+Open http://127.0.0.1:8081, sign in, and press Write a shift, Shuffle and Publish. Anyone can join as a player, with a mailed code that `stet run` prints. On the People screen, supervisors invite players. Admins also give out roles and disable accounts, and can demote or disable each other. `--watch` and the tests need Node 22.15 or later.
 
 NOTES.md has the rules, and the choices that the brief left open.
 
@@ -21,7 +21,7 @@ NOTES.md has the rules, and the choices that the brief left open.
   - For anyone else, no query about that shift depends on its surprises to come, its hindsight run or a rival's run, even in a refusal. Nor do those surprises decide whether a lane is accepted.
   - Someone else's draft isn't listed, and a query about it gets the same reply as for no shift at all.
   - This covers the five queries that privacy.stet lists, of which one is the shift's own row in the list. The compiler checks that just five functions, and the rules, can look inside a saved sequence or run.
-- **Roles** (src/people.stet). Only an admin changes a member's role, or invites someone as more than a player. That a supervisor can't demote someone by inviting them again is only tested. The first admin comes from the settings.
+- **Roles** (src/people.stet). Only an admin changes a member's role, invites someone as more than a player, disables or enables anyone, or withdraws a disabled invitation. That a supervisor can't demote or enable someone by inviting them again is only tested. The first admin comes from the settings.
 - **Publishing** (src/drafts.stet). The lanes and the sequence that are published are those that the author's page sent for it.
 - **Every change to saved data** (src/rules.stet).
   - Placements are final, only its player adds to a run, and only an open shift is begun.

@@ -19,7 +19,7 @@ view PeopleScreen() at "/people" in Shell {
     </hgroup>
   </header>
   <div class="with-sidebar">
-    <PeopleTable everyone={@everyone} is_admin={@is_admin}/>
+    <PeopleTable everyone={@everyone}/>
     <InviteForm is_admin={@is_admin}/>
   </div>
 }
@@ -50,7 +50,7 @@ view InviteForm(is_admin: Bool) {
   </form>
 }
 
-view PeopleTable(everyone: List<Person>, is_admin: Bool) {
+view PeopleTable(everyone: List<Person>) {
   live columns = [
     column("name", "Name", cell_class: "wrap", also_shows: ["email"]),
     column("role", "Role"),
@@ -65,7 +65,7 @@ view PeopleTable(everyone: List<Person>, is_admin: Bool) {
         match field {
           "name" => <div>{person.name}<br/><small class="muted">{person.email}</small></div>
           "role" => <RoleBadges person={person}/>
-          else => if person.may_change { <PersonMenu person={person} is_admin={is_admin}/> }
+          else => if person.may_change or person.may_withdraw { <PersonMenu person={person}/> }
         }
       }
     </data_table.Table>
@@ -81,18 +81,20 @@ view RoleBadges(person: Person) {
   </span>
 }
 
-view PersonMenu(person: Person, is_admin: Bool) {
+view PersonMenu(person: Person) {
   <menus.Menu aria-label="Change {person.email}" class="ghost icon">
     view label() { <Icon name={icons.ellipsis}/> }
-    for role in Role.all.filter(it => is_admin and it != person.role) key role {
-      <menus.MenuItem on.click={await Server.people.set_role(person.id, role)}>
-        "Make {role.name}"
+    if person.may_change {
+      for role in Role.all.filter(it => it != person.role) key role {
+        <menus.MenuItem on.click={await Server.people.set_role(person.id, role)}>
+          "Make {role.name}"
+        </menus.MenuItem>
+      }
+      <menus.MenuItem on.click={await Server.people.set_disabled(person.id, not person.is_disabled)}>
+        if person.is_disabled { "Enable" } else { "Disable" }
       </menus.MenuItem>
     }
-    <menus.MenuItem on.click={await Server.people.set_disabled(person.id, not person.is_disabled)}>
-      if person.is_disabled { "Enable" } else { "Disable" }
-    </menus.MenuItem>
-    if person.is_invited {
+    if person.may_withdraw {
       <menus.MenuItem on.click={await Server.people.withdraw(person.id)}>
         "Withdraw the invitation"
       </menus.MenuItem>

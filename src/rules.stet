@@ -5,13 +5,23 @@ import server/saved_state { Tx }
 import ../share/board
 import ../share/yard
 import ./roles { Role }
-import ./state { Shift, State }
+import ./state { name_key, Shift, State }
 
 // The rules have to look inside everyone's rows. main.stet keeps any other caller from getting
 // here.
 fn opened<T: Copy>(stored: Private<T>?) -> T? {
   row = try stored
   row.read(private_rows.read_as(row.owner))
+}
+
+// An admin who's added from the settings is let off, or a player could keep them out by a name.
+pub fn new_names_are_free(before: State, after: State, tx: Tx) -> Bool {
+  after.names.all_changes(before.names, (id, old_name, new_name) => {
+    key = name_key(new_name else return true)
+    if old_name is some(kept) and name_key(kept) == key { return true }
+    is_from_settings = old_name is none and id == tx.user_id and tx.role >= Role.admin.rank()
+    is_from_settings or after.names.count_by(it => it.by_key, key) == 1
+  })
 }
 
 // An author who has been made a player can still close and reopen a shift, which isn't writing.

@@ -1,5 +1,6 @@
 // What the server saves, and the rules that it follows. Rows are held in memory, and each change is
 // synced to a log on disk before the reply is sent.
+import unicode
 import server/members
 import server/private_rows { Private }
 import server/saved_state
@@ -14,6 +15,16 @@ import ./solver { Solution }
 // A form shows the message that follows each `where`.
 pub type UserName = Text
   where not it.is_blank() and it.char_count() <= 100, "Enter a name of up to 100 characters."
+
+// Two names count as the same if their keys are.
+pub fn name_key(name: Str) -> Text { unicode.words(unicode.name_key(name)).join(" ") }
+
+// This index isn't unique, since accounts that already share a name keep it.
+pub data NameIndexes { by_key: store.Index<Text> }
+
+pub NameIndexes is store.Indexes<Text, UserName> {
+  fn add_keys(edit self, _id: Text, name: UserName) { @by_key.add(name_key(name)) }
+}
 
 pub type Title = Text
   where not it.is_blank() and it.char_count() <= 60, "Enter a title of up to 60 characters."
@@ -44,7 +55,7 @@ pub fn scored_run(plan: Plan, placements: [Int], now: Moment) -> Run? {
 // What would spoil a shift is Private, so that only access.stet can hand it out.
 pub type State {
   // By user id. Show these to others, and not email addresses.
-  pub names: store.Table<Text, UserName> = store.Table(),
+  pub names: store.Table<Text, UserName, store.InMemory, NameIndexes> = store.Table(),
   pub shifts: store.Table<Text, Shift> = store.Table(),               // by id
   pub puzzles: store.Table<Text, Private<Puzzle>> = store.Table(),    // by shift id
   pub runs: store.Table<(Text, Text), Private<Run>> = store.Table(),  // by shift and player
@@ -81,6 +92,12 @@ pub State is saved_state.Stored {
       "only staff can set someone else's name",
       only_own_name or tx.role >= Role.supervisor.rank(),
     )
+
+    kept_names = tx.keeps_rule(
+      "nobody takes a name that another account has",
+      rules.new_names_are_free(before, after, tx),
+    )
+    proved require kept_names
 
     kept_writers = tx.keeps_rule(
       "only a supervisor writes a shift, in their own name",

@@ -31,7 +31,7 @@ fn put_run(
 }
 
 // Sam has written three shifts, and each has its status for an id. Ann has begun the closed one,
-// and Cy has finished it.
+// and Cy has finished it. Two other accounts share a name.
 fn sample() -> State {
   var db = State {}
   for status in Status.all {
@@ -39,6 +39,7 @@ fn sample() -> State {
     put_plan(edit db, status.name, "+milk +eggs +fish ?eggs")
   }
 
+  for id in ["kim", "kimberly"] { db.names.put(id, "Kim Lee") }
   put_run(edit db, "closed", "ann", [1])
   put_run(edit db, "closed", "cy", [1, 0, 0], extra_moves: 2, at: now - 1h)
   db
@@ -66,6 +67,35 @@ fn is_allowed_as(user_id: Str, role: Role, make_edit: fn(edit State)) -> Bool {
 test "only staff can set someone else's name" {
   expect is_allowed(each("ann", "sam"), db => db.names.put("ann", "Ann"))
   expect not is_allowed("bo", db => db.names.put("ann", "Ann"))
+}
+
+test "nobody takes a name that another account has" {
+  expect not is_allowed(each("ann", "sam", "admin"), db => db.names.put("ann", " kim  LEE"))
+  expect not is_allowed("sam", db => {
+    for id in ["ann", "bo"] { db.names.put(id, "Ann") }
+  })
+
+  expect is_allowed("admin", db => db.names.put("admin", "Kim Lee"))
+  expect is_allowed("sam", db => db.names.put("kim", each("KIM LEE", "Kim B Lee")))
+  expect is_allowed("sam", db => db.names.remove("kim"))
+}
+
+test "names match whatever their capitals and spaces, and differ in anything else" {
+  alike: List<List<Text>> = [
+    ["Ann Lee", " ann  LEE ", "Ann\tLee\n", "\u{a0}Ann\u{a0} Lee\u{3000}"],
+    ["AnnLee"],
+    ["An nLee"],
+    ["Ann B Lee"],
+    ["\u{410}nn Lee"],  // with a Cyrillic A
+    ["Zoe"],
+    ["Zoë", "ZOË", "Zoe\u{308}"],
+    ["Οδός", "ΟΔΌΣ"],
+  ]
+  for one in alike.flat_map(names => copy names) {
+    for names in alike {
+      for other in names { expect (name_key(one) == name_key(other)) == names.has(one) }
+    }
+  }
 }
 
 test "only a supervisor writes a shift, in their own name" {

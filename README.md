@@ -8,6 +8,10 @@ Open http://127.0.0.1:8081, sign in, and press Write a shift, Shuffle and Publis
 
 NOTES.md has the rules, and the choices that the brief left open.
 
+## Holding a contest
+- **Second accounts can't be detected,** and one can scout a shift's surprises. So a contest that matters needs joining turned off, in share/joining.stet, and staff who are trusted, since they can invite a second address of their own.
+- **A name that's taken is refused, but look-alike letters aren't caught,** such as a Cyrillic А for a Latin A. Nor are invisible characters.
+
 ## What's proved
 `stet prove` shows these. It takes Stet's store and sign-in on trust, and a claim about a route says nothing of a call that panics. The proofs stop at the server's replies and the functions in share/, so they don't cover what the page draws.
 
@@ -24,6 +28,7 @@ NOTES.md has the rules, and the choices that the brief left open.
 - **Roles** (src/people.stet). Only an admin changes a member's role, invites someone as more than a player, disables or enables anyone, or withdraws a disabled invitation. That a supervisor can't demote or enable someone by inviting them again is only tested. The first admin comes from the settings.
 - **Publishing** (src/drafts.stet). The lanes and the sequence that are published are those that the author's page sent for it.
 - **Every change to saved data** (src/rules.stet).
+  - Nobody joins or is invited under a name that another account has. An admin who's added from the settings is let off. Which spellings count as one name is only tested.
   - Placements are final, only its player adds to a run, and only an open shift is begun.
   - A run finishes at the server's time for its last placement, and that time and its score never change.
   - A saved run is one that the crane could have made, with the score that it really took.

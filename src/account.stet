@@ -1,14 +1,26 @@
 // Joining, signing in, and a user's own account.
 import calls
+import error
 import server/backend { Password, Session, User }
 import ../share/joining { anyone_may_join }
 import ./account_mail
 import ./roles { Role }
-import ./state { database, State }
+import ./state { database, name_key, State }
 
 pub type UserName = state.UserName
 
 pub fn name_of(db: State, user_id: Str) -> Text { db.names.get(user_id) else "" }
+
+// Gives an account this name, unless it's another's. Accounts that already share one can keep it.
+pub fn give_name(edit db: State, user_id: Str, name: UserName) {
+  key = name_key(name)
+  is_own = db.names.get(user_id) is some(own) and name_key(own) == key
+  if not is_own and db.names.count_by(it => it.by_key, key) > 0 {
+    fail error.with_field(error.bad_request("That name is taken. Add an initial or a surname."), "name")
+  }
+
+  db.names.put(user_id, name)
+}
 
 export query my_name(user: User, db: State) -> Text { name_of(db, user.id) }
 
@@ -31,7 +43,7 @@ export mutation join(
   if not anyone_may_join { fail calls.forbidden("You need an invitation to join.") }
   account_mail.check_can_send()
   backend.sign_up_with_code(edit session, email, password, code, database, (draft, user) => {
-    draft.state.names.insert(user.id, name)
+    give_name(edit draft.state, user.id, name)
   })
 }
 

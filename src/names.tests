@@ -1,12 +1,12 @@
 // Scenes of people who want the same name.
 import tasks
 import test_tabs { open_tab }
-import server/scenarios { anonymous, checkpoint, consistently, Reply }
+import server/scenarios { anonymous, checkpoint, consistently, kill, Reply, start, wait }
 import ../share/joining { anyone_may_join }
-import ./account { mailed_code, signed_in }
+import ./account { ask_to_join, mailed_code, signed_in }
 import ./crew { supervisor }
 import ./main { play }
-import ./people { id_of }
+import ./people { id_of, invited }
 import ./state { UserName }
 
 with scenarios
@@ -37,11 +37,7 @@ test "someone who picks a rival's name is asked for another" with test_tabs {
   play(() => {
     _ = join_as("ann", "Ann Lee")
     (tab, since) = (open_tab("/"), checkpoint())
-    tab.click("Create an account")
-    tab.type("Email", "other@example.com")
-    tab.type("Name", " ann  LEE ")
-    tab.type("Password", "a-password")
-    tab.click("Join")
+    ask_to_join(tab, "other", " ann  LEE ")
     tab.type("Code", mailed_code("other", since))
     tab.click("Join")
     expect tab.is_visible(taken) and names_in_use() == ["Admin", "Ann Lee"]
@@ -88,5 +84,64 @@ test "when two people finish joining under one name at once, just one gets in" {
     })
 
     expect names_in_use() == ["Admin", "Kim"]
+  })
+}
+
+test "a disabled account keeps its name, and so does an invitation that's sent again" {
+  play(() => {
+    ((_, ann_id), admin) = (invited("ann"), signed_in("admin"))
+    admin.send(Server.people.set_disabled(ann_id, true))
+    admin.send(Server.people.invite("Ivy", "ivy@example.com", :player))
+    for mailbox in ["ivy", "other"] {
+      inviting = Server.people.invite("Ann", "{mailbox}@example.com", :player)
+      expect admin.send(inviting) fails e and e.message == taken
+    }
+
+    expect not anyone_may_join or ["Ann", "Ivy"].all(name => join_as("other", name).contains(taken))
+    admin.send(Server.people.invite("IVY", "Ivy@example.com", :player))
+    expect names_in_use() == ["Admin", "IVY", "ann"]
+
+    admin.send(Server.people.invite("Ivy Lee", "ivy@example.com", :player))
+    admin.send(Server.people.invite("Ivy", "other@example.com", :player))
+    expect names_in_use() == ["Admin", "Ivy", "Ivy Lee", "ann"]
+  })
+}
+
+test "when two people are invited under one name at once, just one is" {
+  play(() => {
+    staff = [supervisor("sue"), signed_in("admin")]
+    simulate(only: [], () => {
+      replies = tasks.map_index(2, i => {
+        staff[i].post_call(Server.people.invite("Kim", "kim{i}@example.com", :player))
+      })
+
+      expect replies.count(reply => reply.contains(taken)) == 1
+    })
+
+    expect names_in_use() == ["Admin", "Kim", "sue"]
+  })
+}
+
+test "someone whose reply to joining is lost isn't refused their own name" with test_tabs {
+  if not anyone_may_join { return }
+  play(() => {
+    (tab, since) = (open_tab("/"), checkpoint())
+    ask_to_join(tab, "ann", "Ann")
+    tab.type("Code", mailed_code("ann", since))
+    tab.set_network(:lost_reply(1))
+    tab.click("Join")
+    wait(30s)
+    tab.click("Join")
+    expect tab.screen().contains("Your account has been created.") and not tab.is_visible(taken)
+    expect signed_in("ann").send(Server.account.my_name()) == "Ann"
+  })
+}
+
+test "the settings can add a second admin, though the name is taken" {
+  play(() => {
+    kill()
+    start(["ADMIN_EMAIL=second@example.com"])
+    expect signed_in("second").send(Server.account.is_admin())
+    expect names_in_use() == ["Admin", "Admin"]
   })
 }

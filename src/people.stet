@@ -23,7 +23,14 @@ pub fn add_first_admin() {
     "ADMIN_PASSWORD",
     database,
     Role.admin.rank(),
-    (draft, admin) => { draft.state.names.insert(admin.id, "Admin") },
+    (draft, admin) => {
+      // The name may be taken, which the rules allow only in a new admin's own change.
+      if draft.tx.user_id != admin.id or draft.tx.role < Role.admin.rank() {
+        panic("an admin is added by their own change")
+      }
+
+      draft.state.names.insert(admin.id, "Admin")
+    },
   )
 }
 
@@ -75,7 +82,7 @@ Invitation is backend.Change {
     if @role is not :player { roles.check_at_least(staff.role, :admin) }
     member = password_reset.invite(edit tx, @email, members.as_staff(staff), database)
     members.set_role(edit tx, member.id, @role.rank(), members.as_staff(staff), database)
-    db.names.put(member.id, @name)
+    account.give_name(edit db, member.id, @name)
   }
 }
 

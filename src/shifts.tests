@@ -1,9 +1,10 @@
-import test_tabs { css, open_tab }
-import server/scenarios { anonymous, wait }
+import test_tabs { css, open_tab, role }
+import server/scenarios { anonymous, kill, start, wait }
 import ./account { join_by_form, joined, signed_in }
 import ./crew { monday, published, supervisor, work }
 import ./drafts { Details }
 import ./main { play }
+import ./people { invited }
 import ./reviews
 import ./runs
 
@@ -114,5 +115,56 @@ test "a card leads to the floor just when its reader can place a pallet" with sc
     has_link = tab.is_visible(css("a[href='/shifts/{id}']"))
     placing = Server.runs.place(id, if lanes.is_empty() { :milk } else { :eggs }, 0)
     expect has_link == (reader.post_call(placing).status() == 200)
+  })
+}
+
+// ## An admin's closing
+
+test "an author can't reopen what an admin closed, until an admin has" with scenarios, test_tabs {
+  play(() => {
+    (sam, ann, admin) = (supervisor("sam"), joined("ann"), signed_in("admin"))
+    id = published(sam, monday())
+    work(ann, id, "A")
+    admin.send(Server.shifts.set_open(id, false))
+
+    reopening = Server.shifts.set_open(id, true)
+    expect sam.send(reopening) fails e and e.kind is :forbidden
+    sam.send(Server.shifts.set_open(id, false))
+    expect sam.send(reopening) fails e and e.kind is :forbidden
+    kill()
+    start([])
+    expect sam.send(reopening) fails e and e.kind is :forbidden
+
+    office = sam.open_tab("/")
+    expect office.texts(css("article .badge")) == ["Closed by an admin"]
+    office.click("More for Monday")
+    expect office.texts(role(:menuitem)) == ["Copy to a new draft"]
+    expect ann.open_tab("/").texts(css("article .badge")) == ["Closed"]
+    work(ann, id, "BBAA")
+
+    admin.send(reopening)
+    office.reload()
+    office.click("More for Monday")
+    office.click("Close to new players")
+    expect office.texts(css("article .badge")) == ["Closed"]
+    office.click("More for Monday")
+    office.click("Reopen")
+    work(joined("bo"), id, "A")
+  })
+}
+
+test "an author who is made a player can't undo an admin's closing either"
+    with scenarios, test_tabs {
+  play(() => {
+    ((sam, sam_id), admin) = (invited("sam", :supervisor), signed_in("admin"))
+    id = published(sam, monday())
+    admin.send(Server.shifts.set_open(id, false))
+    admin.send(Server.people.set_role(sam_id, :player))
+    expect sam.send(Server.shifts.set_open(id, true)) fails e and e.kind is :forbidden
+
+    // There's nothing left for his card's menu to offer.
+    tab = sam.open_tab("/")
+    expect tab.is_visible("Closed by an admin") and tab.is_visible("Review")
+    expect not tab.is_visible("More for Monday")
   })
 }

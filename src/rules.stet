@@ -51,11 +51,26 @@ pub fn only_authors_change(before: State, after: State, tx: Tx) -> Bool {
   own_shifts and own_puzzles
 }
 
+// Such a closing is always recorded, and the record lasts until an admin reopens the shift.
+pub fn admins_closings_stand(before: State, after: State, tx: Tx) -> Bool {
+  is_admin = tx.role >= Role.admin.rank()
+  after.shifts.all_changes(before.shifts, (_, old_shift, new_shift) => {
+    is_recorded = new_shift?.is_closed_by_admin == true
+    if old_shift?.is_closed_by_admin == true {
+      return is_recorded or (is_admin and new_shift?.status == :open)
+    }
+
+    is_recorded == (is_admin and new_shift?.status == :closed and new_shift?.author_id != tx.user_id)
+  })
+}
+
 pub fn published_shifts_stand(before: State, after: State) -> Bool {
   same_shifts = after.shifts.all_changes(before.shifts, (_, old_shift, new_shift) => {
     was = old_shift else return true
     if was.status is :draft { return true }
-    new_shift == Shift { ..was, status: :open } or new_shift == Shift { ..was, status: :closed }
+    now = new_shift else return false
+    now.status != :draft
+      and now == Shift { ..was, status: now.status, is_closed_by_admin: now.is_closed_by_admin }
   })
 
   same_puzzles = after.puzzles.all_changes(before.puzzles, (id, _, _) => {

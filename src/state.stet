@@ -34,7 +34,13 @@ pub type Briefing = Text where it.char_count() <= 300, "Keep the briefing to 300
 // A shift that's open or closed has been published.
 pub type Status = draft | open | closed
 
-pub data Shift { author_id: Text, title: Title, briefing: Briefing, status: Status = :draft }
+pub data Shift {
+  author_id: Text,
+  title: Title,
+  briefing: Briefing,
+  status: Status = :draft,
+  is_closed_by_admin: Bool = false,  // by one who isn't its author
+} where status is :closed or not is_closed_by_admin
 
 // The secret part of a shift. `best` is worked out when it's published.
 pub data Puzzle { plan: Plan, best: Solution? = none }
@@ -110,6 +116,12 @@ pub State is saved_state.Stored {
       rules.only_authors_change(before, after, tx),
     )
     proved require kept_authors
+
+    kept_closings = tx.keeps_rule(
+      "once an admin closes someone else's shift, only an admin reopens it",
+      rules.admins_closings_stand(before, after, tx),
+    )
+    proved require kept_closings
 
     kept_published = tx.keeps_rule(
       "a published shift is never rewritten or deleted",

@@ -6,6 +6,11 @@ fn put_shift(edit db: State, id: Str, status: Status, title: Title = "Monday") {
   db.shifts.put(id, Shift { author_id: "sam", title, briefing: "", status })
 }
 
+fn close_as_admin(edit db: State, id: Str) {
+  closed = Shift { author_id: "sam", title: "Monday", briefing: "", status: :closed }
+  db.shifts.put(id, Shift { ..closed, is_closed_by_admin: true })
+}
+
 const sample_best = Solution { placements: [0, 1, 0], extra_moves: 0, is_optimal: true }
 
 fn put_plan(edit db: State, id: Str, shorthand: Str, best: Solution? = sample_best) {
@@ -31,7 +36,7 @@ fn put_run(
 }
 
 // Sam has written three shifts, and each has its status for an id. Ann has begun the closed one,
-// and Cy has finished it. Two other accounts share a name.
+// and Cy has finished it. An admin has closed a fourth. Two other accounts share a name.
 fn sample() -> State {
   var db = State {}
   for status in Status.all {
@@ -39,6 +44,8 @@ fn sample() -> State {
     put_plan(edit db, status.name, "+milk +eggs +fish ?eggs")
   }
 
+  close_as_admin(edit db, "barred")
+  put_plan(edit db, "barred", "+milk +eggs +fish ?eggs")
   for id in ["kim", "kimberly"] { db.names.put(id, "Kim Lee") }
   put_run(edit db, "closed", "ann", [1])
   put_run(edit db, "closed", "cy", [1, 0, 0], extra_moves: 2, at: now - 1h)
@@ -119,10 +126,21 @@ test "a supervisor who is made a player can't touch their draft, but can close w
 
 test "only its author changes a shift, though an admin can close it" {
   expect is_allowed("sam", db => put_plan(edit db, "draft", "+wine"))
-  expect is_allowed(each("sam", "admin"), db => put_shift(edit db, "open", :closed))
+  expect is_allowed("sam", db => put_shift(edit db, "open", :closed))
+  expect is_allowed("admin", db => close_as_admin(edit db, "open"))
   expect not is_allowed(each("sue", "admin"), db => put_plan(edit db, "draft", "+wine"))
   expect not is_allowed(each("sue", "admin"), db => put_shift(edit db, "draft", :open))
   expect not is_allowed("sue", db => put_shift(edit db, "open", :closed))
+}
+
+test "once an admin closes someone else's shift, only an admin reopens it" {
+  role = each(Role.all)
+  expect is_allowed_as("sam", role, db => put_shift(edit db, "barred", :open)) == (role is :admin)
+  expect not is_allowed_as("sam", role, db => put_shift(edit db, "barred", :closed))
+  expect not is_allowed_as("sam", role, db => close_as_admin(edit db, "open"))
+  expect is_allowed("admin", db => put_shift(edit db, "barred", :open))
+  expect is_allowed("admin", db => close_as_admin(edit db, "closed"))
+  expect not is_allowed("admin", db => put_shift(edit db, "open", :closed))
 }
 
 test "a published shift is never rewritten or deleted" {

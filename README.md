@@ -27,12 +27,13 @@ NOTES.md has the rules, and the choices that the brief left open.
   - This covers the five queries that privacy.stet lists, of which one is the shift's own row in the list. The compiler checks that just five functions, and the rules, can look inside a saved sequence or run.
 - **Roles** (src/people.stet). Only an admin changes a member's role, invites someone as more than a player, disables or enables anyone, or withdraws a disabled invitation. That a supervisor can't demote or enable someone by inviting them again is only tested. The first admin comes from the settings.
 - **Publishing** (src/drafts.stet). The lanes and the sequence that are published are those that the author's page sent for it.
+- **Closing** (src/shifts.stet). An admin can always close or reopen a published shift. So can its author, except for reopening one that an admin closed.
 - **Every change to saved data** (src/rules.stet).
   - Nobody joins or is invited under a name that another account has. An admin who's added from the settings is let off. Which spellings count as one name is only tested.
   - Placements are final, only its player adds to a run, and only an open shift is begun.
   - A run finishes at the server's time for its last placement, and that time and its score never change.
   - A saved run is one that the crane could have made, with the score that it really took.
-  - Only someone who is now a supervisor or an admin creates, edits, publishes or deletes a draft, and only their own. Only its author or an admin closes or reopens a shift.
+  - Only someone who is now a supervisor or an admin creates, edits, publishes or deletes a draft, and only their own. Only its author or an admin closes or reopens a shift. Once an admin has closed someone else's, only an admin reopens it.
   - A published shift is never rewritten or deleted, and has passed the check for mistakes.
 
 ## What's checked at run time
@@ -44,7 +45,7 @@ NOTES.md has the rules, and the choices that the brief left open.
 
 - That a secret doesn't leak in any other way: in a mutation's reply, in a reply about another shift, or to someone who may see the review, as an unfinished run or the author's could. Scenes are played with and without the secret, on open and closed shifts, and every route's replies are compared. That leaves out how long a reply takes, and when an open page is told to refresh.
 - That a player can't be sure how many surprises a shuffled shift has from how many pallets have no announcement. The proofs say nothing of what can be guessed from how a sequence was made, or from a copy of it.
-- That writing, publishing, copying and closing a shift work, and that placing works through races, lost replies, crashes and restarts. The races are tried in about a dozen orders each.
+- That writing, publishing and copying a shift work, and that placing works through races, lost replies, crashes and restarts. The races are tried in about a dozen orders each.
 - The lanes that a charge suggests instead, and the pallets that were most often in the way.
 - That the hindsight run is the best, and that its search holds up no other call. On a large shift it may miss a better run, and the page then says so.
 - The rest of accounts, and everything that the page shows.

@@ -34,8 +34,14 @@ pub spec fn saved_board(db: State, id: Text, player_id: Text) -> Board? {
 
 pub fn is_author(user: User, saved: Shift) -> Bool { saved.author_id == user.id }
 
+fn is_admin(user: User) -> Bool { user.role >= Role.admin.rank() }
+
 pub fn may_close(user: User, saved: Shift) -> Bool {
-  saved.status != :draft and (is_author(user, saved) or user.role >= Role.admin.rank())
+  saved.status != :draft and (is_author(user, saved) or is_admin(user))
+}
+
+pub fn may_reopen(user: User, saved: Shift) -> Bool {
+  may_close(user, saved) and (is_admin(user) or not saved.is_closed_by_admin)
 }
 
 fn may_see(db: State, user: User, id: Str, saved: Shift) -> Bool {
@@ -83,6 +89,15 @@ pub fn shift_to_close(db: State, user: User, id: Str) -> Shift {
   saved = published_shift(db, user, id)
   if not may_close(user, saved) {
     fail calls.forbidden("Only its author or an admin can close or reopen a shift.")
+  }
+
+  saved
+}
+
+pub fn shift_to_reopen(db: State, user: User, id: Str) -> Shift {
+  saved = shift_to_close(db, user, id)
+  if not may_reopen(user, saved) {
+    fail calls.forbidden("An admin closed this shift, so only an admin can reopen it.")
   }
 
   saved

@@ -5,6 +5,7 @@ import ../share/sequence { arrivals }
 import ./access
 import ./account
 import ./ranking
+import ./roles { Role }
 import ./runs
 import ./state { Shift, State, Status }
 
@@ -35,7 +36,9 @@ pub data Listed {
   depths: Depths,
   pallets: Int,
   may_close: Bool,
+  may_reopen: Bool,
   may_copy: Bool,
+  is_closed_by_admin: Bool,  // Only its author is told.
 
   // These are about the user's own run.
   placed: Int,
@@ -109,7 +112,9 @@ pub fn listed(db: State, user: User, id: Str, shift: Shift) -> Listed {
     depths,
     pallets: placed + waiting,
     may_close: access.may_close(user, shift),
+    may_reopen: access.may_reopen(user, shift),
     may_copy: access.may_copy(user, shift),
+    is_closed_by_admin: shift.is_closed_by_admin and access.is_author(user, shift),
     placed,
     extra_moves: run?.finish?.extra_moves,
   }
@@ -136,6 +141,23 @@ fn lanes_and_waiting(db: State, user: User, id: Str, shift: Shift) -> (Depths, I
 }
 
 export mutation set_open(user: User, edit db: State, id: Text, is_open: Bool) {
-  saved = access.shift_to_close(db, user, id)
-  db.shifts.put(id, Shift { ..saved, status: if is_open { :open } else { :closed } })
+  // An admin can close or reopen any published shift. So can its author, except that they can't
+  // reopen what an admin closed.
+  claim succeeds
+    == ((old db).shifts.row(id) is some(was)
+      and was.status != :draft
+      and (user.role >= Role.admin.rank()
+        or (was.author_id == user.id and not (is_open and was.is_closed_by_admin))))
+  claim if succeeds {
+    db.shifts.row(id)?.status == if is_open { Status.open } else { :closed }
+  }
+
+  if is_open {
+    saved = access.shift_to_reopen(db, user, id)
+    db.shifts.put(id, Shift { ..saved, status: :open, is_closed_by_admin: false })
+  } else {
+    saved = access.shift_to_close(db, user, id)
+    is_closed_by_admin = saved.is_closed_by_admin or not access.is_author(user, saved)
+    db.shifts.put(id, Shift { ..saved, status: :closed, is_closed_by_admin })
+  }
 }

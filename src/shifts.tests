@@ -1,3 +1,4 @@
+import tasks
 import test_tabs { css, open_tab, role }
 import server/scenarios { anonymous, kill, start, wait }
 import ./account { join_by_form, joined, signed_in }
@@ -166,5 +167,46 @@ test "an author who is made a player can't undo an admin's closing either"
     tab = sam.open_tab("/")
     expect tab.is_visible("Closed by an admin") and tab.is_visible("Review")
     expect not tab.is_visible("More for Monday")
+  })
+}
+
+test "an author's trial run can be finished after an admin has closed the shift"
+    with scenarios, test_tabs {
+  play(() => {
+    ((sam, sam_id), admin) = (invited("sam", :supervisor), signed_in("admin"))
+    id = published(sam, monday())
+    work(sam, id, "A")
+    admin.send(Server.shifts.set_open(id, false))
+    admin.send(Server.people.set_role(sam_id, :player))
+    tab = sam.open_tab("/")
+    tab.click("More for Monday")
+    expect tab.texts(role(:menuitem)) == ["Try it yourself"]
+    work(sam, id, "BBAA")
+  })
+}
+
+test "an admin who closes their own shift does so as its author" with scenarios {
+  play(() => {
+    (sam, sam_id) = invited("sam", :admin)
+    id = published(sam, monday())
+    sam.send(Server.shifts.set_open(id, false))
+    signed_in("admin").send(Server.people.set_role(sam_id, :supervisor))
+    sam.send(Server.shifts.set_open(id, true))
+  })
+}
+
+test "an admin's closing stands, whatever the author sends at the same time" with scenarios {
+  play(() => {
+    (sam, admin) = (supervisor("sam"), signed_in("admin"))
+    id = published(sam, monday())
+    simulate(only: [], () => {
+      _ = tasks.map_index(3, i => {
+        client = if i == 0 { admin } else { sam }
+        client.post_call(Server.shifts.set_open(id, i == 2))
+      })
+    })
+
+    expect sam.send(Server.shifts.list())[0].heading.status is :closed
+    expect sam.send(Server.shifts.set_open(id, true)) fails e and e.kind is :forbidden
   })
 }

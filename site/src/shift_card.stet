@@ -18,12 +18,16 @@ pub view ShiftCard(shift: Listed) {
           "{shift.depths.size} lanes · {shift.pallets.with_noun("pallet", "pallets")} · by {@heading.author}"
         </small>
       </div>
-      if shift.may_close or shift.may_copy { <MoreMenu shift={shift}/> }
+      <MoreMenu shift={shift}/>
     </div>
     <p class="muted">{@heading.briefing}</p>
     <div class="row">
       if @heading.status is :draft { <span class="badge warning">"Draft"</span> }
-      if @heading.status is :closed { <span class="badge">"Closed"</span> }
+      if @heading.status is :closed {
+        <span class="badge">
+          if shift.is_closed_by_admin { "Closed by an admin" } else { "Closed" }
+        </span>
+      }
       if shift.rank == 1 { <Icon name={icons.trophy} class="warning"/> }
       <span class="outcome">{outcome(shift)}</span>
       <NextLink shift={shift}/>
@@ -57,16 +61,19 @@ view NextLink(shift: Listed) {
 view MoreMenu(shift: Listed) {
   live id = shift.heading.id
   live is_open = shift.heading.status is :open
+  live may_try = shift.heading.is_mine and (@is_open or shift.placed > 0) and shift.extra_moves is none
+  live may_switch = if @is_open { shift.may_close } else { shift.may_reopen }
 
+  if not (@may_try or shift.may_copy or @may_switch) { return }
   <menus.Menu aria-label="More for {shift.heading.title}" class="ghost icon">
     view label() { <Icon name={icons.ellipsis}/> }
-    if shift.heading.is_mine and (@is_open or shift.placed > 0) and shift.extra_moves is none {
+    if @may_try {
       <menus.MenuLink href="/shifts/{@id}">"Try it yourself"</menus.MenuLink>
     }
     if shift.may_copy {
       <menus.MenuItem on.click={copy_to_draft(@id)}>"Copy to a new draft"</menus.MenuItem>
     }
-    if shift.may_close {
+    if @may_switch {
       <menus.MenuItem on.click={await Server.shifts.set_open(@id, not @is_open)}>
         if @is_open { "Close to new players" } else { "Reopen" }
       </menus.MenuItem>

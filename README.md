@@ -11,6 +11,7 @@ NOTES.md has the rules, and the choices that the brief left open.
 ## Holding a contest
 - **Second accounts can't be detected,** and one can scout a shift's surprises. So a contest that matters needs joining turned off, in share/joining.stet, and staff who are trusted, since they can invite a second address of their own.
 - **A name that's taken is refused, but look-alike letters aren't caught,** such as a Cyrillic А for a Latin A. Nor are invisible characters.
+- **The Publish dialog warns of a copy whose surprises are known,** if it has just the same deliveries and collections as a shift that its author has published. A sequence with even one step changed gets no warning.
 
 ## What's proved
 `stet prove` shows these. It takes Stet's store and sign-in on trust, and a claim about a route says nothing of a call that panics. The proofs stop at the server's replies and the functions in share/, so they don't cover what the page draws.
@@ -24,9 +25,10 @@ NOTES.md has the rules, and the choices that the brief left open.
   - A review opens for the author and for those who have finished, and for nobody else.
   - For anyone else, no query about that shift depends on its surprises to come, its hindsight run or a rival's run, even in a refusal. Nor do those surprises decide whether a lane is accepted.
   - Someone else's draft isn't listed, and a query about it gets the same reply as for no shift at all.
-  - This covers the five queries that privacy.stet lists, of which one is the shift's own row in the list. The compiler checks that just five functions, and the rules, can look inside a saved sequence or run.
+  - This covers the six queries that privacy.stet lists, of which one is the shift's own row in the list. The compiler checks that just five functions, and the rules, can look inside a saved sequence or run.
 - **Roles** (src/people.stet). Only an admin changes a member's role, invites someone as more than a player, disables or enables anyone, or withdraws a disabled invitation. That a supervisor can't demote or enable someone by inviting them again is only tested. The first admin comes from the settings.
 - **Publishing** (src/drafts.stet). The lanes and the sequence that are published are those that the author's page sent for it.
+- **The warning about a copy** (src/drafts.stet). The server names a shift exactly when the draft has a surprise, and its author has published one with the same deliveries and collections in the same order. It names the newest, so the answer never depends on anyone else's shift.
 - **Closing** (src/shifts.stet). An admin can always close or reopen a published shift. So can its author, except for reopening one that an admin closed.
 - **Every change to saved data** (src/rules.stet).
   - Nobody joins or is invited under a name that another account has. An admin who's added from the settings is let off. Which spellings count as one name is only tested.

@@ -45,6 +45,17 @@ pub fn collected_at(steps: [Step], pallet: Pallet) -> Int? {
   steps.find_where(step => step.pallet == pallet and not step.is_delivery())
 }
 
+// Whether the same pallets come and go in the same order, whichever collections are announced.
+pub fn have_same_traffic(one: [Step], other: [Step]) -> Bool {
+  claim result
+    == (one.size == other.size and every at in 0..one.size {
+      one[at].pallet == other[at].pallet
+        and (one[at].kind is :delivery) == (other[at].kind is :delivery)
+    })
+
+  one.map(it => (it.pallet, it.is_delivery())) == other.map(it => (it.pallet, it.is_delivery()))
+}
+
 // Reads the shorthand that the built-in sequences are written in, such as "+milk +eggs -milk
 // ?eggs". A plus is a delivery, a minus is an announced collection, and a question mark is a
 // surprise.

@@ -12,8 +12,11 @@
 /* The line above a section is hazard tape. */
 .flow > section { border-top: 5px solid; border-image: repeating-linear-gradient(-45deg, var(--hazard) 0 8px, transparent 8px 16px) 5 }
 
-/* A heading holds people's own words, which may have no spaces to break at. */
-hgroup { overflow-wrap: anywhere }
+/* A heading or a dialog holds people's own words, which may have no spaces to break at. */
+hgroup, dialog :is(h2, p) { overflow-wrap: anywhere }
+
+/* A question's detail is one text, which may have paragraphs. */
+dialog p { white-space: pre-line }
 
 .with-sidebar { display: grid; grid-template-columns: minmax(0, 1fr) 23rem; gap: 1.5rem; align-items: start }
 

@@ -150,6 +150,35 @@ pub fn whole_plan(db: State, user: User, id: Str) -> Plan {
   puzzle_of(db, id).plan
 }
 
+pub data Published { id: Text, title: Text, plan: Plan }
+
+// The shifts that the user has published, open or closed.
+pub fn own_published(db: State, user: User) -> List<Published> {
+  claim succeeds
+  claim if succeeds {
+    every row in result {
+      db.shifts.row(row.id) is some(saved)
+        and saved.author_id == user.id
+        and saved.status != :draft
+        and saved.title == row.title
+        and saved_plan(db, row.id) == row.plan
+    }
+  }
+
+  claim if succeeds {
+    every id: Text {
+      if db.shifts.row(id) is some(saved)
+          and saved.author_id == user.id
+          and saved.status != :draft {
+        any row in result { row.id == id }
+      }
+    }
+  }
+
+  own = db.shifts.all().to_list().filter(((_, it)) => is_author(user, it) and it.status != :draft)
+  own.map(((id, saved)) => Published { id, title: saved.title, plan: whole_plan(db, user, id) })
+}
+
 // A shift's secrets, and its ranked runs. `placements` is by player.
 pub data Results {
   puzzle: Puzzle,

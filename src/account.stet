@@ -16,7 +16,10 @@ pub fn give_name(edit db: State, user_id: Str, name: UserName) {
   key = name_key(name)
   is_own = db.names.get(user_id) is some(own) and name_key(own) == key
   if not is_own and db.names.count_by(it => it.by_key, key) > 0 {
-    fail error.with_field(error.bad_request("That name is taken. Add an initial or a surname."), "name")
+    fail error.with_field(
+      error.bad_request("That name is taken. Add an initial or a surname."),
+      "name",
+    )
   }
 
   db.names.put(user_id, name)

@@ -4,7 +4,9 @@ import server/backend { After, Tx, User }
 import server/http
 import server/private_rows { Private }
 import ../share/plan { Plan }
+import ../share/sequence { have_same_traffic }
 import ./access
+import ./roles { Role }
 import ./solver { Solution }
 import ./state { Briefing, Puzzle, Shift, State, Title }
 
@@ -60,6 +62,58 @@ export mutation save(user: User, edit db: State, id: Text, change: Edit<Details>
   details = change.over(read(db, user, id))
   write(edit db, user, id, details)
   details
+}
+
+// `other_id` is a shift that the user has published, whose players know this draft's surprises.
+spec fn spoils(db: State, user: User, id: Text, other_id: Text) -> Bool {
+  other = db.shifts.row(other_id) else return false
+  steps = access.saved_plan(db, id)?.steps else return false
+  known = access.saved_plan(db, other_id)?.steps else return false
+  other.author_id == user.id
+    and other.status != :draft
+    and (any step in steps { step.kind is :surprise })
+    and have_same_traffic(known, steps)
+}
+
+// The title of a shift that has already given this draft's surprises away, if there is one.
+export query spoiled_by(user: User, db: State, id: Text) -> Text? {
+  claim succeeds
+    == (db.shifts.row(id) is some(draft)
+      and draft.status is :draft
+      and draft.author_id == user.id
+      and user.role >= Role.supervisor.rank())
+
+  // It's the newest such shift, so nobody else's has any say in the answer.
+  claim if succeeds {
+    match result {
+      some(title) => any named: Text {
+        spoils(db, user, id, named)
+          and db.shifts.row(named)?.title == title
+          and every other_id: Text {
+            if spoils(db, user, id, other_id) { other_id <= named }
+          }
+      }
+      none => every other_id: Text { not spoils(db, user, id, other_id) }
+    }
+  }
+
+  steps = read(db, user, id).plan.steps
+  if not steps.any(step => step.kind is :surprise) { return none }
+  matches = access.own_published(db, user).filter(it => have_same_traffic(it.plan.steps, steps))
+  newest = try matches.max_by(it => it.id)
+  prove spoils(db, user, id, newest.id) and db.shifts.row(newest.id)?.title == newest.title
+  prove every other_id: Text {
+    if spoils(db, user, id, other_id) {
+      any row in matches { row.id == other_id }
+    }
+  }
+
+  prove every row in matches { row.id <= newest.id }
+  prove every other_id: Text {
+    if spoils(db, user, id, other_id) { other_id <= newest.id }
+  }
+
+  newest.title
 }
 
 // The search comes first, and Publication's `save` is the transaction.

@@ -40,5 +40,11 @@ test "the widest name, title and briefing fit on every screen that shows them"
     }
 
     expect too_wide == []
+
+    _ = published(sam, widest)
+    tab.visit("/shifts/{draft}/edit")
+    tab.click("Publish")
+    expect tab.screen().contains("WWW” already knows")
+    expect not tab.overflows_horizontally(css("dialog"))
   })
 }

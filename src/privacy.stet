@@ -13,11 +13,12 @@ import ./shifts
 import ./state { Puzzle, Run, State }
 
 // Every query about a shift, where `card` is its row in the list. Add a case for each new one.
-pub type Query = card | draft | own_run | review | rival_run(player_id: Text)
+pub type Query = card | draft | spoiled_by | own_run | review | rival_run(player_id: Text)
 
 type Reply =
   | card(shifts.Listed)
   | draft(drafts.Details)
+  | spoiled_by(Text?)
   | own_run(runs.OwnRun)
   | review(reviews.Review)
   | rival_run(reviews.RivalRun)
@@ -28,6 +29,7 @@ fn answer(db: State, user: User, id: Text, asked: Query) -> Reply {
   match asked {
     :card => :card(shifts.listed(db, user, id, access.shift(db, user, id)))
     :draft => :draft(drafts.get(user, db, id))
+    :spoiled_by => :spoiled_by(drafts.spoiled_by(user, db, id))
     :own_run => :own_run(runs.mine(user, db, id))
     :review => :review(reviews.overview(user, db, id))
     :rival_run(player_id) => :rival_run(reviews.run_by(user, db, id, player_id))

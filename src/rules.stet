@@ -60,7 +60,8 @@ pub fn admins_closings_stand(before: State, after: State, tx: Tx) -> Bool {
       return is_recorded or (is_admin and new_shift?.status == :open)
     }
 
-    is_recorded == (is_admin and new_shift?.status == :closed and new_shift?.author_id != tx.user_id)
+    is_recorded
+      == (is_admin and new_shift?.status == :closed and new_shift?.author_id != tx.user_id)
   })
 }
 

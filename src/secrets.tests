@@ -37,6 +37,25 @@ test "nothing tells a player about the surprises that are still to come" {
   }, except: playing_on)
 }
 
+// Sue's draft is a right guess at Sam's shift in one world, and a wrong one in the other.
+test "the warning about a copy can't confirm a guess at someone else's surprises" {
+  set_time_limit(5m)
+  two_worlds.run(play, worlds => {
+    (sam, sue) = (supervisor("sam"), supervisor("sue"))
+    id = sam.send(Server.drafts.create(monday()))
+    guess = sue.send(Server.drafts.create(monday(shorthand: "+apples +books ?apples -books")))
+    _ = worlds.secretly_either(
+      owner: sam,
+      outsiders: [sue],
+      () => publish_as(sam, id, "+apples +books ?apples -books"),
+      () => publish_as(sam, id, "+apples +books -books ?apples"),
+    )
+
+    expect sue.send(Server.drafts.spoiled_by(guess)) is none
+    guess_at(sue, id, monday())
+  }, except: playing_on)
+}
+
 fn publish_as(author: TestClient, id: Text, shorthand: Str) -> Reply {
   details = monday(shorthand: shorthand)
   _ = author.send(Server.drafts.save(id, Edit.of(monday(), details)))

@@ -123,10 +123,19 @@ view EditorScreen(id: Text) at "/shifts/{id}/edit" in Shell {
 }
 
 fn publish(id: Text, details: Details) {
-  detail = "Everyone will be able to play it, and you won't be able to change it."
-  if not await dialog.confirm("Publish “{details.title}”?", detail: detail, accept: "Publish it") {
-    return
+  spoiler = await Server.drafts.spoiled_by(id)
+  var detail = "Everyone will be able to play it, and you won't be able to change it."
+  if spoiler is some(title) {
+    detail += "\n\nAnyone who has played “{title}” already knows these surprises."
   }
+
+  is_confirmed = await dialog.confirm(
+    "Publish “{details.title}”?",
+    detail: detail,
+    accept: "Publish it",
+    is_destructive: spoiler is not none,
+  )
+  if not is_confirmed { return }
 
   // allow(unchecked-edit): These details were copied from the form when Publish was pressed.
   await Server.drafts.publish(id, Seen.of(details))

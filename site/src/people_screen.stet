@@ -90,7 +90,9 @@ view PersonMenu(person: Person) {
           "Make {role.name}"
         </menus.MenuItem>
       }
-      <menus.MenuItem on.click={await Server.people.set_disabled(person.id, not person.is_disabled)}>
+      <menus.MenuItem
+        on.click={await Server.people.set_disabled(person.id, not person.is_disabled)}
+      >
         if person.is_disabled { "Enable" } else { "Disable" }
       </menus.MenuItem>
     }

@@ -61,7 +61,8 @@ view NextLink(shift: Listed) {
 view MoreMenu(shift: Listed) {
   live id = shift.heading.id
   live is_open = shift.heading.status is :open
-  live may_try = shift.heading.is_mine and (@is_open or shift.placed > 0) and shift.extra_moves is none
+  live may_try =
+    shift.heading.is_mine and (@is_open or shift.placed > 0) and shift.extra_moves is none
   live may_switch = if @is_open { shift.may_close } else { shift.may_reopen }
 
   if not (@may_try or shift.may_copy or @may_switch) { return }

@@ -1,5 +1,6 @@
 // Scenes of a supervisor at the editor.
 import test_tabs { BrowserTab, css, TabStorageArea }
+import server/request_watcher { Ending, Request, Watcher }
 import server/scenarios { wait }
 import ../share/sequence { written }
 import ./account { sign_in_by_form }
@@ -160,5 +161,29 @@ test "a sequence leaves the device once it's saved or deleted, or its author sig
     if tab.is_visible("Clock in") { sign_in_by_form(tab, "sam", "a-password") }
     wait(5s)
     expect not is_on_device(tab, "milk")
+  })
+}
+
+// ## The search for the best run
+
+// Counts the searches that the server is asked for.
+shared type Searches { count: Int = 0 }
+
+Searches is Watcher {
+  fn is_watching(self) -> Bool { true }
+  fn began(self, _request: Request) {}
+
+  fn ended(edit self, request: Request, _ending: Ending) {
+    if request.route?.contains("/drafts/par") == true { @count += 1 }
+  }
+}
+
+test "an editor that's left alone makes no further search" with test_tabs, Watcher = Searches {} {
+  play(() => {
+    sue = supervisor("sue")
+    tab = sue.open_tab("/shifts/{sue.send(Server.drafts.create(monday()))}/edit")
+    expect verdict(tab)[1] == "Ready to publish. The best run possible takes 0 extra moves."
+    wait(1m)
+    expect Watcher.count == 1
   })
 }

@@ -1,4 +1,5 @@
 // Scenes of a supervisor at the editor.
+import test_server { NetworkMode }
 import test_tabs { BrowserTab, css, TabStorageArea }
 import server/request_watcher { Ending, Request, Watcher }
 import server/scenarios { wait }
@@ -185,5 +186,51 @@ test "an editor that's left alone makes no further search" with test_tabs, Watch
     expect verdict(tab)[1] == "Ready to publish. The best run possible takes 0 extra moves."
     wait(1m)
     expect Watcher.count == 1
+  })
+}
+
+test "only a change of lanes or sequence starts a search" with test_tabs, Watcher = Searches {} {
+  set_time_limit(2m)
+  play(() => {
+    sam = supervisor("sam")
+    tab = sam.open_tab("/shifts/{sam.send(Server.drafts.create(monday()))}/edit")
+    change = each(Change.all)
+    make(tab, change)
+    wait(1s)
+    searches = if change is :title | :briefing { 1 } else { 2 }
+    expect Watcher.count == searches
+
+    for button in ["Save draft", "Publish", "Cancel"] { tab.click(button) }
+    _ = sam.send(Server.drafts.create(monday()))
+    tab.hide()
+    tab.show()
+    for mode in [NetworkMode.offline, :ok] { tab.set_network(mode) }
+    wait(10s)
+    expect Watcher.count == searches and verdict(tab)[1].starts_with("Ready to publish.")
+  })
+}
+
+test "the best run that's shown is for the latest lanes, after a slow reply or an outage"
+    with test_tabs {
+  play(() => {
+    sam = supervisor("sam")
+    id = sam.send(Server.drafts.create(monday(shorthand: "+milk +eggs +fish -milk -eggs -fish")))
+    tab = sam.open_tab("/shifts/{id}/edit")
+    costs: List<Text> =
+      [2, 0].map(n => "Ready to publish. The best run possible takes {n} extra moves.")
+    expect verdict(tab)[1] == costs[0]
+
+    tab.set_network(:late_reply(1500ms), only: "/drafts/par")
+    for button in ["Add a lane", "Undo"] { tab.click(button) }
+    wait(5s)
+    expect verdict(tab)[1] == costs[0]
+
+    tab.set_network(:offline)
+    tab.click("Add a lane")
+    wait(1m)
+    expect verdict(tab)[1] == "Looking for the best run…"
+    tab.set_network(:ok)
+    wait(10s)
+    expect verdict(tab)[1] == costs[1]
   })
 }

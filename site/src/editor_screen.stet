@@ -10,7 +10,7 @@ import widgets/dialog
 import widgets/toasts
 import ../../share/plan { capacity, Plan }
 import ../../share/shuffle
-import ../../src/drafts { Details }
+import ../../src/drafts { Details, Par }
 import ./lanes_editor { LanesEditor }
 import ./layout { Field, Shell }
 import ./sequence_editor { SequenceEditor, StepPicker }
@@ -169,13 +169,28 @@ view DeleteButton(id: Text, saved: Details) {
 
 // Says whether the plan can be published, and how hard it is.
 view Verdict(written: Plan) {
-  live par = Server.drafts.par(written)
+  var par: Par? = none
   live counts = [
     written.steps.count(it => it.kind is :delivery).with_noun("pallet", "pallets"),
     capacity(written.depths).with_noun("place", "places"),
     "{written.steps.count(it => it.kind is :announced)} announced",
     written.steps.count(it => it.kind is :surprise).with_noun("surprise", "surprises"),
   ]
+
+  // This isn't a live query, since the page would run that again every two seconds.
+  task search {
+    restart on written
+
+    @par = none
+    loop {
+      @par = await Server.drafts.par(written) catch _ {
+        await sleep(5s)  // The server may be busy or out of reach.
+        continue
+      }
+
+      return
+    }
+  }
 
   <div class="verdict" role="status">
     <p class="muted">{@counts.join(" · ")}</p>
@@ -184,7 +199,7 @@ view Verdict(written: Plan) {
         if mistake.step is some(position) { "Step {position + 1}: " }
         {mistake.message}
       </p>
-    } else if @par is some(some(best)) {
+    } else if @par is some(best) {
       cost = best.extra_moves.with_noun("extra move", "extra moves")
       <p class="success">
         "Ready to publish. The best run {if best.is_optimal { "possible" } else { "that we found" }} takes {cost}."

@@ -234,3 +234,16 @@ test "the best run that's shown is for the latest lanes, after a slow reply or a
     expect verdict(tab)[1] == costs[1]
   })
 }
+
+// ## Labels
+
+test "the column of places in use has a heading over it" with test_tabs {
+  play(() => {
+    sam = supervisor("sam")
+    tab = sam.open_tab("/shifts/{sam.send(Server.drafts.create(monday()))}/edit")
+    expect tab.is_visible("Places in use")
+    (heading, first) = (tab.bounding_box("Places in use"), tab.bounding_boxes(css(".stored"))[0])
+    expect (heading.x + heading.width - first.x - first.width).abs() < 2.0
+    expect 0.0 < first.y - heading.y < 50.0
+  })
+}

@@ -242,7 +242,8 @@ test "the column of places in use has a heading over it" with test_tabs {
     sam = supervisor("sam")
     tab = sam.open_tab("/shifts/{sam.send(Server.drafts.create(monday()))}/edit")
     expect tab.is_visible("Places in use")
-    (heading, first) = (tab.bounding_box("Places in use"), tab.bounding_boxes(css(".stored"))[0])
+    heading = tab.bounding_box(css("small", text: "Places in use"))
+    first = tab.bounding_boxes(css(".stored"))[0]
     expect (heading.x + heading.width - first.x - first.width).abs() < 2.0
     expect 0.0 < first.y - heading.y < 50.0
   })

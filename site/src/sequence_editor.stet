@@ -51,6 +51,8 @@ pub view SequenceEditor(written: Plan, on.change: Steps) {
 
   if @lines.is_empty() {
     <p class="empty">"Pick goods to deliver, or shuffle a sequence to start from."</p>
+  } else {
+    <small class="stored-heading muted wide-only">"Places in use"</small>
   }
   <Sortable
     class="steps"
@@ -90,7 +92,7 @@ view StepLine(line: Line, room: Int, on.announce: Bool, on.remove) {
         <span class="wide-only muted">"Announce"</span>
       </label>
     }
-    <span class="stored muted number wide-only" title="Places in use">"{line.stored}/{room}"</span>
+    <span class="stored muted number wide-only">"{line.stored}/{room}"</span>
     <button
       type="button"
       class="icon small ghost"

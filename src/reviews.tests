@@ -123,3 +123,12 @@ test "the ranking follows the runs as they finish, and ties share a rank" with t
     expect rival.texts(css(".charge h3")) == ["Books in lane A +2", "Coffee in lane A +2"]
   })
 }
+
+test "the pallets in Step by step are in one column" with test_tabs {
+  play(() => {
+    (id, ann) = (published(supervisor("sam"), monday()), joined("ann"))
+    work(ann, id, "AAAAB")
+    pallets = ann.open_tab("/shifts/{id}/review").bounding_boxes(css(".timeline .pallet-tag"))
+    expect pallets.map(box => box.x) == List.filled(9, pallets[0].x)
+  })
+}

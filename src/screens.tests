@@ -49,3 +49,24 @@ test "no screen says anything by a tooltip" with test_tabs {
     expect screens_that_fail(tab => tab.count(css("[title]:not(time)")) == 0) == []
   })
 }
+
+// The columns are a step's kind, its pallet and its lane.
+fn has_straight_columns(tab: BrowserTab) -> Bool {
+  for list in [".coming", ".history li", ".sequence", ".step", ".timeline button"] {
+    for column in [".kind", ".pallet-tag", "> .muted:not(.number)"] {
+      cells = css("{list} {column}")
+      if tab.count(cells) == 0 { continue }
+      boxes = tab.bounding_boxes(cells)
+      if boxes.any(box => (box.x - boxes[0].x).abs() > 0.5) { return false }
+    }
+  }
+
+  true
+}
+
+test "every list of steps has its columns lined up, on a phone too" with test_tabs {
+  set_time_limit(2m)
+  play(() => {
+    expect screens_that_fail(tab => has_straight_columns(tab), width: each(1280, 390)) == []
+  })
+}

@@ -36,7 +36,7 @@ pub fn entries_of(moves: [Move]) -> List<Entry> {
 pub view EntryLine(entry: Entry) {
   <KindLabel kind={entry.step.kind}/>
   " "
-  <PalletTag pallet={entry.step.pallet}/>
+  <span class="what"><PalletTag pallet={entry.step.pallet}/></span>
   <span class="muted">
     " {if entry.step.is_delivery() { "to" } else { "from" }} {lane_name(entry.lane)}"
   </span>

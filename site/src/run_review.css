@@ -15,5 +15,5 @@ aside { --gap: 0.75rem }
 .charge button { justify-self: start }
 
 .timeline li { padding: 0 }
-.timeline button { display: flex; flex: 1; align-items: center; gap: 0.5rem; padding: 0.35rem 0.75rem; border-radius: 0; outline-offset: -2px }
+.timeline button { display: flex; flex: 1; align-items: center; justify-content: start; gap: 0.5rem; padding: 0.35rem 0.75rem; border-radius: 0; outline-offset: -2px }
 .timeline button:hover, .timeline [aria-current] { background: var(--selected) }

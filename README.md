@@ -31,7 +31,7 @@ NOTES.md has the rules, and the choices that the brief left open.
 - **The warning about a copy** (src/drafts.stet). The server names a shift exactly when the draft has a surprise, and its author has published one with the same deliveries and collections in the same order. It names the newest, so the answer never depends on anyone else's shift.
 - **Closing** (src/shifts.stet). An admin can always close or reopen a published shift. So can its author, except for reopening one that an admin closed.
 - **Every change to saved data** (src/rules.stet).
-  - Nobody joins or is invited under a name that another account has. An admin who's added from the settings is let off. Which spellings count as one name is only tested.
+  - Nobody joins or is invited under a name that another account has. An admin who's added from the settings is let off. Which spellings count as one name, and that a free name is accepted, are only tested.
   - Placements are final, only its player adds to a run, and only an open shift is begun.
   - A run finishes at the server's time for its last placement, and that time and its score never change.
   - A saved run is one that the crane could have made, with the score that it really took.
@@ -50,6 +50,7 @@ NOTES.md has the rules, and the choices that the brief left open.
 - That writing, publishing and copying a shift work, and that placing works through races, lost replies, crashes and restarts. The races are tried in about a dozen orders each.
 - The lanes that a charge suggests instead, and the pallets that were most often in the way.
 - That the hindsight run is the best, and that its search holds up no other call. On a large shift it may miss a better run, and the page then says so.
+- That data from the first release still opens, with its shared names and its closed shifts. test/first_release_data.zip is a small store that it saved.
 - The rest of accounts, and everything that the page shows.
 
 The access test notes that drafts/par shows nothing of anyone's. That's right, since it reads no saved data. It isn't listed as an exception, so that the test would notice if that changed.
@@ -67,6 +68,6 @@ Stet's pages are experimental.
 For a hosting service, run `stet release --verify --target x86_64-linux-gnu` and then `stet deploy docker`, which adds a Dockerfile and out/backup. Ship everything in out/, and give it these settings. `stet deploy --help` lists the other ways to run it.
 - HOST=0.0.0.0 serves other machines, and PORT is 8080 by default. HOSTS lists the names that people call it by, separated by commas, such as notes.example.com or a router's nas.lan or nas.fritz.box. The server refuses any other, apart from an address or a local name such as localhost.
 - STET_BEHIND_PROXY=https says that a proxy in front of it handles TLS. With no proxy, as on a local network, set it to `none`. Passwords and cookies then travel unencrypted.
-- DATA is the folder that it saves in, which has to be on a disk that lasts. After the first start, set DATA_THERE=1, so that it won't start empty if that disk is missing. Back it up with `out/backup --from FOLDER --to NEW_FOLDER`, and never with cp.
+- DATA is the folder that it saves in, which has to be on a disk that lasts. After the first start, set DATA_THERE=1, so that it won't start empty if that disk is missing. Back it up with `out/backup --from FOLDER --to NEW_FOLDER`, and never with cp. Once an admin has closed someone else's shift, the first release won't start on that folder unless it's told to forget who closed it, as its log explains.
 - ADMIN_EMAIL and ADMIN_PASSWORD add an admin. Use an address that's yours, since its mail can reset the password. If no admin can sign in, a new address adds another.
 - SMTP is the mail relay's HOST:PORT, and SMTP_LOGIN is user:password@HOST if it needs a login. MAIL_FROM is the sender's address, and SITE_URL is where a mail's links lead.

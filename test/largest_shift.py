@@ -1,47 +1,16 @@
 #!/usr/bin/env python3
 """Publishes, plays and reviews the largest shift that's allowed, on the built server."""
-import http.cookiejar
-import json
-import os
-import subprocess
 import time
-import urllib.error
-import urllib.request
-import uuid
 from concurrent.futures import ThreadPoolExecutor
+
+from served import server, signed_in
 
 GOODS = """apples bikes books carrots chairs coffee drills drums eggs fish grapes guitars helmets
 lamps milk paint pizza plants radios shirts sweets tents wheat wine""".split()
-ADMIN = {"ADMIN_EMAIL": "admin@example.com", "ADMIN_PASSWORD": "a-long-password"}
-URL = os.environ["URL"]
 
 # The pallets leave in the order that they came, so every pair in a lane costs two moves.
 STEPS = [{"kind": kind, "pallet": name} for kind in ("delivery", "surprise") for name in GOODS]
 LARGEST = {"title": "Largest", "briefing": "", "plan": {"depths": [6] * 6, "steps": STEPS}}
-
-browser = urllib.request.build_opener(
-    urllib.request.ProxyHandler({}),
-    urllib.request.HTTPCookieProcessor(http.cookiejar.CookieJar()),
-)
-
-
-def call(name, **arguments):
-    headers = {"content-type": "application/json", "origin": URL, "idempotency-key": uuid.uuid4().hex}
-    request = urllib.request.Request(f"{URL}/_calls/{name}", json.dumps(arguments).encode(), headers)
-    try:
-        body = browser.open(request, timeout=30).read()
-    except urllib.error.HTTPError as refusal:
-        raise SystemExit(f"{name} got {refusal.code}: {refusal.read().decode()}")
-    return json.loads(body or "null")
-
-
-def wait_for_server():
-    for _ in range(300):
-        try:
-            return browser.open(f"{URL}/healthz", timeout=5)
-        except OSError:
-            time.sleep(0.1)
-    raise SystemExit("the server didn't start")
 
 
 def publish_largest_shift():
@@ -86,14 +55,24 @@ def check_that_searching_holds_nobody_up(shift):
     assert max(waits.values()) < 0.5, waits
 
 
+def check_that_a_copy_is_noticed(shift):
+    assert call("drafts/spoiled_by", id=call("drafts/duplicate", id=shift)) == "Largest"
+
+
+def check_the_longest_names(admin):
+    # These take the most bytes, and grow the most when their capitals are ignored.
+    for number, letter in enumerate(["\U00010400", "\u0390", "\U0001d160"]):
+        call("people/invite", name=letter * 100, email=f"{number}@example.com", role="player")
+        refusal = admin.refusal("people/invite", name=letter * 100, email="b@example.com", role="player")
+        assert "That name is taken." in refusal, refusal
+
+
 # With one core, every call shares it with the search.
-server = subprocess.Popen([os.environ["PROGRAM"]], env={**os.environ, **ADMIN, "STET_CORES": "1"})
-try:
-    wait_for_server()
-    call("account/sign_in", email=ADMIN["ADMIN_EMAIL"], password=ADMIN["ADMIN_PASSWORD"])
+with server(STET_CORES="1"):
+    admin = signed_in("admin")
+    call = admin.call
     largest = publish_largest_shift()
     play_and_review(largest)
     check_that_searching_holds_nobody_up(largest)
-finally:
-    server.terminate()
-    server.wait()
+    check_that_a_copy_is_noticed(largest)
+    check_the_longest_names(admin)

@@ -1,0 +1,68 @@
+"""Starts the built server for a script, and calls it as the page would."""
+import contextlib
+import http.cookiejar
+import json
+import os
+import subprocess
+import time
+import urllib.error
+import urllib.request
+import uuid
+
+URL = os.environ["URL"]
+PASSWORD = "a-long-password"
+
+
+class Refused(Exception):
+    pass
+
+
+class Browser:
+    def __init__(self):
+        self.open = urllib.request.build_opener(
+            urllib.request.ProxyHandler({}),
+            urllib.request.HTTPCookieProcessor(http.cookiejar.CookieJar()),
+        ).open
+
+    def call(self, route, **arguments):
+        headers = {"content-type": "application/json", "origin": URL, "idempotency-key": uuid.uuid4().hex}
+        request = urllib.request.Request(f"{URL}/_calls/{route}", json.dumps(arguments).encode(), headers)
+        try:
+            body = self.open(request, timeout=30).read()
+        except urllib.error.HTTPError as refusal:
+            raise Refused(f"{route} got {refusal.code}: {refusal.read().decode()}") from None
+        return json.loads(body or "null")
+
+    def refusal(self, route, **arguments):
+        try:
+            self.call(route, **arguments)
+        except Refused as why:
+            return str(why)
+        raise SystemExit(f"{route} wasn't refused")
+
+
+def signed_in(mailbox):
+    browser = Browser()
+    browser.call("account/sign_in", email=f"{mailbox}@example.com", password=PASSWORD)
+    return browser
+
+
+def wait_for_server():
+    for _ in range(300):
+        try:
+            return Browser().open(f"{URL}/healthz", timeout=5)
+        except OSError:
+            time.sleep(0.1)
+    raise SystemExit("the server didn't start")
+
+
+@contextlib.contextmanager
+def server(**settings):
+    usual = {"ADMIN_EMAIL": "admin@example.com", "ADMIN_PASSWORD": PASSWORD, "SMTP": "log"}
+    process = subprocess.Popen([os.environ["PROGRAM"]], env={**os.environ, **usual, **settings})
+    try:
+        wait_for_server()
+        yield
+    finally:
+        process.terminate()
+        process.wait()

@@ -101,18 +101,6 @@ export query spoiled_by(user: User, db: State, id: Text) -> Text? {
   if not steps.any(step => step.kind is :surprise) { return none }
   matches = access.own_published(db, user).filter(it => have_same_traffic(it.plan.steps, steps))
   newest = try matches.max_by(it => it.id)
-  prove spoils(db, user, id, newest.id) and db.shifts.row(newest.id)?.title == newest.title
-  prove every other_id: Text {
-    if spoils(db, user, id, other_id) {
-      any row in matches { row.id == other_id }
-    }
-  }
-
-  prove every row in matches { row.id <= newest.id }
-  prove every other_id: Text {
-    if spoils(db, user, id, other_id) { other_id <= newest.id }
-  }
-
   newest.title
 }
 

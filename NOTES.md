@@ -1,7 +1,7 @@
 # Notes
 
 ## Open questions
-The ticket is silent on this. It has the answer that the app gives today.
+This has the answer that the app gives today.
 
 - **May an author publish a copy of a shift that an admin closed?** Yes, while they're a supervisor.
   It's a new shift with its own ranking, which an admin can close too. To stop that, make them a

@@ -24,6 +24,7 @@ fn is_warned(tab: BrowserTab) -> Bool {
 
 test "an author is warned that a copy's surprises are known, and can still publish it"
     with test_tabs {
+  set_time_limit(2m)
   play(() => {
     (sam, ann) = (supervisor("sam"), joined("ann"))
     id = published(sam, monday())

@@ -1,15 +1,13 @@
 # Notes
 
 ## Open questions
-This has the answer that the app gives today.
-
-- **May an author publish a copy of a shift that an admin closed?** Yes, while they're a supervisor.
-  It's a new shift with its own ranking, which an admin can close too. To stop that, make them a
-  player. The alternative is to refuse the copy, though they could still write it out by hand.
+There are none.
 
 ## Rules that always hold
 A *shift* is one puzzle: its lanes, and its sequence of deliveries and collections. A *run* is one
-player's way through it.
+player's way through it. Its *outlook* is the fewest extra moves that it could still end with, given
+its placements so far and knowing every surprise. The outlook before the first placement is
+*unavoidable*. A *turning point* is a placement that raised the outlook, and its cost is the rise.
 
 The warehouse:
 - A pallet leaves a lane only when nothing stands in front of it.
@@ -25,6 +23,13 @@ Players:
 - My run finishes when I make its last placement, and nobody can change that time.
 - Only finished runs are ranked or shown to others, and nobody is ranked below someone who took as many moves or more.
 - Nobody joins or is invited under a name that another account has, even if two try at once.
+
+Turning points and retries:
+- The unavoidable moves and the turning points' costs add up to the run's extra moves, and each
+  saving is shown by a run that the crane could really make.
+- A turning point's verdict never depends on a surprise that was still to come.
+- A retry never changes anyone's run, score or rank, and nobody else sees it.
+- Whoever may see a run may see its turning points and retry it, and nobody else may.
 
 Supervisors:
 - Only a supervisor or an admin writes shifts, and only in their own name.
@@ -51,6 +56,25 @@ The game:
 - An author may try their own shift, and that run is never ranked. On anyone else's shift, a
   supervisor or an admin is ranked like any other player.
 - A disabled player's finished runs stay ranked, since people who leave keep their results.
+- On a phone, the extra moves and the next three entries of "Coming up" are in view along with lanes
+  that are up to three deep.
+
+Turning points:
+- They're listed for my own run, a rival's, Practice and a retry, however old the run is. Each names
+  every lane that would have kept the outlook, and its better run takes the first of them.
+- One is *misjudged* if another lane would have allowed fewer extra moves on what its player could
+  see: the lanes as they stood, and "Coming up" with no further surprise. A delivery that would then
+  find the warehouse full is left out, with its collection. Any other is *bad luck*.
+- They're exact with nine places or fewer. On a larger shift they come from the best runs found, and
+  the review says "These are estimates." unless the search ruled out anything better. Costs are
+  still positive, and the unavoidable part is never above "Extra with hindsight".
+- They arrive within ten seconds. Neither the rest of the review nor anyone's play waits for them.
+
+Retries:
+- Any placement of any replayed run can be tried again, as often as I like, even on a closed shift.
+  That includes the hindsight run, a better run and another retry.
+- A retry keeps the earlier placements, and is compared with the run that it came from. Leaving it,
+  or reloading the page, ends it.
 
 Writing a shift:
 - A shift has 2 to 6 lanes, each 1 to 6 deep, and up to 24 pallets, each of different goods.
@@ -62,7 +86,8 @@ Writing a shift:
 - The editor searches for the best run when it opens, and when the lanes or the sequence change.
 - A shuffled sequence leaves a random number of pallets uncollected, up to half of the places.
   Shifts that an earlier release shuffled stay as they were published.
-- A supervisor can copy a shift of their own to a new draft.
+- A supervisor can copy a shift of their own to a new draft, and publish it, even if an admin closed
+  the original.
 - The Publish dialog warns when the draft has a surprise, and the same deliveries and collections,
   in the same order, as one of its author's published shifts, open or closed. Lanes, titles and
   which collections are announced don't matter. The author may still publish, and runs are ranked

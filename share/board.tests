@@ -21,6 +21,14 @@ pub fn played(made: Plan, placements: [Int]) -> Board {
   replay(made, placements) else panic("those placements were refused")
 }
 
+// Tries every run with the real crane.
+pub fn fewest_extra_moves(made: Plan, placements: [Int]) -> Int? {
+  so_far = try replay(made, placements)
+  if so_far.is_finished() { return count_extra(so_far.moves) }
+  lanes = List.filled_by(made.depths.size, lane => Int(lane))
+  lanes.filter_map(lane => fewest_extra_moves(made, placements + [lane])).min()
+}
+
 fn small() -> Plan {
   Plan { depths: [2, 1], steps: written("+milk +eggs ?milk +fish -eggs ?fish") }
 }

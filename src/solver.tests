@@ -1,14 +1,6 @@
-import ../share/board { played, random_run, replay }
+import ../share/board { fewest_extra_moves, played, random_run }
 import ../share/sequence { written }
 import ../share/yard { count_extra }
-
-// Tries every run with the real crane.
-fn fewest_extra_moves(made: Plan, placements: [Int]) -> Int? {
-  so_far = try replay(made, placements)
-  if so_far.is_finished() { return count_extra(so_far.moves) }
-  lanes = List.filled_by(made.depths.size, lane => Int(lane))
-  lanes.filter_map(lane => fewest_extra_moves(made, placements + [lane])).min()
-}
 
 test "three pallets that leave as they came can't share two lanes for free" {
   best = solve(Plan { depths: [3, 3], steps: written("+milk +eggs +fish -milk ?eggs -fish") })

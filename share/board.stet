@@ -13,6 +13,11 @@ pub fn Board.at_dock(self) -> Pallet? { @upcoming.first()?.pallet }
 
 pub fn Board.is_finished(self) -> Bool { @upcoming.is_empty() }
 
+// The lane that was chosen for each delivery so far.
+pub fn Board.placements(self) -> List<Int> {
+  @moves.filter(move => move.motion is :store).map(move => move.lane)
+}
+
 // `placements` has a lane for each delivery so far. The sequence runs until a delivery needs
 // another. Returns none if the placements couldn't have been made.
 pub fn replay(plan: Plan, placements: [Int]) -> Board? {

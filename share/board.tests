@@ -5,17 +5,25 @@ import ./yard { count_extra, Depth }
 
 // A plan of any size, and a finished run of it by someone who picks lanes at random.
 pub fn random_run(seed: Int, largest: Int = 6) -> (Plan, List<Int>) {
-  var rng = random.new(seed), depths = List<Depth>(), placements = List<Int>()
+  var rng = random.new(seed), depths = List<Depth>()
   for _ in 0..rng.between(2, largest) { depths.push(rng.between(1, largest)) }
   made = random_plan(edit rng, depths)
+  (copy made, random_placements(edit rng, made))
+}
+
+pub fn random_placements(edit rng: Rng, made: Plan) -> List<Int> {
+  var placements = List<Int>()
   for _ in arrivals(made.steps) {
-    lanes = List.filled_by(depths.size, lane => Int(lane))
+    lanes = List.filled_by(made.depths.size, lane => Int(lane))
     with_room = lanes.filter(lane => replay(made, placements + [lane]) is not none)
     placements.push(rng.choice(with_room) else panic("a playable plan got stuck"))
   }
 
-  (made, placements)
+  placements
 }
+
+// Reads placements such as "ABBA".
+pub fn lanes_of(letters: Str) -> List<Int> { letters.bytes.map(letter => Int(letter - 'A')) }
 
 pub fn played(made: Plan, placements: [Int]) -> Board {
   replay(made, placements) else panic("those placements were refused")

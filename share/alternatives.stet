@@ -1,0 +1,97 @@
+// Asks whether another lane would have done better than the one that was chosen.
+import ./board { Board, replay }
+import ./plan { capacity, Plan }
+import ./search
+import ./sequence { arrivals }
+import ./yard { count_extra }
+
+// Up to this many places, pallets can stand in only a few thousand ways, so all of them are tried.
+const max_exact_places = 9
+
+// This sets how long a larger shift takes. There's a search for each lane at each placement, and it
+// tries each lane for each pallet, so the width has to shrink with the square of both.
+const effort = 2_000_000
+
+fn width_for(plan: Plan) -> Size {
+  if capacity(plan.depths) <= max_exact_places { return Size.largest() }
+  effort / (plan.depths.size * arrivals(plan.steps).size).pow(2)
+}
+
+pub fn cheapest_after(plan: Plan, begun: [Int], below: Int = Int.max_value()) -> search.Outcome {
+  search.cheapest_run(plan, width_for(plan), begun: begun, below: below, looks_ahead: true)
+}
+
+// There's a run for each lane that leads to these few extra moves, in the order of the lanes.
+pub data Better { extra_moves: Int, runs: List<List<Int>>, is_exact: Bool }
+
+// The best of the runs that start with `earlier`, go on in a lane other than `chosen`, and take
+// fewer extra moves than `to_beat`. The search and `known` propose them, and the crane scores them.
+pub fn better_than(
+  plan: Plan,
+  earlier: [Int],
+  chosen: Int,
+  to_beat: Int,
+  known: [List<Int>],
+) -> Better {
+  seen = replay(plan, earlier) else panic("the earlier placements were made")
+  at = earlier.size
+  var better = Better { extra_moves: to_beat, runs: [], is_exact: true }
+  var proposed = known.filter(run => run[..at] == earlier)
+  for lane in 0..plan.depths.size {
+    if are_twins(seen, lane, chosen) { continue }
+
+    // Twins share one search, so that an estimate can't tell them apart.
+    if not List.filled_by(lane, other => Int(other)).any(other => are_twins(seen, other, lane)) {
+      // Once there's a better run, a lane that only ties with it counts too.
+      below = min(to_beat, better.extra_moves + 1)
+      outcome = cheapest_after(plan, earlier + [lane], below: below)
+      better.is_exact = better.is_exact and outcome.is_exact
+      if outcome.best is some(found) { proposed.push(found.placements) }
+    }
+
+    runs = proposed.filter(run => are_twins(seen, run[at], lane))
+    cheapest = runs.min_by(run => score(plan, run)) else continue
+    run = earlier + [lane] + swapped(cheapest[at + 1..], cheapest[at], lane)
+    extra_moves = score(plan, run)
+    if extra_moves < better.extra_moves {
+      better = Better { extra_moves, runs: [run], is_exact: better.is_exact }
+    } else if extra_moves == better.extra_moves and extra_moves < to_beat {
+      better.runs.push(run)
+    }
+  }
+
+  better
+}
+
+fn score(plan: Plan, run: [Int]) -> Int {
+  played = replay(plan, run) else panic("a proposed run can be made")
+  if not played.is_finished() { panic("a proposed run goes to the end") }
+  count_extra(played.moves)
+}
+
+// Nothing can come of choosing one of these rather than the other.
+fn are_twins(seen: Board, one: Int, other: Int) -> Bool {
+  one == other
+    or (seen.depths[one] == seen.depths[other] and is_empty(seen, one) and is_empty(seen, other))
+}
+
+fn is_empty(seen: Board, lane: Int) -> Bool {
+  moves = seen.moves.filter(move => move.lane == lane)
+  moves.count(move => move.motion is :store) == moves.count(move => move.motion is :ship)
+}
+
+fn swapped(lanes: [Int], one: Int, other: Int) -> List<Int> {
+  lanes.map(lane => if lane == one { other } else if lane == other { one } else { lane })
+}
+
+// The same run with twins swapped, so that it follows `placements` for as long as it really does.
+pub fn aligned(plan: Plan, run: [Int], placements: [Int]) -> List<Int> {
+  var renamed: List<Int> = run
+  for at, lane in placements {
+    seen = replay(plan, placements[..at]) else panic("the placements were made")
+    if not are_twins(seen, renamed[at], lane) { break }
+    renamed = renamed[..at] + swapped(renamed[at..], renamed[at], lane)
+  }
+
+  renamed
+}

@@ -1,5 +1,5 @@
 // Plays a plan with someone's placements, and gives what they may know at that point.
-import ./plan { Depths, Plan }
+import ./plan { capacity, Depths, Plan }
 import ./rulebook { deliveries, Floor, reach, worked }
 import ./sequence { Pallet, Step }
 import ./yard { Move, Yard }
@@ -16,6 +16,21 @@ pub fn Board.is_finished(self) -> Bool { @upcoming.is_empty() }
 // The lane that was chosen for each delivery so far.
 pub fn Board.placements(self) -> List<Int> {
   @moves.filter(move => move.motion is :store).map(move => move.lane)
+}
+
+// What has happened, and then what's announced, as if no further surprise would come. A delivery
+// that would find the warehouse full is left out, with its collection. For a finished run, this is
+// the whole plan.
+pub fn Board.known_plan(self) -> Plan {
+  var steps = @moves.filter(move => not move.is_extra()).map(move => move.step)
+  var left_out = List<Pallet>()
+  for step in @upcoming {
+    stock = steps.sum(it => if it.is_delivery() { 1 } else { -1 })
+    if step.is_delivery() and stock == capacity(@depths) { left_out.push(step.pallet) }
+    if not left_out.has(step.pallet) { steps.push(step) }
+  }
+
+  Plan { depths: @depths, steps }
 }
 
 // `placements` has a lane for each delivery so far. The sequence runs until a delivery needs

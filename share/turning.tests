@@ -18,17 +18,30 @@ fn told(analysis: Analysis) -> List<Text> {
   })
 }
 
+fn verdicts(analysis: Analysis) -> List<Text> {
+  analysis.points.map(it => match it.verdict {
+    :misjudged(lanes) => "{letters_of(lanes)} was best"
+    :bad_luck => "bad luck"
+  })
+}
+
+fn shares(analysis: Analysis) -> (Int, Int, Int) {
+  (analysis.unavoidable, analysis.misjudged(), analysis.bad_luck())
+}
+
 test "Monday is lost at Books and at Eggs, though Coffee is charged too" {
   found = analysis_of([3, 2], monday, "AAABA")
   expect found.unavoidable == 0 and found.is_exact
   expect told(found) == ["2 books in A: B saves 4", "5 eggs in A: B saves 2"]
   expect found.points.map(it => letters_of(it.better_run.placements())) == ["ABBAA", "AAABB"]
   expect found.points.map(it => count_extra(it.better_run.moves)) == [0, 4]
+  expect verdicts(found) == ["bad luck", "B was best"] and shares(found) == (0, 2, 4)
+  expect shares(analysis_of([3, 2], monday.replace("?", "-"), "AAABA")) == (0, 6, 0)
 }
 
 test "a placement that's never charged can be the turning point" {
   found = analysis_of([2, 2], "+apples +books +coffee -books -apples -coffee", "ABA")
-  expect told(found) == ["2 books in B: A saves 2"]
+  expect told(found) == ["2 books in B: A saves 2"] and verdicts(found) == ["A was best"]
 }
 
 test "a run with extra moves has no turning point if no run could avoid them" {
@@ -40,6 +53,20 @@ test "a run with extra moves has no turning point if no run could avoid them" {
 test "every lane that would have kept the outlook is named" {
   expect told(analysis_of([2, 2, 2, 1], "+apples +books -apples", "BB"))
     == ["2 books in B: ACD saves 2"]
+}
+
+test "a delivery that only fits after a surprise is left out of the verdict" {
+  steps = "+apples +books +coffee +drums ?apples +eggs -eggs -coffee"
+  found = analysis_of([2, 2], steps, "AABBA")
+  expect shares(found) == (2, 2, 0)
+  expect told(found) == ["2 books in A: B saves 2"] and verdicts(found) == ["B was best"]
+  expect played(Plan { depths: [2, 2], steps: written(steps) }, [0]).known_plan().steps
+    == written("+apples +books +coffee +drums -coffee")
+}
+
+test "the best lanes on what was announced needn't be those that would have saved moves" {
+  found = analysis_of([2, 2, 2], "+apples +books +coffee +drums ?apples -books", "ABCB")
+  expect told(found) == ["4 drums in B: C saves 2"] and verdicts(found) == ["AC was best"]
 }
 
 // ## Against the ticket's words
@@ -86,7 +113,38 @@ test "the turning points are the placements that raised the outlook" (seed: Int)
   }
 }
 
+// The sequence that a placement is judged on. This asks the check for mistakes what fits.
+fn as_announced(made: Plan, pallet: Pallet) -> Plan {
+  dock = made.steps.find(Step { kind: :delivery, pallet }) else never
+  var steps: List<Step> = made.steps[..dock]
+  for step in made.steps[dock..].filter(it => it.kind != :surprise) {
+    longer = Plan { ..made, steps: steps + [step] }
+    if longer.mistakes().all(mistake => mistake.step is none) { steps.push(step) }
+  }
+
+  Plan { ..made, steps }
+}
+
+test "a turning point is misjudged just when another lane was better on what was announced" (
+  seed: Int,
+) {
+  (made, placements) = busy_run(seed, small_shapes[seed.floor_mod(small_shapes.size)], 8)
+  expect played(made, placements).known_plan() == made
+  for point in analyze(made, placements).points {
+    best = best_lanes(as_announced(made, point.pallet), placements[..point.placement - 1])
+    expect point.verdict == if best.has(point.lane) { Verdict.bad_luck } else { :misjudged(best) }
+  }
+}
+
 // ## Large shifts
+
+test "the largest shift, where every collection is a surprise, has nothing misjudged" {
+  set_time_limit(2m)
+  steps = Pallet.all.map(pallet => Step { kind: :delivery, pallet })
+    + Pallet.all.map(pallet => Step { kind: :surprise, pallet })
+  made = Plan { depths: [6, 6, 6, 6, 6, 6], steps }
+  expect shares(analyze(made, List.filled_by(24, at => at / 6))) == (72, 0, 48)
+}
 
 // These lanes can be filled in more ways than any others with nine places.
 test "nine places are exact, even with every pallet" {

@@ -10,6 +10,7 @@ import ./access
 import ./account
 import ./ranking { rank_among, Score }
 import ./shifts { Heading, heading_of }
+import ./solver { Solution }
 import ./state { State }
 
 pub data Standing {
@@ -94,7 +95,7 @@ export query overview(user: User, db: State, id: Text) -> Review {
 
   results = access.results(db, user, id)
   plan = results.puzzle.plan
-  best = results.puzzle.best else panic("publishing saves the best run")
+  best = best_of(results)
   own = access.own_board(db, user, id)
   Review {
     shift: heading_of(db, user, id, access.shift(db, user, id)),
@@ -107,7 +108,7 @@ export query overview(user: User, db: State, id: Text) -> Review {
   }
 }
 
-pub data RivalRun { shift: Heading, standing: Standing, board: Board }
+pub data RivalRun { shift: Heading, standing: Standing, board: Board, best: Board }
 
 export query run_by(user: User, db: State, id: Text, player_id: Text) -> RivalRun {
   // It only shows a ranked run, and that's the one that was asked for.
@@ -126,7 +127,12 @@ export query run_by(user: User, db: State, id: Text, player_id: Text) -> RivalRu
     shift: heading_of(db, user, id, access.shift(db, user, id)),
     standing,
     board: board_of(results.puzzle.plan, results.placements[player_id]),
+    best: board_of(results.puzzle.plan, best_of(results).placements),
   }
+}
+
+fn best_of(results: access.Results) -> Solution {
+  results.puzzle.best else panic("publishing saves the best run")
 }
 
 fn board_of(plan: Plan, placements: [Int]) -> Board {

@@ -15,6 +15,13 @@ pub fn describe(move: Move) -> Text {
   }
 }
 
+// Gives "B", "B or C", or "B, C or D".
+pub fn either_of(lanes: [Int]) -> Text {
+  var names = lanes.map(lane_name)
+  last = names.pop() else return ""
+  if names.is_empty() { last } else { "{names.join(", ")} or {last}" }
+}
+
 // The moves from `start` up to `end`, which one step called for.
 pub data Entry { key start: Int, end: Int, step: Step, lane: Int, extra_moves: Int = 0 }
 

@@ -35,7 +35,7 @@ view ReviewScreen(id: Text, edit show: Section = :own) at "/shifts/{id}/review" 
     </tabs.Tabs>
     <tabs.Panel id="review" class="stack">
       match @selected {
-        :own => if @review.own is some(own) { <RunReview played={own}/> }
+        :own => if @review.own is some(own) { <RunReview played={own} known={[@review.best]}/> }
         :ranking => <Standings review={@review}/>
         :hindsight => {
           <p class="muted">
@@ -46,7 +46,7 @@ view ReviewScreen(id: Text, edit show: Section = :own) at "/shifts/{id}/review" 
               "It didn't try every run, so there may be a better one."
             }
           </p>
-          <RunReview played={@review.best}/>
+          <RunReview played={@review.best} has_turning_points={false}/>
         }
       }
     </tabs.Panel>
@@ -89,5 +89,5 @@ view RivalScreen(id: Text, player_id: Text) at "/shifts/{id}/runs/{player_id}" i
       <Figure label="Extra moves" value="{@run.standing.extra_moves}"/>
     </dl>
   </header>
-  <RunReview played={@run.board}/>
+  <RunReview played={@run.board} known={[@run.best]}/>
 }

@@ -4,6 +4,9 @@
   .replay { position: sticky; top: 4.25rem }
 }
 
+.replay:has(.better) { --reserved-height: 30.5rem }
+.better { padding: 0.5rem 1rem; border-radius: var(--radius); background: var(--selected); row-gap: 0 }
+
 .controls { flex-wrap: nowrap }
 .controls input { flex: 1; min-width: 0 }
 aside { --gap: 0.75rem }

@@ -1,17 +1,23 @@
-// One finished run: a replay of it, and the placements that its extra moves came from.
+// One finished run: a replay of it, its turning points, and the placements that its extra moves came
+// from.
 import icons { Icon }
 import ../../share/board { Board }
 import ../../share/plan { lane_name }
+import ../../share/sequence { Pallet }
 import ../../share/trace { Charge }
 import ../../share/yard { count_extra }
 import ./floor { Floor }
 import ./game { move_time }
-import ./logbook { entries_of, EntryLine }
+import ./logbook { either_of, entries_of, EntryLine }
 import ./pallets { PalletTag }
+import ./turning_points { TurningPoints }
 
-pub view RunReview(played: Board) {
-  live charges = trace.charges(played)
-  live total = played.moves.size
+// `known` are other runs of the same shift, which help the search for turning points.
+pub view RunReview(played: Board, known: List<Board> = [], has_turning_points: Bool = true) {
+  var better_run: Board? = none  // This takes the run's place in the replay.
+  live replayed = @better_run else played
+  live charges = trace.charges(@replayed)
+  live total = @replayed.moves.size
   var shown = opening_position(played)
 
   action play_to(end: Int) {
@@ -28,6 +34,19 @@ pub view RunReview(played: Board) {
     @shown = position.clamp(0, @total)
   }
 
+  fn show_placement(pallet: Pallet, run: Board?) {
+    @better_run = run
+    stored_at = @replayed.moves.find_where(move => move.pallet == pallet)
+    jump_to((stored_at else panic("every pallet is stored")) + 1)
+    Window.focus("replay")
+  }
+
+  fn leave_better_run() {
+    @better_run = none
+    jump_to(opening_position(played))
+    Window.focus("replay")
+  }
+
   fn play_or_pause() {
     if play_to.running { return play_to.stop() }
     if @shown == @total { @shown = 0 }
@@ -36,7 +55,13 @@ pub view RunReview(played: Board) {
 
   <div class="with-sidebar">
     <div class="stack replay" id="replay" tabindex="-1">
-      made = played.moves[..@shown]
+      made = @replayed.moves[..@shown]
+      if @better_run is some(run) {
+        <div class="row better">
+          <strong>"The better run, with {count_extra(run.moves)} extra moves"</strong>
+          <button class="link end" on.click={leave_better_run()}>"Back to the run as played"</button>
+        </div>
+      }
       <div class="prompt row" role="status">
         if made.last() is some(move) {
           <p class.danger={move.is_extra()}>{logbook.describe(move)}</p>
@@ -74,7 +99,21 @@ pub view RunReview(played: Board) {
       </div>
     </div>
     <aside class="stack">
-      <h2>"Where the extra moves came from"</h2>
+      if has_turning_points {
+        <TurningPoints
+          played={played}
+          known={known}
+          on.show={show_placement(value.pallet, none)}
+          on.show_better={show_placement(value.pallet, value.better_run)}
+        />
+      }
+      <h2>
+        if @better_run is none {
+          "Where the extra moves came from"
+        } else {
+          "Extra moves in the better run"
+        }
+      </h2>
       if @charges.is_empty() {
         <p class="alert success">"There were none. No pallet was ever in the way."</p>
       }
@@ -82,14 +121,11 @@ pub view RunReview(played: Board) {
         <ChargeCard
           charge={charge}
           is_current={@shown == charge.stored_at + 1}
-          on.show={
-            jump_to(charge.stored_at + 1)
-            Window.focus("replay")
-          }
+          on.show={show_placement(charge.pallet, @better_run)}
         />
       }
       <h2>"Step by step"</h2>
-      <Steps played={played} shown={@shown} on.jump={jump_to(value)}/>
+      <Steps played={@replayed} shown={@shown} on.jump={jump_to(value)}/>
     </aside>
   </div>
 }
@@ -128,13 +164,6 @@ view ChargeCard(charge: Charge, is_current: Bool, on.show) {
     </p>
     <button class="link" on.click={on.show()}>"Show placement {charge.placement}"</button>
   </article>
-}
-
-// Gives "B", "B or C", or "B, C or D".
-fn either_of(lanes: [Int]) -> Text {
-  var names = lanes.map(lane_name)
-  last = names.pop() else return ""
-  if names.is_empty() { last } else { "{names.join(", ")} or {last}" }
 }
 
 view Steps(played: Board, shown: Int, on.jump: Int) {

@@ -1,0 +1,145 @@
+// Scenes of a review's turning points. share/turning.tests checks the sums on many more runs.
+import test_tabs { BrowserTab, css }
+import server/scenarios { kill, start, wait }
+import ../share/plan { Depths, Plan }
+import ../share/sequence { Pallet, written }
+import ./account { joined, signed_in }
+import ./crew { monday, published, supervisor, work }
+import ./drafts { Details }
+import ./main { play }
+import ./people { invited }
+import ./playing { choose, draws }
+
+with scenarios
+
+// The summary, and then each turning point, once they've come.
+pub fn turning_points(tab: BrowserTab) -> List<Text> {
+  wait(1s)
+  tab.texts(css(".summary p, .turning-point h3, .turning-point p"))
+}
+
+// Of a run of Monday as A, A, A, B, A.
+pub const anns_turning_points: List<Text> = [
+  "6 extra moves: 0 unavoidable, 2 misjudged, 4 bad luck.",
+  "Placement 2: Books in lane A +4",
+  "Lane B would have saved 4.",
+  "Bad luck: nothing announced warned against it.",
+  "Placement 5: Eggs in lane A +2",
+  "Lane B would have saved 2.",
+  "Misjudged: on what was announced, lane B was best.",
+]
+
+// The lanes of the run that's in the replay.
+pub fn replayed_lanes(tab: BrowserTab) -> Text {
+  lanes = tab.texts(css(".timeline button > .muted"))
+  lanes.filter_map(it => it.strip_prefix("to ").map(letter => Text(letter))).join("")
+}
+
+pub fn see_better_run(tab: BrowserTab, nth: Int) {
+  tab.click(css(".turning-point:nth-of-type({nth}) > button"))
+}
+
+fn review_of(depths: Depths, shorthand: Str, lanes: Str) -> BrowserTab {
+  details = Details { ..monday(), plan: Plan { depths, steps: written(shorthand) } }
+  (id, ann) = (published(supervisor("sam"), details), joined("ann"))
+  work(ann, id, lanes)
+  ann.open_tab("/shifts/{id}/review")
+}
+
+test "a player sees where Monday was lost, and replays each better run" with test_tabs {
+  play(() => {
+    (id, ann) = (published(supervisor("sam"), monday()), joined("ann"))
+    work(ann, id, "AAABA")
+    tab = ann.open_tab("/shifts/{id}/review")
+    charged: List<Text> = ["Books in lane A +2", "Coffee in lane A +2", "Eggs in lane A +2"]
+    expect turning_points(tab) == anns_turning_points and tab.is_visible("Turning points")
+    expect tab.texts(css(".figures dd")) == ["1 of 1", "15", "6", "0"]
+    expect tab.texts(css(".charge h3")) == charged
+
+    tab.click("Placement 5: Eggs in lane A")
+    expect tab.is_visible("Storing Eggs in lane A.")
+    expect draws(tab, ["Books in A1", "Drums in B1", "Eggs in A2"])
+
+    see_better_run(tab, 1)
+    expect tab.is_visible("The better run, with 0 extra moves") and replayed_lanes(tab) == "ABBAA"
+    expect draws(tab, ["Apples in A1", "Books in B1"])
+    tab.click("Play")
+    wait(10s)
+    expect tab.is_visible("Move 9 of 9 · 0 extra so far")
+
+    see_better_run(tab, 2)
+    expect tab.is_visible("The better run, with 4 extra moves") and replayed_lanes(tab) == "AAABB"
+    expect tab.is_visible("Storing Eggs in lane B.") and turning_points(tab) == anns_turning_points
+
+    tab.click(each("Back to the run as played", "Placement 2: Books in lane A"))
+    expect replayed_lanes(tab) == "AAABA" and tab.texts(css(".charge h3")) == charged
+    expect draws(tab, ["Apples in A1", "Books in A2"])
+
+    tab.click("With hindsight")
+    expect turning_points(tab) == []
+  })
+}
+
+test "the same run is all misjudged if the collection was announced" with test_tabs {
+  play(() => {
+    steps = "+apples +books +coffee -apples +drums -coffee +eggs -books -eggs"
+    expect turning_points(review_of([3, 2], steps, "AAABA"))[0]
+      == "6 extra moves: 0 unavoidable, 6 misjudged, 0 bad luck."
+  })
+}
+
+test "the turning point can be a placement that isn't charged" with test_tabs {
+  play(() => {
+    tab = review_of([2, 2], "+apples +books +coffee -books -apples -coffee", "ABA")
+    expect tab.texts(css(".charge h3")) == ["Coffee in lane A +2"]
+    expect turning_points(tab)[1..] == [
+      "Placement 2: Books in lane B +2",
+      "Lane A would have saved 2.",
+      "Misjudged: on what was announced, lane A was best.",
+    ]
+  })
+}
+
+test "a run that couldn't have been better says so" with test_tabs {
+  play(() => {
+    steps = "+apples +books +coffee +drums -apples -books -coffee -drums"
+    expect turning_points(review_of([2, 2], steps, "AABB")) == [
+      "4 extra moves: 4 unavoidable, 0 misjudged, 0 bad luck.",
+      "No placement could have been better.",
+    ]
+  })
+}
+
+test "a verdict leaves out a delivery that wouldn't have fitted" with test_tabs {
+  play(() => {
+    steps = "+apples +books +coffee +drums ?apples +eggs -eggs -coffee"
+    expect turning_points(review_of([2, 2], steps, "AABBA")) == [
+      "4 extra moves: 2 unavoidable, 2 misjudged, 0 bad luck.",
+      "Placement 2: Books in lane A +2",
+      "Lane B would have saved 2.",
+      "Misjudged: on what was announced, lane B was best.",
+    ]
+  })
+}
+
+test "a verdict names every lane that was best on what was announced" with test_tabs {
+  play(() => {
+    tab = review_of([2, 2, 2], "+apples +books +coffee +drums ?apples -books", "ABCB")
+    expect turning_points(tab)[1..] == [
+      "Placement 4: Drums in lane B +2",
+      "Lane C would have saved 2.",
+      "Misjudged: on what was announced, lane A or C was best.",
+    ]
+  })
+}
+
+test "the largest shift has estimates, and nothing misjudged if nothing was announced"
+    with test_tabs {
+  set_time_limit(2m)
+  play(() => {
+    steps = (Pallet.all.map(it => "+{it.name}") + Pallet.all.map(it => "?{it.name}")).join(" ")
+    tab = review_of([6, 6, 6, 6, 6, 6], steps, "AAAAAABBBBBBCCCCCCDDDDDD")
+    expect turning_points(tab)[..2]
+      == ["120 extra moves: 72 unavoidable, 0 misjudged, 48 bad luck.", "These are estimates."]
+  })
+}

@@ -1,14 +1,13 @@
 // Scenes of a review's turning points. share/turning.tests checks the sums on many more runs.
 import test_tabs { BrowserTab, css }
-import server/scenarios { kill, start, wait }
+import server/scenarios { wait }
 import ../share/plan { Depths, Plan }
 import ../share/sequence { Pallet, written }
-import ./account { joined, signed_in }
+import ./account { joined }
 import ./crew { monday, published, supervisor, work }
 import ./drafts { Details }
 import ./main { play }
-import ./people { invited }
-import ./playing { choose, draws }
+import ./playing { draws }
 
 with scenarios
 

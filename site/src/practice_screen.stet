@@ -7,30 +7,55 @@ import ../../share/shuffle
 import ../../share/yard { count_extra }
 import ./game { Game }
 import ./layout { Shell }
-import ./run_review { RunReview }
+import ./retry { Retrying }
+import ./run_review { Retry, RunReview }
 
 const first_lesson = "+tents +milk +books +eggs -eggs +radios ?tents +fish -milk -fish -books"
 
 view PracticeScreen() at "/practice" in Shell {
-  var round = 0
   var lesson = Plan { depths: [3, 3, 2], steps: sequence.written(first_lesson) }
+  var round = 0
+  var placements: List<Int> = []
+  var is_reviewing = false
+  var retry: Retry? = none
+  live replayed = board.replay(@lesson, @placements)
+
+  fn start_over() {
+    @placements = []
+    @is_reviewing = false
+    @round += 1
+  }
 
   fn deal() {
     var rng = random.new(Random.below(1 << 50))
     @lesson = shuffle.random_plan(edit rng, [3, 3, 3])
-    @round += 1
+    start_over()
   }
 
+  played = @replayed else return
+
   <title>"Practice"</title>
+  if @retry is some(retry) {
+    <Retrying first={retry} on.leave={@retry = none}/>
+    return
+  }
+
   <header>
     <hgroup>
       <h1>"Practice"</h1>
       <p>"Nothing here is saved or ranked."</p>
     </hgroup>
-    <button on.click={@round += 1}>"Start over"</button>
+    <button on.click={start_over()}>"Start over"</button>
     <button on.click={deal()}>"New sequence"</button>
   </header>
-  <Round key={@round} lesson={@lesson}/>
+  if @is_reviewing {
+    <RunReview played={played} on.retry={@retry = value}/>
+  } else {
+    <Game key={@round} played={played} on.place={@placements.push(value.lane)}>
+      <p>"Finished, with {count_extra(played.moves)} extra moves."</p>
+      <button class="primary end" on.click={@is_reviewing = true}>"See the review"</button>
+    </Game>
+  }
   <section>
     <h2>"How it works"</h2>
     <div class="columns">
@@ -49,21 +74,4 @@ view PracticeScreen() at "/practice" in Shell {
 
 view Rule(title: Str, children: view()) {
   <div><h3>{title}</h3><p class="muted">children()</p></div>
-}
-
-view Round(lesson: Plan) {
-  var placements: List<Int> = []
-  var is_reviewing = false
-  live replayed = board.replay(lesson, @placements)
-
-  played = @replayed else return
-
-  if @is_reviewing {
-    <RunReview played={played}/>
-  } else {
-    <Game played={played} on.place={@placements.push(value.lane)}>
-      <p>"Finished, with {count_extra(played.moves)} extra moves."</p>
-      <button class="primary end" on.click={@is_reviewing = true}>"See the review"</button>
-    </Game>
-  }
 }

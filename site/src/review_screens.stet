@@ -4,7 +4,8 @@ import widgets/tabs
 import ../../share/yard { count_extra }
 import ../../src/reviews { Review }
 import ./layout { Shell }
-import ./run_review { RunReview }
+import ./retry { Retrying }
+import ./run_review { Retry, RunReview }
 import ./standings { Standings }
 
 table Section | label: Str {
@@ -17,8 +18,14 @@ view ReviewScreen(id: Text, edit show: Section = :own) at "/shifts/{id}/review" 
   live review = await Server.reviews.overview(id)
   live sections = Section.all.filter(section => section != :own or @review.own is not none)
   live selected = if @sections.has(@show) { @show } else { Section.ranking }
+  var retry: Retry? = none
 
   <title>"Review of {@review.shift.title}"</title>
+  if @retry is some(retry) {
+    <Retrying first={retry} known={[@review.best]} on.leave={@retry = none}/>
+    return
+  }
+
   <header>
     <hgroup><h1>{@review.shift.title}</h1><p>"Written by {@review.shift.author}"</p></hgroup>
     <Figures review={@review}/>
@@ -35,7 +42,9 @@ view ReviewScreen(id: Text, edit show: Section = :own) at "/shifts/{id}/review" 
     </tabs.Tabs>
     <tabs.Panel id="review" class="stack">
       match @selected {
-        :own => if @review.own is some(own) { <RunReview played={own} known={[@review.best]}/> }
+        :own => if @review.own is some(own) {
+          <RunReview played={own} known={[@review.best]} on.retry={@retry = value}/>
+        }
         :ranking => <Standings review={@review}/>
         :hindsight => {
           <p class="muted">
@@ -46,7 +55,7 @@ view ReviewScreen(id: Text, edit show: Section = :own) at "/shifts/{id}/review" 
               "It didn't try every run, so there may be a better one."
             }
           </p>
-          <RunReview played={@review.best} has_turning_points={false}/>
+          <RunReview played={@review.best} has_turning_points={false} on.retry={@retry = value}/>
         }
       }
     </tabs.Panel>
@@ -72,8 +81,14 @@ view Figure(label: Str, value: Str) { <div><dt>{label}</dt><dd>{value}</dd></div
 
 view RivalScreen(id: Text, player_id: Text) at "/shifts/{id}/runs/{player_id}" in Shell {
   live run = await Server.reviews.run_by(id, player_id)
+  var retry: Retry? = none
 
   <title>"{@run.standing.name}'s run"</title>
+  if @retry is some(retry) {
+    <Retrying first={retry} known={[@run.best]} on.leave={@retry = none}/>
+    return
+  }
+
   <header>
     <hgroup>
       <h1>"{@run.standing.name}'s run"</h1>
@@ -89,5 +104,5 @@ view RivalScreen(id: Text, player_id: Text) at "/shifts/{id}/runs/{player_id}" i
       <Figure label="Extra moves" value="{@run.standing.extra_moves}"/>
     </dl>
   </header>
-  <RunReview played={@run.board} known={[@run.best]}/>
+  <RunReview played={@run.board} known={[@run.best]} on.retry={@retry = value}/>
 }

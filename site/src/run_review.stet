@@ -1,19 +1,27 @@
-// One finished run: a replay of it, its turning points, and the placements that its extra moves came
-// from.
+// One finished run: a replay of it, its turning points, and the placements that its extra moves
+// came from.
 import icons { Icon }
 import ../../share/board { Board }
 import ../../share/plan { lane_name }
 import ../../share/sequence { Pallet }
 import ../../share/trace { Charge }
-import ../../share/yard { count_extra }
+import ../../share/yard { count_extra, Move }
 import ./floor { Floor }
 import ./game { move_time }
 import ./logbook { either_of, entries_of, EntryLine }
 import ./pallets { PalletTag }
 import ./turning_points { TurningPoints }
 
+// Asks to play a finished run again, keeping its first `kept` placements.
+pub data Retry { from: Board, kept: Int }
+
 // `known` are other runs of the same shift, which help the search for turning points.
-pub view RunReview(played: Board, known: List<Board> = [], has_turning_points: Bool = true) {
+pub view RunReview(
+  played: Board,
+  known: List<Board> = [],
+  has_turning_points: Bool = true,
+  on.retry: Retry,
+) {
   var better_run: Board? = none  // This takes the run's place in the replay.
   live replayed = @better_run else played
   live charges = trace.charges(@replayed)
@@ -47,6 +55,8 @@ pub view RunReview(played: Board, known: List<Board> = [], has_turning_points: B
     Window.focus("replay")
   }
 
+  fn try_again(placement: Int) { on.retry(Retry { from: @replayed, kept: placement - 1 }) }
+
   fn play_or_pause() {
     if play_to.running { return play_to.stop() }
     if @shown == @total { @shown = 0 }
@@ -59,7 +69,9 @@ pub view RunReview(played: Board, known: List<Board> = [], has_turning_points: B
       if @better_run is some(run) {
         <div class="row better">
           <strong>"The better run, with {count_extra(run.moves)} extra moves"</strong>
-          <button class="link end" on.click={leave_better_run()}>"Back to the run as played"</button>
+          <button class="link end" on.click={leave_better_run()}>
+            "Back to the run as played"
+          </button>
         </div>
       }
       <div class="prompt row" role="status">
@@ -97,6 +109,7 @@ pub view RunReview(played: Board, known: List<Board> = [], has_turning_points: B
           on.input={play_to.stop()}
         />
       </div>
+      <LatestPlacement made={made} on.retry={try_again(value)}/>
     </div>
     <aside class="stack">
       if has_turning_points {
@@ -125,7 +138,12 @@ pub view RunReview(played: Board, known: List<Board> = [], has_turning_points: B
         />
       }
       <h2>"Step by step"</h2>
-      <Steps played={@replayed} shown={@shown} on.jump={jump_to(value)}/>
+      <Steps
+        played={@replayed}
+        shown={@shown}
+        on.jump={jump_to(value)}
+        on.retry={try_again(value)}
+      />
     </aside>
   </div>
 }
@@ -134,6 +152,20 @@ pub view RunReview(played: Board, known: List<Board> = [], has_turning_points: B
 fn opening_position(played: Board) -> Int {
   if trace.charges(played).first() is some(charge) { return charge.stored_at + 1 }
   played.moves.find_where(move => move.motion is :ship) else 0
+}
+
+// Placements are counted from 1, here and in `Steps`.
+view LatestPlacement(made: [Move], on.retry: Int) {
+  stores = made.filter(move => move.motion is :store)
+
+  <div class="row latest">
+    if stores.last() is some(store) {
+      <span class="muted">
+        "Placement {stores.size}: {store.pallet.label} in {lane_name(store.lane)}"
+      </span>
+      <button class="end" on.click={on.retry(stores.size)}>"Try again from here"</button>
+    }
+  </div>
 }
 
 view ChargeCard(charge: Charge, is_current: Bool, on.show) {
@@ -166,7 +198,7 @@ view ChargeCard(charge: Charge, is_current: Bool, on.show) {
   </article>
 }
 
-view Steps(played: Board, shown: Int, on.jump: Int) {
+view Steps(played: Board, shown: Int, on.jump: Int, on.retry: Int) {
   <ol class="timeline">
     for entry in entries_of(played.moves) {
       <li>
@@ -177,6 +209,16 @@ view Steps(played: Board, shown: Int, on.jump: Int) {
         >
           <EntryLine entry={entry}/>
         </button>
+        if entry.step.is_delivery() {
+          placement = played.moves[..entry.end].count(move => move.motion is :store)
+          <button
+            class="link again"
+            aria-label="Try again from here, placement {placement}"
+            on.click={on.retry(placement)}
+          >
+            "Try again from here"
+          </button>
+        }
       </li>
     }
   </ol>

@@ -1,0 +1,1 @@
+#retry { scroll-margin-top: 100vh }

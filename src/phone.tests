@@ -1,11 +1,15 @@
-import test_tabs { css }
-import server/scenarios { anonymous, checkpoint }
-import ./account { mailed_code, signed_in }
-import ./crew { monday, published, work }
+import test_tabs { BrowserTab, css }
+import server/scenarios { anonymous, checkpoint, wait }
+import ../share/plan { Plan }
+import ../share/sequence { written }
+import ./account { joined, mailed_code, signed_in }
+import ./crew { monday, published, supervisor, work }
 import ./drafts { Details }
 import ./main { play }
 import ./people
+import ./playing { choose, draws }
 import ./reset
+import ./retries { try_again }
 import ./reviews
 
 test "the widest name, title and briefing fit on every screen that shows them"
@@ -46,5 +50,63 @@ test "the widest name, title and briefing fit on every screen that shows them"
     tab.click("Publish")
     expect tab.screen().contains("WWW” already knows")
     expect not tab.overflows_horizontally(css("dialog"))
+  })
+}
+
+// ## Playing without scrolling
+
+// The lanes, the pallets and the glance are all between the top bar and the bottom one.
+fn has_play_in_view(tab: BrowserTab) -> Bool {
+  (top, bottom) = (tab.bounding_box(css(".shell > header")), tab.bounding_box(css(".shell nav")))
+  boxes = tab.bounding_boxes(css("h1, .prompt, .glance dd, .glance li, .lane, .crate"))
+  tab.count(css(".glance li")) == 3
+    and not tab.overflows_horizontally(css("html"))
+    and [1, 2, 3].all(nth => not tab.overflows_horizontally(css(".glance li:nth-child({nth})")))
+    and boxes.all(box => box.y >= top.y + top.height and box.y + box.height <= bottom.y)
+}
+
+test "the lanes, the extra moves and the next three entries are in view together"
+    with scenarios, test_tabs {
+  set_time_limit(2m)
+  play(() => {
+    (id, ann) = (published(supervisor("sam"), monday()), joined("ann"))
+    work(ann, id, "AA")
+    tab = ann.open_tab("/shifts/{id}")
+    expect not tab.is_visible(css(".glance"))
+    tab.resize(390, 800)
+    expect has_play_in_view(tab) and tab.texts(css(".lane b")) == ["A", "B"]
+    expect draws(tab, ["Apples in A1", "Books in A2, due out 2", "Coffee at the dock, due out 1"])
+    expect tab.texts(css(".glance dd")) == ["0"]
+    expect tab.texts(css(".glance li")) == ["In Coffee 1", "In Drums", "Out Coffee 1"]
+
+    choose(tab, "A")
+    expect has_play_in_view(tab) and tab.texts(css(".glance dd")) == ["4"]
+    expect tab.texts(css(".glance li")) == ["In Drums", "Out Coffee 1", "In Eggs 3"]
+
+    choose(tab, "BA")
+    tab.click("See the review")
+    wait(1s)
+    try_again(tab, 3)
+    wait(1s)
+    expect has_play_in_view(tab)
+
+    tab.click("Practice")
+    expect has_play_in_view(tab)
+  })
+}
+
+test "so they are under the longest title and briefing, with the widest goods"
+    with scenarios, test_tabs {
+  set_time_limit(2m)
+  play(() => {
+    sam = supervisor("sam")
+    steps = written("+helmets +guitars +carrots -helmets")
+    plan = Plan { depths: List.filled(each(2, 6), 3), steps }
+    id = published(sam, Details { title: "W".repeat(60), briefing: "W".repeat(300), plan })
+    tab = sam.open_tab("/shifts/{id}")
+    for width in [390, 360] {
+      tab.resize(width, 800)
+      expect has_play_in_view(tab)
+    }
   })
 }

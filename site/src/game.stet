@@ -62,7 +62,7 @@ pub view Game(played: Board, on.place: Choice, children: view()) {
       if not event.repeat and @listener.press(event, @commands) is some(lane) { place(lane) }
     }
   >
-    <div class="stack">
+    <div class="stack play">
       <div class="prompt row" role="status">
         if @at_dock is some(pallet) {
           <Question pallet={pallet} turn={@due.find(pallet)}/>
@@ -74,6 +74,7 @@ pub view Game(played: Board, on.place: Choice, children: view()) {
           children()
         }
       </div>
+      <Glance made={@made} coming={@coming} due={@due}/>
       <Floor
         depths={played.depths}
         moves={@made}
@@ -110,6 +111,18 @@ view Question(pallet: Pallet, turn: Int?) {
   </small>
 }
 
+// On a phone the sidebar is below the floor, so this repeats what's needed for the next choice.
+view Glance(made: [Move], coming: [Step], due: [Pallet]) {
+  <div class="glance">
+    <dl><dt>"Extra moves"</dt><dd>"{count_extra(made)}"</dd></dl>
+    <ol aria-label="Next up">
+      for step in coming[..min(coming.size, 3)] key step {
+        <li><Expected step={step} due={due}/></li>
+      }
+    </ol>
+  </div>
+}
+
 view Score(made: [Move], coming: [Step]) {
   placed = made.count(move => move.motion is :store)
 
@@ -127,16 +140,18 @@ view Schedule(coming: [Step], due: [Pallet]) {
   <h2>"Coming up"</h2>
   <ol class="timeline coming" tabindex="0" aria-label="Coming up">
     for step in coming key step {
-      <li>
-        <KindLabel kind={step.kind}/>
-        " "
-        <PalletTag pallet={step.pallet}/>
-        if due.find(step.pallet) is some(at) {
-          <span class="turn end" class.faint={step.is_delivery()}>" {at + 1}"</span>
-        }
-      </li>
+      <li><Expected step={step} due={due}/></li>
     }
   </ol>
+}
+
+view Expected(step: Step, due: [Pallet]) {
+  <KindLabel kind={step.kind}/>
+  " "
+  <PalletTag pallet={step.pallet}/>
+  if due.find(step.pallet) is some(at) {
+    <span class="turn end" class.faint={step.is_delivery()}>" {at + 1}"</span>
+  }
 }
 
 view History(made: [Move]) {

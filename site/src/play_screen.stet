@@ -9,7 +9,7 @@ view PlayScreen(id: Text) at "/shifts/{id}" in Shell {
   live shift = @run.shift
 
   <title>{@shift.title}</title>
-  <header>
+  <header class="briefing">
     <hgroup>
       <h1>{@shift.title}</h1>
       <p>{@shift.briefing}</p>

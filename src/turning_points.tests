@@ -140,5 +140,10 @@ test "the largest shift has estimates, and nothing misjudged if nothing was anno
     tab = review_of([6, 6, 6, 6, 6, 6], steps, "AAAAAABBBBBBCCCCCCDDDDDD")
     expect turning_points(tab)[..2]
       == ["120 extra moves: 72 unavoidable, 0 misjudged, 48 bad luck.", "These are estimates."]
+
+    // The rest of the review is there before they are.
+    for section in ["Ranking", "Your run"] { tab.click(section) }
+    expect tab.is_visible("Looking for turning points…") and tab.count(css(".charge")) == 20
+    expect tab.is_visible("Move 2 of 168 · 0 extra so far")
   })
 }

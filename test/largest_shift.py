@@ -3,10 +3,7 @@
 import time
 from concurrent.futures import ThreadPoolExecutor
 
-from served import server, signed_in
-
-GOODS = """apples bikes books carrots chairs coffee drills drums eggs fish grapes guitars helmets
-lamps milk paint pizza plants radios shirts sweets tents wheat wine""".split()
+from served import GOODS, server, signed_in
 
 # The pallets leave in the order that they came, so every pair in a lane costs two moves.
 STEPS = [{"kind": kind, "pallet": name} for kind in ("delivery", "surprise") for name in GOODS]

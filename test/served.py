@@ -11,6 +11,8 @@ import uuid
 
 URL = os.environ["URL"]
 PASSWORD = "a-long-password"
+GOODS = """apples bikes books carrots chairs coffee drills drums eggs fish grapes guitars helmets
+lamps milk paint pizza plants radios shirts sweets tents wheat wine""".split()
 
 
 class Refused(Exception):
@@ -19,9 +21,10 @@ class Refused(Exception):
 
 class Browser:
     def __init__(self):
+        self.cookies = http.cookiejar.CookieJar()
         self.open = urllib.request.build_opener(
             urllib.request.ProxyHandler({}),
-            urllib.request.HTTPCookieProcessor(http.cookiejar.CookieJar()),
+            urllib.request.HTTPCookieProcessor(self.cookies),
         ).open
 
     def call(self, route, **arguments):

@@ -15,7 +15,7 @@ import ./welcome { Welcome }
 
 // Unsaved work in the editor has surprises in it, and the next person at the device may be a
 // player.
-const config = site.Config { erase_unsent_at_sign_out: true }
+const config = site.Config { erase_unsent_at_sign_out: true, wasm: ["site/src/analyst"] }
 
 // This takes a screen's place if there's no such address, or if a query that the screen awaits is
 // refused.

@@ -33,7 +33,14 @@ pub view Retrying(first: Retry, known: List<Board> = [], on.leave) {
       <h1>"Retry: not saved or ranked"</h1>
       if @is_reviewing { <p>{comparison}</p> }
     </hgroup>
-    <button on.click={on.leave(); Window.focus("replay")}>"Back to the original review"</button>
+    <button
+      on.click={
+        on.leave()
+        Window.focus("replay")
+      }
+    >
+      "Back to the original review"
+    </button>
   </header>
   if @is_reviewing {
     <RunReview played={played} known={known + [@from]} on.retry={begin(value)}/>

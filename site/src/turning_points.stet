@@ -5,6 +5,7 @@ import ../../share/board { Board }
 import ../../share/plan { lane_name }
 import ../../share/turning { Analysis, TurningPoint }
 import ../../share/yard { count_extra }
+import ./analyst
 import ./logbook { either_of }
 
 pub view TurningPoints(
@@ -20,7 +21,7 @@ pub view TurningPoints(
     (whole, placements) = (played.known_plan(), played.placements())
     others = known.map(run => run.placements())
     loop {
-      @analysis = await worker.run(() => turning.analyze(whole, placements, known: others))
+      @analysis = await worker.run(() => analyst.analyze(whole, placements, others))
       if @analysis is not none { return }
       await sleep(5s)  // The worker's script couldn't be loaded.
     }

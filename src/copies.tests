@@ -1,4 +1,5 @@
 // Scenes of publishing a sequence that some players may already know.
+import calls { Seen }
 import test_tabs { BrowserTab, css, role }
 import server/scenarios
 import ./account { joined, signed_in }
@@ -84,5 +85,17 @@ test "only a published shift with the very same steps gives a draft away" {
       id = sam.send(Server.drafts.create(monday(shorthand: shorthand)))
       expect sam.send(Server.drafts.spoiled_by(id)) == title
     }
+  })
+}
+
+test "a supervisor may publish a copy of a shift that an admin closed" {
+  play(() => {
+    (sam, ann) = (supervisor("sam"), joined("ann"))
+    id = published(sam, monday())
+    signed_in("admin").send(Server.shifts.set_open(id, false))
+    copy_id = sam.send(Server.drafts.duplicate(id))
+    sam.send(Server.drafts.publish(copy_id, Seen.of(monday())))
+    work(ann, copy_id, "ABBAA")
+    expect ann.send(Server.reviews.overview(copy_id)).standings.size == 1
   })
 }

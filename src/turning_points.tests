@@ -7,6 +7,7 @@ import ./account { joined }
 import ./crew { monday, published, supervisor, work }
 import ./drafts { Details }
 import ./main { play }
+import ./people { invited }
 import ./playing { draws }
 
 with scenarios
@@ -145,5 +146,32 @@ test "the largest shift has estimates, and nothing misjudged if nothing was anno
     for section in ["Ranking", "Your run"] { tab.click(section) }
     expect tab.is_visible("Looking for turning points…") and tab.count(css(".charge")) == 20
     expect tab.is_visible("Move 2 of 168 · 0 extra so far")
+  })
+}
+
+// Without the hindsight run, the search for turning points finds nothing under 38 here. Ann begins
+// in lane D, where the hindsight run begins in A, but empty lanes are all the same.
+test "an estimate's unavoidable part is never above the hindsight run's" with test_tabs {
+  set_time_limit(2m)
+  play(() => {
+    steps = written(
+      [
+        Pallet.all[..20].map(it => "+{it.name}").join(" "),
+        "-chairs -grapes +sweets +tents -apples -bikes +wheat +wine -lamps -shirts -guitars ?pizza",
+        "-drums ?milk -sweets -coffee -plants ?radios -carrots -paint -wine -eggs -books ?fish",
+        "-tents -drills -helmets -wheat",
+      ].join(" ")
+    )
+    (sam, (ann, ann_id)) = (supervisor("sam"), invited("ann"))
+    id = published(sam, Details { ..monday(), plan: Plan { depths: [5, 5, 5, 5], steps } })
+    work(ann, id, "DBCCDCACABBCDAADADBBDBDB")
+
+    tab = ann.open_tab("/shifts/{id}/review")
+    expect tab.texts(css(".figures dd"))[2..] == ["48", "32"]
+    own = turning_points(tab)
+    expect own[0].starts_with("48 extra moves: 32 unavoidable,")
+      and own[1] == "These are estimates."
+    expect own[2].starts_with("Placement 2: Bikes in lane B") and own[3].starts_with("Lane D would")
+    expect turning_points(sam.open_tab("/shifts/{id}/runs/{ann_id}")) == own
   })
 }

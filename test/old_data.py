@@ -26,6 +26,10 @@ with server(DATA="old", DATA_THERE="1"):
     standings = ann.call("reviews/overview", id=monday)["standings"]
     assert [(it["name"], it["moves"]) for it in standings] == [("ann", 9), ("ann", 13)], standings
 
+    # The page finds turning points from a run's moves and the hindsight run that was saved.
+    rival = ann.call("reviews/run_by", id=monday, player_id=standings[1]["player_id"])
+    assert (len(rival["board"]["moves"]), len(rival["best"]["moves"])) == (13, 9), rival
+
     third = admin.refusal("people/invite", name="ann", email="ann3@example.com", role="player")
     assert "That name is taken." in third, third
     admin.call("people/invite", name="ivy", email="ivy2@example.com", role="player")

@@ -21,6 +21,13 @@ pub fn cheapest_after(plan: Plan, begun: [Int], below: Int = Int.max_value()) ->
   search.cheapest_run(plan, width_for(plan), begun: begun, below: below, looks_ahead: true)
 }
 
+// The crane can make this run to its end, and takes just these extra moves.
+pub spec fn is_run_of(plan: Plan, run: [Int], extra_moves: Int) -> Bool {
+  replay(plan, run) is some(played)
+    and played.is_finished()
+    and count_extra(played.moves) == extra_moves
+}
+
 // There's a run for each lane that leads to these few extra moves, in the order of the lanes.
 pub data Better { extra_moves: Int, runs: List<List<Int>>, is_exact: Bool }
 
@@ -33,11 +40,28 @@ pub fn better_than(
   to_beat: Int,
   known: [List<Int>],
 ) -> Better {
+  claim result.extra_moves <= to_beat and result.runs.is_empty() == (result.extra_moves == to_beat)
+  claim every run in result.runs {
+    is_run_of(plan, run, result.extra_moves)
+      and run.size > earlier.size
+      and run[..earlier.size] == earlier
+      and run[earlier.size] != chosen
+  }
+
   seen = replay(plan, earlier) else panic("the earlier placements were made")
   at = earlier.size
   var better = Better { extra_moves: to_beat, runs: [], is_exact: true }
   var proposed = known.filter(run => run[..at] == earlier)
   for lane in 0..plan.depths.size {
+    invariant better.extra_moves <= to_beat
+      and better.runs.is_empty() == (better.extra_moves == to_beat)
+    invariant every run in better.runs {
+      is_run_of(plan, run, better.extra_moves)
+        and run.size > at
+        and run[..at] == earlier
+        and run[at] != chosen
+    }
+
     if are_twins(seen, lane, chosen) { continue }
 
     // Twins share one search, so that an estimate can't tell them apart.
@@ -64,6 +88,8 @@ pub fn better_than(
 }
 
 fn score(plan: Plan, run: [Int]) -> Int {
+  claim is_run_of(plan, run, result)
+
   played = replay(plan, run) else panic("a proposed run can be made")
   if not played.is_finished() { panic("a proposed run goes to the end") }
   count_extra(played.moves)

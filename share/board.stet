@@ -22,6 +22,11 @@ pub fn Board.placements(self) -> List<Int> {
 // that would find the warehouse full is left out, with its collection. For a finished run, this is
 // the whole plan.
 pub fn Board.known_plan(self) -> Plan {
+  claim result.depths == @depths
+  claim if @is_finished() {
+    result.steps == rulebook.asked_for(@moves).map(move => move.step)
+  }
+
   var steps = @moves.filter(move => not move.is_extra()).map(move => move.step)
   var left_out = List<Pallet>()
   for step in @upcoming {

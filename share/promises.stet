@@ -4,6 +4,7 @@ import ./board { Board, replay }
 import ./plan { Plan }
 import ./rulebook { asked_for, can_be_made, deliveries, reach, stores, worked }
 import ./trace { Charge }
+import ./turning { TurningPoint }
 import ./yard { count_extra, Move }
 
 pub proof fn a_run_follows_its_sequence(plan: Plan, placements: [Int], board: Board) {
@@ -75,6 +76,33 @@ pub proof fn surprises_stay_hidden(plan: Plan, other: Plan, placements: [Int], l
   floor = worked(plan.depths, plan.steps[..dock], placements) else return
   rulebook.room_is_enough(plan, placements, floor, lane)
   rulebook.room_is_enough(other, placements, floor, lane)
+}
+
+// `analyze` claims that each of its points is judged fairly.
+pub proof fn a_verdict_ignores_surprises_to_come(
+  plan: Plan,
+  placements: [Int],
+  point: TurningPoint,
+  other_plan: Plan,
+  other_placements: [Int],
+  other: TurningPoint,
+) {
+  require point.is_judged_fairly(plan, placements)
+  require other.is_judged_fairly(other_plan, other_placements)
+  require placements[..point.placement] == other_placements[..other.placement]
+  require rulebook.look_alike(plan, other_plan, point.placement - 1)
+  claim point.verdict == other.verdict
+
+  surprises_stay_hidden(plan, other_plan, placements[..point.placement - 1], 0)
+}
+
+// So turning points and retries, which start from a finished board, are about the real shift.
+pub proof fn a_finished_board_tells_its_run(plan: Plan, placements: [Int], board: Board) {
+  require replay(plan, placements) == board
+  claim board.placements() == placements
+  claim if board.is_finished() and board.known_plan() returns known { known == plan }
+
+  a_run_follows_its_sequence(plan, placements, board)
 }
 
 pub proof fn each_extra_move_is_charged_once(

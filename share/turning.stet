@@ -1,6 +1,6 @@
 // Finds where a run was really lost. Its outlook is the fewest extra moves that it could still end
 // with, and a turning point is a placement that raised that.
-import ./alternatives { better_than }
+import ./alternatives { better_than, is_run_of }
 import ./board { Board, replay }
 import ./plan { Plan }
 import ./sequence { Pallet }
@@ -19,6 +19,49 @@ pub data TurningPoint {
   verdict: Verdict,
 }
 
+// It's a placement of this run. Each better lane is another one, and leads from the same earlier
+// placements to a run that's as good as the better run, which takes the first of them.
+pub spec fn TurningPoint.is_true_of(self, plan: Plan, placements: [Int]) -> Bool {
+  at = @placement - 1
+  if placements.get(at) != @lane or @better_lanes.is_empty() { return false }
+  replay(plan, placements[..at])?.at_dock() == @pallet
+    and (any run: List<Int> {
+      replay(plan, run) == @better_run
+        and run.size > at
+        and run[..at] == placements[..at]
+        and run[at] == @better_lanes[0]
+    })
+    and @better_run.is_finished()
+    and every lane in @better_lanes {
+      lane != @lane and any run: List<Int> {
+        is_run_of(plan, run, count_extra(@better_run.moves))
+          and run.size > at
+          and run[..at] == placements[..at]
+          and run[at] == lane
+      }
+    }
+}
+
+// Its verdict comes from the board that its player saw, and from nothing else.
+pub spec fn TurningPoint.is_judged_fairly(self, plan: Plan, placements: [Int]) -> Bool {
+  1 <= @placement <= placements.size
+    and replay(plan, placements[..@placement - 1]) is some(seen)
+    and @verdict == judge(seen, placements[@placement - 1]).verdict
+}
+
+// They're in order, and each better run is cheaper by its point's cost than the next one, or than
+// the run itself.
+spec fn lead_up_to(points: [TurningPoint], extra_moves: Int) -> Bool {
+  every nth, point in points {
+    saved_from = count_extra(point.better_run.moves) + point.cost
+    point.cost > 0 and match points.get(nth + 1) {
+      some(next) =>
+        point.placement < next.placement and saved_from == count_extra(next.better_run.moves)
+      none => saved_from == extra_moves
+    }
+  }
+}
+
 // Unless `is_exact`, a better run may have been missed.
 pub data Analysis { unavoidable: Int, points: List<TurningPoint>, is_exact: Bool }
 
@@ -33,12 +76,31 @@ pub fn Analysis.bad_luck(self) -> Int {
 // The placements are a finished run. `known` are other runs of the plan, such as the hindsight run,
 // which the search might miss on a large shift.
 pub fn analyze(plan: Plan, placements: [Int], known: [List<Int>] = []) -> Analysis {
+  // The three parts add up to the run's extra moves, and the crane can show each saving.
+  claim replay(plan, placements) is some(run)
+    and result.unavoidable + result.misjudged() + result.bad_luck() == count_extra(run.moves)
+    and lead_up_to(result.points, count_extra(run.moves))
+  claim every point in result.points {
+    point.is_true_of(plan, placements) and point.is_judged_fairly(plan, placements)
+  }
+
   played = replay(plan, placements) else panic("the run can be replayed")
   var outlook = count_extra(played.moves), points = List<TurningPoint>(), is_exact = true
   comparable = known.map(run => alternatives.aligned(plan, run, placements))
 
   // Going backward, each search only has to beat the best that was found after it.
   for at, lane in reverse placements {
+    invariant outlook + points.sum(point => point.cost) == count_extra(played.moves)
+    invariant lead_up_to(points, count_extra(played.moves))
+    invariant match points.first() {
+      some(next) => next.placement > at and outlook == count_extra(next.better_run.moves)
+      none => true
+    }
+
+    invariant every point in points {
+      point.is_true_of(plan, placements) and point.is_judged_fairly(plan, placements)
+    }
+
     seen = replay(plan, placements[..at]) else panic("so can the start of it")
     better = better_than(plan, placements[..at], lane, outlook, comparable)
     is_exact = is_exact and better.is_exact
@@ -58,7 +120,16 @@ pub fn analyze(plan: Plan, placements: [Int], known: [List<Int>] = []) -> Analys
     outlook = better.extra_moves
   }
 
+  proof each_is_misjudged_or_bad_luck(points)
   Analysis { unavoidable: outlook, points, is_exact }
+}
+
+proof fn each_is_misjudged_or_bad_luck(points: [TurningPoint]) {
+  claim points.sum(point => point.cost)
+    == points.filter(point => point.verdict is :misjudged(_)).sum(point => point.cost)
+      + points.filter(point => point.verdict is :bad_luck).sum(point => point.cost)
+
+  if points.size > 0 { each_is_misjudged_or_bad_luck(points[..points.size - 1]) }
 }
 
 pub data Judgment { verdict: Verdict, is_exact: Bool }

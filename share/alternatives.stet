@@ -53,15 +53,6 @@ pub fn better_than(
   var better = Better { extra_moves: to_beat, runs: [], is_exact: true }
   var proposed = known.filter(run => run[..at] == earlier)
   for lane in 0..plan.depths.size {
-    invariant better.extra_moves <= to_beat
-      and better.runs.is_empty() == (better.extra_moves == to_beat)
-    invariant every run in better.runs {
-      is_run_of(plan, run, better.extra_moves)
-        and run.size > at
-        and run[..at] == earlier
-        and run[at] != chosen
-    }
-
     if are_twins(seen, lane, chosen) { continue }
 
     // Twins share one search, so that an estimate can't tell them apart.

@@ -93,6 +93,7 @@ pub proof fn a_verdict_ignores_surprises_to_come(
   require rulebook.look_alike(plan, other_plan, point.placement - 1)
   claim point.verdict == other.verdict
 
+  // Both players saw the same board.
   surprises_stay_hidden(plan, other_plan, placements[..point.placement - 1], 0)
 }
 

@@ -57,7 +57,7 @@ The game:
   supervisor or an admin is ranked like any other player.
 - A disabled player's finished runs stay ranked, since people who leave keep their results.
 - On a phone, the extra moves and the next three entries of "Coming up" are in view along with lanes
-  that are up to three deep.
+  that are up to three deep. A title and briefing that are too long for that scroll by themselves.
 
 Turning points:
 - They're listed for my own run, a rival's, Practice and a retry, however old the run is. Each names

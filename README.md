@@ -1,6 +1,6 @@
 # Buried at the Back
 
-A warehouse puzzle for a group. A supervisor writes a *shift*: some dead-end lanes, and a sequence of deliveries and collections, only some of which are announced. Each player gets one run at it, and picks a lane for every pallet. Each pallet that's in the way of a collection costs two extra crane moves. Finishing opens the review, which replays the run, traces each extra move to its placement, ranks everyone, and shows what hindsight could have done. There's also a practice warehouse, which saves nothing.
+A warehouse puzzle for a group. A supervisor writes a *shift*: some dead-end lanes, and a sequence of deliveries and collections, only some of which are announced. Each player gets one run at it, and picks a lane for every pallet. Each pallet that's in the way of a collection costs two extra crane moves. Finishing opens the review, which replays the run, traces each extra move to its placement, ranks everyone, and shows what hindsight could have done. It also lists the *turning points*, where the run was really lost, says whether each was misjudged or bad luck, and lets any placement be tried again. There's also a practice warehouse, which saves nothing.
 
     ADMIN_EMAIL=you@example.com ADMIN_PASSWORD=choose-one stet run --watch
 
@@ -20,6 +20,11 @@ NOTES.md has the rules, and the choices that the brief left open.
 - **A run** (share/promises.stet, src/runs.stet). Each pallet is stored in the lane that its player chose. Each step happens once and in order, and the crane stops at the pallet at the dock. A score is all the moves beyond one for each step.
 - **Nobody gets stuck** (the same files). On a shift that has passed the check for mistakes, some lane always takes the next pallet, whatever was chosen before, and the last placement finishes the run. The server accepts each such placement, even if the shift was closed after the run began, and the shift stays in that player's list.
 - **The trace** (share/promises.stet, share/trace.stet, src/reviews.stet). Whoever finishes is sent their own run. Every extra move is charged to exactly one placement, that of the pallet which was lifted, and the charges add up to the score. Each names the lane that was chosen, and the collections that it blocked.
+- **Turning points** (share/turning.stet, share/promises.stet). These hold for estimates too.
+  - The unavoidable, misjudged and bad-luck moves add up to the run's extra moves. The points are in order, each is a placement that was really made, and each cost is positive.
+  - Each lane that's said to save moves begins a run that the crane could make from the same earlier placements. That run beats the next point's better run, or else the run itself, by just that cost. The search isn't proved, so the crane checks each such run on every call.
+  - A verdict comes only from the board that its player saw, so it's the same whatever surprises were still to come.
+  - That no turning point or better lane is missed, and that a verdict is the right one, are only tested.
 - **Ranks** (src/reviews.stet, src/shifts.stet). A review ranks exactly the finished runs, less the author's, each once and with its saved score. One outranks another exactly when it took fewer moves, and a tie is listed in order of finishing. The list of shifts and a rival's page give the same ranks, and that page replays the run that was asked for. The list also has its reader's saved score.
 - **Secrets** (src/privacy.stet, src/access.stet).
   - A review opens for the author and for those who have finished, and for nobody else.
@@ -50,15 +55,18 @@ NOTES.md has the rules, and the choices that the brief left open.
 - That writing, publishing and copying a shift work, and that placing works through races, lost replies, crashes and restarts. The races are tried in about a dozen orders each.
 - The lanes that a charge suggests instead, and the pallets that were most often in the way.
 - That the hindsight run is the best, and that its search holds up no other call. On a large shift it may miss a better run, and the page then says so.
+- That turning points and verdicts are exact with nine places or fewer. They're compared with trying every run, on shifts of up to eight pallets. On larger shifts, that the unavoidable part is never above the hindsight run's, and that "These are estimates." is only left out when nothing better was missed.
+- That turning points arrive within ten seconds. test/largest_review.py times the slowest shifts that we know in Chromium, where they took under a second on a desktop machine. No phone has been timed.
+- That a retry saves nothing, and that only those who may see a run get its turning points or a retry. Both happen on the page, from a finished run that the server has sent, so they have no routes of their own.
 - That data from the first release still opens, with its shared names and its closed shifts. test/first_release_data.zip is a small store that it saved.
 - The rest of accounts, and everything that the page shows.
 
 The access test notes that drafts/par shows nothing of anyone's. That's right, since it reads no saved data. It isn't listed as an exception, so that the test would notice if that changed.
 
 ## Finding your way
-- share/ is the game, which the server and the page both use. Start with yard.stet and board.stet. rulebook.stet states the game a second time for the proofs, so a change to the game goes in both.
+- share/ is the game, which the server and the page both use. Start with yard.stet and board.stet. rulebook.stet states the game a second time for the proofs, so a change to the game goes in both. search.stet finds cheap runs, for the hindsight run and for turning.stet.
 - src/ is the server. state.stet has the data, and access.stet says who may see and do what.
-- site/src/ is the page, with a file for each screen. floor.stet draws the warehouse.
+- site/src/ is the page, with a file for each screen. floor.stet draws the warehouse. Turning points are worked out in a worker, as Wasm, each time that a review opens, and `effort` in share/alternatives.stet sets how hard it tries on a large shift.
 
 The page uses Stet's look, data table, sortable list, undo, dialog, menus, tabs, toasts, shortcuts and icons. It leaves out two parts that might fit. extra/sortable's board doesn't draw the lanes, since it lets any row be moved again, to any position. widgets/tooltips isn't used, since what a player needs has to be in view on a touch screen too.
 

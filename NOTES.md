@@ -1,7 +1,13 @@
 # Notes
 
 ## Open questions
-There are none.
+- **Should "Overall" count a shift that its reader hasn't finished?** The ticket has it add up the
+  shifts' rankings for anyone who's signed in. But a rival's "Played", "Wins" and "Points" would
+  then give away their run, and until I finish I can't see that there is one. That rule stands, so
+  my table adds up just the rankings that I may open. Two people see the same table once they've
+  finished or written the same shifts. Someone who missed a shift that's now closed doesn't get its
+  points in their table, and nor does an admin or a supervisor who hasn't played it. One table for
+  everyone would need that rule to be loosened, perhaps just for closed shifts.
 
 ## Rules that always hold
 A *shift* is one puzzle: its lanes, and its sequence of deliveries and collections. A *run* is one
@@ -23,6 +29,10 @@ Players:
 - My run finishes when I make its last placement, and nobody can change that time.
 - Only finished runs are ranked or shown to others, and nobody is ranked below someone who took as many moves or more.
 - Nobody joins or is invited under a name that another account has, even if two try at once.
+
+Overall:
+- The table agrees with the rankings that it adds up, and counts no run twice.
+- Nobody is placed below someone with the same points or fewer.
 
 Turning points and retries:
 - The unavoidable moves and the turning points' costs add up to the run's extra moves, and each
@@ -58,6 +68,17 @@ The game:
 - A disabled player's finished runs stay ranked, since people who leave keep their results.
 - On a phone, the extra moves and the next three entries of "Coming up" are in view along with lanes
   that are up to three deep. A title and briefing that are too long for that scroll by themselves.
+
+Overall:
+- My table adds up the rankings of the shifts that I've finished or written, open or closed, however
+  old they are. The screen says which shifts count. With no rows, it says "No results yet."
+- Each player in those rankings has a row, even if they're disabled. "Played" counts their ranked
+  runs, and "Wins" those that are ranked first, alone or tied.
+- A ranked run earns one point, and one more for each run in the same ranking that took more moves.
+  An unfinished run, an author's run of their own shift, a retry and Practice earn nothing.
+- The most points come first. Equal points share a place, as in 1, 1, 3, and are listed by name.
+  Names are compared as under Accounts, so an accented first letter comes after Z.
+- The table keeps up as runs finish, and all five columns fit a phone.
 
 Turning points:
 - They're listed for my own run, a rival's, Practice and a retry, however old the run is. Each names

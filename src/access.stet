@@ -5,7 +5,7 @@ import server/backend { User }
 import server/private_rows { Private }
 import ../share/board { Board }
 import ../share/plan { Plan }
-import ./ranking { Score }
+import ./ranking { Ranking, Score }
 import ./roles { Role }
 import ./state { Puzzle, Run, Shift, State }
 
@@ -243,6 +243,12 @@ pub fn results(db: State, user: User, id: Str) -> Results {
   }
 
   gathered(db, id, saved)
+}
+
+// The ranking of each shift whose review the user may see.
+pub fn rankings(db: State, user: User) -> List<Ranking> {
+  reviewed = shifts(db, user).filter(((id, saved)) => may_review(db, user, id, saved))
+  reviewed.map(((id, _)) => Ranking { shift_id: id, scores: results(db, user, id).scores })
 }
 
 fn gathered(db: State, id: Str, saved: Shift) -> Results {

@@ -2,6 +2,9 @@
 
 pub data Score { player_id: Text, extra_moves: Int, finished_at: Moment }
 
+// The ranked runs of one shift.
+pub data Ranking { shift_id: Text, scores: List<Score> }
+
 // Runs that tie share a rank, and the ranks after them are skipped.
 pub fn rank_among(scores: [Score], extra_moves: Int) -> Int {
   claim (result == 1) == (every score in scores { score.extra_moves >= extra_moves })

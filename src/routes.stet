@@ -4,6 +4,7 @@ import server/http
 import ./account
 import ./account_mail
 import ./drafts
+import ./overall
 import ./people
 import ./reset
 import ./reviews
@@ -23,6 +24,7 @@ pub fn config() -> http.Config {
 pub fn add(edit router: backend.Router) {
   account.add_routes(edit router)
   drafts.add_routes(edit router)
+  overall.add_routes(edit router)
   people.add_routes(edit router)
   reset.add_routes(edit router)
   reviews.add_routes(edit router)

@@ -7,6 +7,7 @@ import ./account { joined, signed_in }
 import ./crew { guess_at, monday, published, supervisor, work }
 import ./drafts
 import ./main { play }
+import ./overall
 import ./runs
 import ./shifts
 
@@ -74,6 +75,28 @@ test "nothing tells a player who hasn't finished that a rival has" {
 
     work(ann, id, "AAAB")
     for outsider in [ann, admin] { guess_at(outsider, id, monday()) }
+  }, except: playing_on)
+}
+
+// Ann and Bo have both finished Monday, so Bo has a row in her "Overall", and in Sam's.
+test "finishing or writing one shift tells nobody of a rival's run at another" {
+  set_time_limit(5m)
+  is_open = each(true, false)
+  two_worlds.run(play, worlds => {
+    (sam, ann, bo, admin) = (supervisor("sam"), joined("ann"), joined("bo"), signed_in("admin"))
+    (first, second) = (published(sam, monday()), published(supervisor("sue"), monday()))
+    for player in [ann, bo, admin] { work(player, first, "AAABB") }
+    work(ann, second, "AAAB")
+    _ = worlds.secretly(owner: bo, outsiders: [sam, ann, admin], () => {
+      work(bo, second, "ABBA")
+      bo.post_call(Server.runs.place(second, :eggs, 0))
+    })
+
+    admin.send(Server.shifts.set_open(second, is_open))
+    for outsider in [sam, ann, admin] {
+      expect outsider.send(Server.overall.totals()).size == 3
+      guess_at(outsider, second, monday())
+    }
   }, except: playing_on)
 }
 

@@ -64,6 +64,12 @@ dialog p { white-space: pre-line }
 .timeline li + li { border-top: 1px solid var(--border) }
 .timeline .end { margin-inline-start: auto }
 
+.player { display: inline-flex; align-items: center; gap: 0.6rem; overflow-wrap: anywhere }
+
+@media (width < 40rem) {
+  .player .avatar { display: none }
+}
+
 .shift-cards { display: grid; grid-template-columns: repeat(auto-fill, minmax(min(100%, 19rem), 1fr)); gap: 1rem }
 .own-name { max-width: 12rem; overflow: hidden; text-overflow: ellipsis }
 

@@ -6,6 +6,7 @@ import ./account { joined, mailed_code, signed_in }
 import ./crew { monday, published, supervisor, work }
 import ./drafts { Details }
 import ./main { play }
+import ./overall { has_five_columns_in_view }
 import ./people
 import ./playing { choose, draws }
 import ./reset
@@ -30,6 +31,7 @@ test "the widest name, title and briefing fit on every screen that shows them"
     tab.resize(390, 800)
     screens: List<Text> = [
       "/",
+      "/overall",
       "/people",
       "/shifts/{draft}/edit",
       "/shifts/{id}",
@@ -44,6 +46,9 @@ test "the widest name, title and briefing fit on every screen that shows them"
     }
 
     expect too_wide == []
+
+    tab.visit("/overall")
+    expect has_five_columns_in_view(tab)
 
     _ = published(sam, widest)
     tab.visit("/shifts/{draft}/edit")

@@ -21,6 +21,7 @@ fn screens_that_fail(passes: fn(BrowserTab) -> Bool, width: Int = 1280) -> List<
   screens: List<Text> = [
     "/",
     "/account",
+    "/overall",
     "/people",
     "/practice",
     "/shifts/{draft}/edit",

@@ -5,6 +5,7 @@ import site
 import ./layout { Layout }
 import ./account_screen
 import ./editor_screen
+import ./overall_screen
 import ./people_screen
 import ./play_screen
 import ./practice_screen

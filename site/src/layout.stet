@@ -35,6 +35,9 @@ pub view Shell(children: view()) in Layout {
         <a href="/" aria-current={if @section == "shifts" { "page" }}>
           <Icon name={icons.boxes}/>"Shifts"
         </a>
+        <a href="/overall" aria-current={if @section == "overall" { "page" }}>
+          <Icon name={icons.trophy}/>"Overall"
+        </a>
         <a href="/practice" aria-current={if @section == "practice" { "page" }}>
           <Icon name={icons.forklift}/>"Practice"
         </a>

@@ -1,5 +1,4 @@
 aside { --gap: 0.75rem }
-.player { display: inline-flex; align-items: center; gap: 0.6rem; overflow-wrap: anywhere }
 .rank { display: inline-block; min-width: 1.7rem; border-radius: 1rem; font-weight: 700; line-height: 1.7rem; text-align: center }
 .rank-1 { color: #261c00; background: var(--hazard) }
 .rank-2 { color: #1e2226; background: #cfd4da }
@@ -9,5 +8,5 @@ aside { --gap: 0.75rem }
 
 /* A ranking reads better as rows than as cards, so a phone does without the last column. */
 @media (width < 40rem) {
-  .ranking :global(th:last-child), .ranking :global(td + td:last-child), .player :global(.avatar) { display: none }
+  .ranking :global(th:last-child), .ranking :global(td + td:last-child) { display: none }
 }

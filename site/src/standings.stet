@@ -42,13 +42,10 @@ view RankingTable(shift_id: Text, standings: List<Standing>) {
     >
       view cell(standing, field) {
         match field {
-          "rank" => <span class="rank rank-{standing.rank}">"{standing.rank}"</span>
+          "rank" => <RankBadge rank={standing.rank}/>
           "name" => {
             <a class="row-link player" href="/shifts/{shift_id}/runs/{standing.player_id}">
-              <Avatar name={standing.name}/>
-              <span class="name">
-                {standing.name} if standing.is_me { " (you)" }
-              </span>
+              <PlayerName name={standing.name} is_me={standing.is_me}/>
             </a>
           }
           "finished_at" => <RelativeTime at={standing.finished_at} is_past/>
@@ -61,6 +58,16 @@ view RankingTable(shift_id: Text, standings: List<Standing>) {
       <small class="muted">"Pick a player to replay their run."</small>
     }
   </div>
+}
+
+pub view RankBadge(rank: Int) { <span class="rank rank-{rank}">"{rank}"</span> }
+
+// This goes in an element of the class `player`.
+pub view PlayerName(name: Str, is_me: Bool) {
+  <Avatar name={name}/>
+  <span class="name">
+    {name} if is_me { " (you)" }
+  </span>
 }
 
 view Traps(traps: [Trap], runs: Int) {

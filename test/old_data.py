@@ -26,6 +26,9 @@ with server(DATA="old", DATA_THERE="1"):
     standings = ann.call("reviews/overview", id=monday)["standings"]
     assert [(it["name"], it["moves"]) for it in standings] == [("ann", 9), ("ann", 13)], standings
 
+    totals = [(it["name"], it["is_me"], it["place"], it["points"]) for it in ann.call("overall/totals")]
+    assert totals == [("ann", False, 1, 2), ("ann", True, 2, 1)], totals
+
     # The page finds turning points from a run's moves and the hindsight run that was saved.
     rival = ann.call("reviews/run_by", id=monday, player_id=standings[1]["player_id"])
     assert (len(rival["board"]["moves"]), len(rival["best"]["moves"])) == (13, 9), rival

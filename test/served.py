@@ -60,9 +60,9 @@ def wait_for_server():
 
 
 @contextlib.contextmanager
-def server(**settings):
+def server(log=None, **settings):
     usual = {"ADMIN_EMAIL": "admin@example.com", "ADMIN_PASSWORD": PASSWORD, "SMTP": "log"}
-    process = subprocess.Popen([os.environ["PROGRAM"]], env={**os.environ, **usual, **settings})
+    process = subprocess.Popen([os.environ["PROGRAM"]], env={**os.environ, **usual, **settings}, stdout=log, stderr=log)
     try:
         wait_for_server()
         yield

@@ -245,10 +245,55 @@ pub fn results(db: State, user: User, id: Str) -> Results {
   gathered(db, id, saved)
 }
 
+// This doesn't call `may_review`, or a slip there would change the rule.
+spec fn has_earned_ranking(db: State, user: User, id: Text) -> Bool {
+  db.shifts.row(id) is some(saved)
+    and saved.status != :draft
+    and (saved.author_id == user.id or saved_run(db, id, user.id)?.finish is not none)
+}
+
+// Each published shift that the user wrote or has finished is here once, and no other is.
+pub spec fn are_rankings_for(db: State, user: User, found: [Ranking]) -> Bool {
+  found.all_distinct(it => it.shift_id)
+    and (every it in found {
+      has_earned_ranking(db, user, it.shift_id) and are_scores_of(db, it.shift_id, it.scores)
+    })
+    and every id: Text {
+      if has_earned_ranking(db, user, id) {
+        any it in found { it.shift_id == id }
+      }
+    }
+}
+
 // The ranking of each shift whose review the user may see.
 pub fn rankings(db: State, user: User) -> List<Ranking> {
-  reviewed = shifts(db, user).filter(((id, saved)) => may_review(db, user, id, saved))
-  reviewed.map(((id, _)) => Ranking { shift_id: id, scores: results(db, user, id).scores })
+  claim succeeds
+  claim if succeeds { are_rankings_for(db, user, result) }
+
+  var found = List<Ranking>()
+  for row in db.shifts.all() {
+    invariant found.all_distinct(it => it.shift_id)
+    invariant every it in found {
+      has_earned_ranking(db, user, it.shift_id)
+        and are_scores_of(db, it.shift_id, it.scores)
+        and not _rest.rows_left().has(it.shift_id)
+    }
+
+    invariant every other: Text {
+      if has_earned_ranking(db, user, other) and not _rest.rows_left().has(other) {
+        any it in found { it.shift_id == other }
+      }
+    }
+
+    if ranking_of(db, user, row.key(), row.value()) is some(earned) { found.push(earned) }
+  }
+
+  found
+}
+
+pub fn ranking_of(db: State, user: User, id: Str, saved: Shift) -> Ranking? {
+  if not may_review(db, user, id, saved) { return none }
+  Ranking { shift_id: id, scores: results(db, user, id).scores }
 }
 
 fn gathered(db: State, id: Str, saved: Shift) -> Results {

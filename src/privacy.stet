@@ -7,16 +7,19 @@ import server/private_rows { Private }
 import ../share/rulebook { look_alike }
 import ./access { saved_plan, saved_run }
 import ./drafts
+import ./ranking { Ranking }
 import ./reviews
 import ./runs
 import ./shifts
 import ./state { Puzzle, Run, State }
 
-// Every query about a shift, where `card` is its row in the list. Add a case for each new one.
-pub type Query = card | draft | spoiled_by | own_run | review | rival_run(player_id: Text)
+// Every query about a shift, where `card` is its row in the list, and `overall` is what it adds to
+// that table. Add a case for each new one.
+pub type Query = card | overall | draft | spoiled_by | own_run | review | rival_run(player_id: Text)
 
 type Reply =
   | card(shifts.Listed)
+  | overall(Ranking?)
   | draft(drafts.Details)
   | spoiled_by(Text?)
   | own_run(runs.OwnRun)
@@ -28,6 +31,7 @@ type Reply =
 fn answer(db: State, user: User, id: Text, asked: Query) -> Reply {
   match asked {
     :card => :card(shifts.listed(db, user, id, access.shift(db, user, id)))
+    :overall => :overall(access.ranking_of(db, user, id, access.shift(db, user, id)))
     :draft => :draft(drafts.get(user, db, id))
     :spoiled_by => :spoiled_by(drafts.spoiled_by(user, db, id))
     :own_run => :own_run(runs.mine(user, db, id))

@@ -1,6 +1,6 @@
 # Buried at the Back
 
-A warehouse puzzle for a group. A supervisor writes a *shift*: some dead-end lanes, and a sequence of deliveries and collections, only some of which are announced. Each player gets one run at it, and picks a lane for every pallet. Each pallet that's in the way of a collection costs two extra crane moves. Finishing opens the review, which replays the run, traces each extra move to its placement, ranks everyone, and shows what hindsight could have done. It also lists the *turning points*, where the run was really lost, says whether each was misjudged or bad luck, and lets any placement be tried again. There's also a practice warehouse, which saves nothing.
+A warehouse puzzle for a group. A supervisor writes a *shift*: some dead-end lanes, and a sequence of deliveries and collections, only some of which are announced. Each player gets one run at it, and picks a lane for every pallet. Each pallet that's in the way of a collection costs two extra crane moves. Finishing opens the review, which replays the run, traces each extra move to its placement, ranks everyone, and shows what hindsight could have done. It also lists the *turning points*, where the run was really lost, says whether each was misjudged or bad luck, and lets any placement be tried again. "Overall" adds up the rankings of the shifts that its reader has finished or written. There's also a practice warehouse, which saves nothing.
 
     ADMIN_EMAIL=you@example.com ADMIN_PASSWORD=choose-one stet run --watch
 
@@ -11,6 +11,7 @@ NOTES.md has the rules, and the choices that the brief left open.
 ## Holding a contest
 - **Second accounts can't be detected,** and one can scout a shift's surprises. So a contest that matters needs joining turned off, in share/joining.stet, and staff who are trusted, since they can invite a second address of their own.
 - **A name that's taken is refused, but look-alike letters aren't caught,** such as a Cyrillic А for a Latin A. Nor are invisible characters.
+- **"Overall" can differ from one person to the next,** since it leaves out the shifts whose rankings its reader can't open yet. Read the final result from someone who has finished or written every shift.
 - **The Publish dialog warns of a copy whose surprises are known,** if it has just the same deliveries and collections as a shift that its author has published. A sequence with even one step changed gets no warning.
 
 ## What's proved
@@ -26,11 +27,15 @@ NOTES.md has the rules, and the choices that the brief left open.
   - A verdict comes only from the board that its player saw, so it's the same whatever surprises were still to come.
   - That no turning point or better lane is missed, and that a verdict is the right one, are only tested.
 - **Ranks** (src/reviews.stet, src/shifts.stet). A review ranks exactly the finished runs, less the author's, each once and with its saved score. One outranks another exactly when it took fewer moves, and a tie is listed in order of finishing. The list of shifts and a rival's page give the same ranks, and that page replays the run that was asked for. The list also has its reader's saved score.
+- **Overall** (src/overall.stet, src/access.stet).
+  - It adds up the rankings of exactly the published shifts that its reader has finished or written, and counts each ranked run once. Each player in them has one row, with the right "Played", "Wins" and "Points", and only the reader's is marked as theirs.
+  - The most points come first. A place is one more than the number of players with more points, so one player is placed above another exactly when they have more.
+  - The names, and their order within a tie, are only tested.
 - **Secrets** (src/privacy.stet, src/access.stet).
   - A review opens for the author and for those who have finished, and for nobody else.
   - For anyone else, no query about that shift depends on its surprises to come, its hindsight run or a rival's run, even in a refusal. Nor do those surprises decide whether a lane is accepted.
   - Someone else's draft isn't listed, and a query about it gets the same reply as for no shift at all.
-  - This covers the six queries that privacy.stet lists, of which one is the shift's own row in the list. The compiler checks that just five functions, and the rules, can look inside a saved sequence or run.
+  - This covers the seven queries that privacy.stet lists, of which one is the shift's own row in the list, and another is what it adds to "Overall". The compiler checks that just five functions, and the rules, can look inside a saved sequence or run.
 - **Roles** (src/people.stet). Only an admin changes a member's role, invites someone as more than a player, disables or enables anyone, or withdraws a disabled invitation. That a supervisor can't demote or enable someone by inviting them again is only tested. The first admin comes from the settings.
 - **Publishing** (src/drafts.stet). The lanes and the sequence that are published are those that the author's page sent for it.
 - **The warning about a copy** (src/drafts.stet). The server names a shift exactly when the draft has a surprise, and its author has published one with the same deliveries and collections in the same order. It names the newest, so the answer never depends on anyone else's shift.
@@ -58,6 +63,7 @@ NOTES.md has the rules, and the choices that the brief left open.
 - That turning points and verdicts are exact with nine places or fewer. They're compared with trying every run, on shifts of up to eight pallets. On larger shifts, that the unavoidable part is never above the hindsight run's, and that "These are estimates." is only left out when nothing better was missed.
 - That turning points arrive within ten seconds. test/largest_review.py times the slowest shifts that we know in Chromium, where they took under a second on a desktop machine. No phone has been timed.
 - That a retry saves nothing, and that only those who may see a run get its turning points or a retry. Both happen on the page, from a finished run that the server has sent, so they have no routes of their own.
+- That "Overall" keeps up as runs finish, and is quick for a large group. test/large_group.py times it, and with 200 players and 365 shifts it took 0.1 s on a desktop machine.
 - That data from the first release still opens, with its shared names and its closed shifts. test/first_release_data.zip is a small store that it saved.
 - The rest of accounts, and everything that the page shows.
 

@@ -71,7 +71,9 @@ dialog p { white-space: pre-line }
 }
 
 .shift-cards { display: grid; grid-template-columns: repeat(auto-fill, minmax(min(100%, 19rem), 1fr)); gap: 1rem }
-.own-name { max-width: 12rem; overflow: hidden; text-overflow: ellipsis }
+
+/* On a tablet, a long name gives way to the rest of the top bar. */
+.own-name { max-width: min(12rem, 100vw - 45.5rem); overflow: hidden; text-overflow: ellipsis }
 
 .sign-in { width: 100%; max-width: 24rem; margin-inline: auto }
 .signed-out { visibility: hidden }

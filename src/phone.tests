@@ -55,6 +55,15 @@ test "the widest name, title and briefing fit on every screen that shows them"
     tab.click("Publish")
     expect tab.screen().contains("WWW” already knows")
     expect not tab.overflows_horizontally(css("dialog"))
+
+    // On a tablet, the name shares the top bar with the links, and mustn't make the brand wrap.
+    tab.visit("/")
+    heights = [1280, 900, 820, 770].map(width => {
+      tab.resize(width, 800)
+      tab.bounding_box(css(".brand")).height
+    })
+
+    expect heights == List.filled(4, heights[0])
   })
 }
 

@@ -8,6 +8,7 @@ import ./crew { guess_at, monday, published, supervisor, work }
 import ./drafts
 import ./main { play }
 import ./overall
+import ./people { id_of }
 import ./runs
 import ./shifts
 
@@ -115,7 +116,10 @@ test "nothing tells the author, or a player who has finished, of a run that's un
     })
 
     sam.send(Server.shifts.set_open(id, is_open))
-    for outsider in [sam, ann] { guess_at(outsider, id, monday()) }
+    for outsider in [sam, ann] {
+      guess_at(outsider, id, monday())
+      _ = outsider.post_call(Server.people.withdraw(id_of(sam, "bo")))
+    }
   })
 }
 

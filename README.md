@@ -15,33 +15,39 @@ NOTES.md has the rules, and the choices that the brief left open.
 - **The Publish dialog warns of a copy whose surprises are known,** if it has just the same deliveries and collections as a shift that its author has published. A sequence with even one step changed gets no warning.
 
 ## What's proved
-`stet prove` shows these. It takes Stet's store and sign-in on trust, and a claim about a route says nothing of a call that panics. The proofs stop at the server's replies and the functions in share/, so they don't cover what the page draws.
+`stet prove` shows the rules below, with these limits:
+- It takes Stet's store and sign-in on trust, and says nothing of a call that panics.
+- It covers the server's replies and the game in share/, but not what the page draws.
+- The list of shifts and a rival's page are proved right when they open. That they do open is only tested.
+- That a score is shown under the right player's name is only tested.
+
+The rules:
 
 - **The crane** (share/yard.stet). A pallet leaves a lane only from the front, and no lane holds more than its depth. Digging a pallet out takes one move, and two for each one in front of it, and leaves the rest in their order.
 - **A run** (share/promises.stet, src/runs.stet). Each pallet is stored in the lane that its player chose. Each step happens once and in order, and the crane stops at the pallet at the dock. A score is all the moves beyond one for each step.
 - **Nobody gets stuck** (the same files). On a shift that has passed the check for mistakes, some lane always takes the next pallet, whatever was chosen before, and the last placement finishes the run. The server accepts each such placement, even if the shift was closed after the run began, and the shift stays in that player's list.
 - **The trace** (share/promises.stet, share/trace.stet, src/reviews.stet). Whoever finishes is sent their own run. Every extra move is charged to exactly one placement, that of the pallet which was lifted, and the charges add up to the score. Each names the lane that was chosen, and the collections that it blocked.
-- **Turning points** (share/turning.stet, share/promises.stet). These hold for estimates too.
+- **Turning points** (share/turning.stet, share/promises.stet), even when the review calls them estimates.
   - The unavoidable, misjudged and bad-luck moves add up to the run's extra moves. The points are in order, each is a placement that was really made, and each cost is positive.
-  - Each lane that's said to save moves begins a run that the crane could make from the same earlier placements. That run beats the next point's better run, or else the run itself, by just that cost. The search isn't proved, so the crane checks each such run on every call.
+  - Each saving is real. If a lane "would have saved 4", there's a run that keeps the earlier placements and takes that lane. It saves those 4 moves, and the cost of every later turning point too. The search isn't proved, so that run is checked on every call.
   - A verdict comes only from the board that its player saw, so it's the same whatever surprises were still to come.
-  - That no turning point or better lane is missed, and that a verdict is the right one, are only tested.
-- **Ranks** (src/reviews.stet, src/shifts.stet). A review ranks exactly the finished runs, less the author's, each once and with its saved score. One outranks another exactly when it took fewer moves, and a tie is listed in order of finishing. The list of shifts and a rival's page give the same ranks, and that page replays the run that was asked for. The list also has its reader's saved score.
+  - It isn't proved that "unavoidable" moves couldn't be avoided, that no turning point or better lane is missed, or that a verdict is right. Those are tested for shifts with nine places or fewer. On a larger shift, each can be wrong.
+- **Ranks** (src/reviews.stet, src/shifts.stet). A review ranks exactly the finished runs, less the author's, each once and with its saved score. One outranks another exactly when it took fewer moves, and a tie is listed in order of finishing. The list of shifts gives your own rank and score. A rival's page gives their rank, and replays their run.
 - **Overall** (src/overall.stet, src/access.stet).
   - It adds up the rankings of exactly the published shifts that its reader has finished or written, and counts each ranked run once. Each player in them has one row, with the right "Played", "Wins" and "Points", and only the reader's is marked as theirs.
   - The most points come first. A place is one more than the number of players with more points, so one player is placed above another exactly when they have more.
-  - The names, and their order within a tie, are only tested.
+  - That players who tie are listed by name is only tested.
 - **Secrets** (src/privacy.stet, src/access.stet).
   - A review opens for the author and for those who have finished, and for nobody else.
-  - For anyone else, no query about that shift depends on its surprises to come, its hindsight run or a rival's run, even in a refusal. Nor do those surprises decide whether a lane is accepted.
-  - Someone else's draft isn't listed, and a query about it gets the same reply as for no shift at all.
-  - This covers the seven queries that privacy.stet lists, of which one is the shift's own row in the list, and another is what it adds to "Overall". The compiler checks that just five functions, and the rules, can look inside a saved sequence or run.
+  - Anyone else who looks at that shift is told nothing of its surprises to come, its hindsight run or a rival's run, even in a refusal. Nor do those surprises decide whether a lane is accepted.
+  - Someone else's draft isn't listed, and looking it up gets the same reply as for no shift at all.
+  - This covers what's sent for a shift's own screens and for its card in the list, and what it adds to "Overall". That nothing leaks in another way, as by the order of the list or the reply to a change, is only tested.
 - **Roles** (src/people.stet). Only an admin changes a member's role, invites someone as more than a player, disables or enables anyone, or withdraws a disabled invitation. That a supervisor can't demote or enable someone by inviting them again is only tested. The first admin comes from the settings.
 - **Publishing** (src/drafts.stet). The lanes and the sequence that are published are those that the author's page sent for it.
-- **The warning about a copy** (src/drafts.stet). The server names a shift exactly when the draft has a surprise, and its author has published one with the same deliveries and collections in the same order. It names the newest, so the answer never depends on anyone else's shift.
+- **The warning about a copy** (src/drafts.stet). The server warns exactly when the draft has a surprise, and its author has published a shift with the same deliveries and collections in the same order. If there are several, it names the one whose draft was created last. Nobody else's shift affects it.
 - **Closing** (src/shifts.stet). An admin can always close or reopen a published shift. So can its author, except for reopening one that an admin closed.
 - **Every change to saved data** (src/rules.stet).
-  - Nobody joins or is invited under a name that another account has. An admin who's added from the settings is let off. Which spellings count as one name, and that a free name is accepted, are only tested.
+  - Nobody joins or is invited under a name that another account has. The exception is an admin who's added from the settings. Which spellings count as one name, and that a free name is accepted, are only tested.
   - Placements are final, only its player adds to a run, and only an open shift is begun.
   - A run finishes at the server's time for its last placement, and that time and its score never change.
   - A saved run is one that the crane could have made, with the score that it really took.

@@ -57,3 +57,52 @@ Each of these could hurt a user, though the notes or the ticket allow it. I saw 
    original knows all its surprises. I added Milk to Monday.
 5. **On a screen 320 wide, "Points" is out of view in "Overall"** until the table is scrolled
    sideways, even with names as short as "Bo". It fits at 360, and at the ticket's 390.
+
+## 2027-01-08, at 6a27557
+One small bug, in a phone's layout. I found no lost data, panic, leak or wrong score. The code is as
+it was for the review above, so its bug still stands.
+
+I tried what that review didn't, on the built server, by its routes and in Chromium:
+- **Accounts:** restarts after the first admin was demoted or disabled, ADMIN_EMAIL set to a member's
+  address, used and disabled links, joining in place of an invitation, a second account in the same
+  browser, Back after signing out, and markup in names, titles and briefings.
+- **Mail:** a relay that refuses, defers or hangs on some addresses, and `kill -9` during its outage.
+- **The data folder:** cut short, damaged, missing, behind a link, and opened by two servers.
+- **The editor:** 140 rounds of random edits, each followed by a reload, a link, Back or a closed
+  tab. Also two tabs of one draft, and plain http on a local name.
+- **Reviews:** 1,989 runs of shifts that Shuffle wouldn't make, with up to 24 pallets in nine places
+  or fewer, often full. Each summary, turning point and charge on the page matched an exhaustive model.
+- **Load:** 200 players and 365 shifts, with 150 callers following "Overall" while 30 played. A
+  placement took at most 0.2 s, and a finished run reached an open table in 2 s.
+
+I couldn't try out/backup or the Dockerfile, since `stet deploy docker` needs a tool that wasn't there.
+
+### Bug: on a phone 360 wide, "Overall" cuts through the last digit of "Points"
+**Input.** Play the ticket's case 2, and open "Overall" on a screen 360 wide and 800 high.
+
+**The right answer** is five whole columns. The ticket and NOTES.md say that the table fits a phone.
+The ticket's own case is 390 wide, but 360 is a common phone, and src/phone.tests tries it too.
+
+**What it did.** The table is 13 pixels too wide and scrolls sideways. Until then, the 3, 2 and 1
+under "Points" are each cut nearly in half, though "Player" has room to spare. It's the same with one
+row, and with totals of up to five digits. So the review above is mistaken that it fits at 360. It
+does at 375 and 390. A shift's own ranking is 29 pixels too wide at 360, which hides the figures
+under "Extra".
+
+### For the owner to decide
+README.md or NOTES.md allows each of these, but it could hurt a user. I saw them all.
+
+1. **Second accounts can buy points in "Overall", and nobody can take them back.** README.md warns
+   only of scouting. On the ticket's shifts, Ann plays AAABB and AAB, and Bo plays ABBAA and ABA, so
+   they tie on 3. Ann joins again as ann+1@ and ann+2@, and both play Tuesday as ABA. She now leads by
+   5 to 3, and still does once an admin has disabled both. Scouting leaves no run to see, either: an
+   account that stopped before its last placement saw Monday's surprise, and wasn't in the ranking.
+2. **Closing a shift doesn't make its result final.** Bo finishes Monday as AAABB, and Ann places one
+   pallet. Sam and then an admin close it. Sam sees "1 ranked run", with Bo the winner, and no sign
+   of Ann's run. Ann then finishes with BBAA, and takes the win. So a player can begin a shift, wait
+   until its answer has been talked over, and change a result that has been announced.
+3. **"Bad luck" can be said of a surprise that a player could be sure of.** Take lanes two and one
+   deep, with in Apples, in Books, in Coffee, surprise Apples, in Drums, out Coffee, out Books, out
+   Drums. "Coming up" shows four deliveries in a row for three places, and only Apples has no
+   announcement, so it has to leave before Drums. Play AABA, and Apples in A, which cost 4, is "Bad
+   luck: nothing announced warned against it." NOTES.md leaves Drums out of that verdict.

@@ -22,7 +22,7 @@ fn tuesday() -> Details {
 }
 
 // Each row is its place, player, played, wins and points.
-fn sent_to(reader: TestClient) -> List<Text> {
+pub fn sent_to(reader: TestClient) -> List<Text> {
   reader.send(Server.overall.totals())
     .map(it => "{it.place} {it.name} {it.played} {it.wins} {it.points}")
 }

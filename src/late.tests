@@ -1,0 +1,79 @@
+// Scenes of runs that are still under way when their shift is closed.
+import test_tabs { css }
+import server/scenarios { kill, start, TestClient, wait }
+import ./account { joined }
+import ./crew { monday, published, supervisor, work }
+import ./main { play }
+import ./overall
+import ./people { invited }
+import ./playing { choose }
+import ./reviews
+import ./runs
+import ./shifts
+import ./turning_points { turning_points }
+
+with scenarios
+
+const warning = "This shift has closed, so your run won't be ranked."
+const late = "Finished after closing, so not ranked."
+
+// Each row is its rank, player and moves.
+fn ranking(reader: TestClient, id: Text) -> List<Text> {
+  reader.send(Server.reviews.overview(id)).standings.map(it => "{it.rank} {it.name} {it.moves}")
+}
+
+test "a run that's finished after closing isn't ranked, and one after reopening is" with test_tabs {
+  set_time_limit(2m)
+  play(() => {
+    (sam, bo) = (supervisor("sam"), joined("Bo"))
+    ((ann, ann_id), (cy, cy_id)) = (invited("ann"), invited("cy"))
+    id = published(sam, monday())
+    work(bo, id, "AAABB")
+    for player in [ann, cy] { work(player, id, "A") }
+    (anns, cys) = (ann.open_tab("/shifts/{id}"), cy.open_tab("/shifts/{id}"))
+    expect not anns.is_visible(warning)
+    sam.send(Server.shifts.set_open(id, false))
+    wait(5s)
+    was_warned = anns.is_visible(warning) and cys.is_visible(warning)
+
+    choose(anns, "BBAA")
+    for reader in [sam, bo, ann] {
+      expect ranking(reader, id) == ["1 Bo 13"] and overall.sent_to(reader) == ["1 Bo 1 1 1"]
+      expect reader.open_tab("/shifts/{id}/review?show=ranking").texts(css(".traps li"))
+        == ["Books 1 of 1 run", "Coffee 1 of 1 run"]
+    }
+
+    for reader in [sam, bo] {
+      for player_id in [ann_id, cy_id] {
+        expect reader.send(Server.reviews.run_by(id, player_id)) fails e
+          and e.message == "They have no finished run of this shift."
+      }
+    }
+
+    expect was_warned and not anns.is_visible(warning)
+    anns.click("See the review")
+    expect anns.is_visible(late) and anns.texts(css(".figures dd")) == ["1", "9", "0", "0"]
+    expect turning_points(anns)[0] == "0 extra moves: 0 unavoidable, 0 misjudged, 0 bad luck."
+    anns.click("Ranking")
+    expect anns.texts(css(".player .name")) == ["Bo"]
+
+    sam.send(Server.shifts.set_open(id, true))
+    wait(5s)
+    expect not cys.is_visible(warning)
+    choose(cys, "AABA")
+    for _ in 0..2 {
+      for reader in [sam, bo, ann, cy] {
+        expect ranking(reader, id) == ["1 Bo 13", "2 cy 15"]
+        expect overall.sent_to(reader) == ["1 Bo 1 1 2", "2 cy 1 0 1"]
+      }
+
+      expect ann.open_tab("/shifts/{id}/review").is_visible(late)
+      expect not cy.open_tab("/shifts/{id}/review").is_visible(late)
+      expect ann.open_tab("/").texts(css(".outcome")) == ["2 ranked runs"]
+      expect ann.send(Server.runs.place(id, :apples, 0)) fails e
+        and e.message == "You've already finished this shift."
+      kill()
+      start([])
+    }
+  })
+}

@@ -319,8 +319,7 @@ fn gathered(db: State, id: Str, saved: Shift) -> Results {
 
     (_, player_id) = row.key()
     run = opened(some(row.value())) else continue
-    finish = run.finish else continue
-    if player_id == saved.author_id { continue }
+    finish = saved.ranked_finish(player_id, run) else continue
     found.scores.push(Score { player_id, extra_moves: finish.extra_moves, finished_at: finish.at })
     found.placements[player_id] = run.placements
   }

@@ -135,3 +135,13 @@ pub fn finishes_are_final(before: State, after: State, tx: Tx) -> Bool {
     finish is none or finish?.at == tx.now
   })
 }
+
+// This covers the change that closes or reopens a shift too.
+pub fn closed_rankings_stand(before: State, after: State) -> Bool {
+  after.runs.all_changes(before.runs, ((shift_id, player_id), old_run, new_run) => {
+    shift = before.shifts.get(shift_id) else return true
+    if shift.status != :closed and after.shifts.get(shift_id)?.status != :closed { return true }
+    shift.ranked_finish(player_id, opened(old_run))
+      == shift.ranked_finish(player_id, opened(new_run))
+  })
+}

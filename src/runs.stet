@@ -47,6 +47,13 @@ export mutation place(
       and rulebook.can_be_made(plan, chosen))
   claim if succeeds { access.saved_run(db, id, user.id)?.placements == chosen }
 
+  // A closed shift's ranking has the same runs as before.
+  claim if (old db).shifts.row(id)?.status == :closed {
+    every player_id: Text {
+      access.ranked_run(db, id, player_id) == access.ranked_run(old db, id, player_id)
+    }
+  }
+
   access.check_may_play(db, user, id)
   waiting = access.own_board(db, user, id).at_dock()
     else fail calls.invalid("You've already finished this shift.")

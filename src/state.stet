@@ -51,6 +51,11 @@ pub data Finish { extra_moves: Int, at: Moment }
 // `placements` has the lane that was chosen for each delivery so far.
 pub data Run { placements: List<Int>, finish: Finish? = none }
 
+// What a player's run puts in this shift's ranking, if anything.
+pub fn Shift.ranked_finish(self, player_id: Str, run: Run?) -> Finish? {
+  if player_id == @author_id { none } else { run?.finish }
+}
+
 // Returns none if the placements couldn't have been made.
 pub fn scored_run(plan: Plan, placements: [Int], now: Moment) -> Run? {
   played = try board.replay(plan, placements)
@@ -143,6 +148,12 @@ pub State is saved_state.Stored {
       rules.finishes_are_final(before, after, tx),
     )
     proved require kept_finishes
+
+    kept_rankings = tx.keeps_rule(
+      "while a shift is closed, its ranking never changes",
+      rules.closed_rankings_stand(before, after),
+    )
+    proved require kept_rankings
   }
 
   // This runs after every change too, and on all the saved rows when a new release starts. So a

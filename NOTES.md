@@ -1,19 +1,14 @@
 # Notes
 
 ## Open questions
-- **Should "Overall" count a shift that its reader hasn't finished?** The ticket has it add up the
-  shifts' rankings for anyone who's signed in. But a rival's "Played", "Wins" and "Points" would
-  then give away their run, and until I finish I can't see that there is one. That rule stands, so
-  my table adds up just the rankings that I may open. Two people see the same table once they've
-  finished or written the same shifts. Someone who missed a shift that's now closed doesn't get its
-  points in their table, and nor does an admin or a supervisor who hasn't played it. One table for
-  everyone would need that rule to be loosened, perhaps just for closed shifts.
+None.
 
 ## Rules that always hold
 A *shift* is one puzzle: its lanes, and its sequence of deliveries and collections. A *run* is one
 player's way through it. Its *outlook* is the fewest extra moves that it could still end with, given
 its placements so far and knowing every surprise. The outlook before the first placement is
 *unavoidable*. A *turning point* is a placement that raised the outlook, and its cost is the rise.
+A run is *late* if it's finished while its shift is closed.
 
 The warehouse:
 - A pallet leaves a lane only when nothing stands in front of it.
@@ -28,6 +23,8 @@ Players:
 - My score is the number of moves that the crane really made for me.
 - My run finishes when I make its last placement, and nobody can change that time.
 - Only finished runs are ranked or shown to others, and nobody is ranked below someone who took as many moves or more.
+- While a shift is closed, its ranking never changes, even if someone finishes just as it's closed.
+- A late run earns nothing and counts nowhere, and nobody else sees it, even after reopening.
 - Nobody joins or is invited under a name that another account has, even if two try at once.
 
 Overall:
@@ -47,7 +44,7 @@ Supervisors:
 - A published shift can always be played to its end, whichever lanes a player chooses.
 - A published shift is never rewritten or deleted. Its author or an admin can close it.
 - The warning that a draft's surprises are known never depends on anyone else's shift.
-- I can see the sequence and the finished runs of my own shift at any time.
+- I can see the sequence and the ranked runs of my own shift at any time.
 
 Admins:
 - Only an admin gives out roles. Being one shows them nobody's sequence or run.
@@ -71,11 +68,12 @@ The game:
 
 Overall:
 - My table adds up the rankings of the shifts that I've finished or written, open or closed, however
-  old they are. The screen says which shifts count. With no rows, it says "No results yet."
+  old they are. Finishing late counts as finishing. No other shift counts, since even a closed one
+  can be reopened. The screen says which shifts count. With no rows, it says "No results yet."
 - Each player in those rankings has a row, even if they're disabled. "Played" counts their ranked
   runs, and "Wins" those that are ranked first, alone or tied.
 - A ranked run earns one point, and one more for each run in the same ranking that took more moves.
-  An unfinished run, an author's run of their own shift, a retry and Practice earn nothing.
+  An unfinished or late run, an author's run of their own shift, a retry and Practice earn nothing.
 - The most points come first. Equal points share a place, as in 1, 1, 3, and are listed by name.
   Names are compared as under Accounts, so an accented first letter comes after Z.
 - The table keeps up as runs finish, and all five columns fit a phone.
@@ -117,6 +115,11 @@ Writing a shift:
   can still review and close what they published, and reopen it unless an admin closed it.
 
 Closing a shift:
+- While a shift is closed, a run under way that would otherwise be ranked says "This shift has
+  closed, so your run won't be ranked." If it's finished after reopening, it's ranked.
+- Whoever finishes late gets the review as usual, which says "Finished after closing, so not
+  ranked." That goes for an author's own run too. They can't play the shift again.
+- A run that was finished before the app recorded lateness keeps its rank.
 - When an admin closes someone else's shift, its author's card says "Closed by an admin". Closing
   it again doesn't lift that. Once an admin reopens it, the author can close and reopen it again.
 - An admin's closing counts even if the author had just closed the shift. An admin who closes their

@@ -11,6 +11,8 @@ NOTES.md has the rules, and the choices that the brief left open.
 ## Holding a contest
 - **Second accounts can't be detected,** and one can scout a shift's surprises. So a contest that matters needs joining turned off, in share/joining.stet, and staff who are trusted, since they can invite a second address of their own.
 - **A name that's taken is refused, but look-alike letters aren't caught,** such as a Cyrillic А for a Latin A. Nor are invisible characters.
+- **Closing a shift fixes its ranking** for as long as it stays closed. A run that's under way can still be finished, but it's then *late*, and is never ranked.
+- **Second accounts that play badly earn their owner points** in "Overall", and disabling them doesn't take those back.
 - **"Overall" can differ from one person to the next,** since it leaves out the shifts whose rankings its reader can't open yet. Read the final result from someone who has finished or written every shift.
 - **The Publish dialog warns of a copy whose surprises are known,** if it has just the same deliveries and collections as a shift that its author has published. A sequence with even one step changed gets no warning.
 
@@ -32,7 +34,7 @@ The rules:
   - Each saving is real. If a lane "would have saved 4", there's a run that keeps the earlier placements and takes that lane. It saves those 4 moves, and the cost of every later turning point too. The search isn't proved, so that run is checked on every call.
   - A verdict comes only from the board that its player saw, so it's the same whatever surprises were still to come.
   - It isn't proved that "unavoidable" moves couldn't be avoided, that no turning point or better lane is missed, or that a verdict is right. Those are tested for shifts with nine places or fewer. On a larger shift, each can be wrong.
-- **Ranks** (src/reviews.stet, src/shifts.stet). A review ranks exactly the finished runs, less the author's, each once and with its saved score. One outranks another exactly when it took fewer moves, and a tie is listed in order of finishing. The list of shifts gives your own rank and score. A rival's page gives their rank, and replays their run.
+- **Ranks** (src/reviews.stet, src/shifts.stet). A review ranks exactly the finished runs, less the late ones and the author's, each once and with its saved score. One outranks another exactly when it took fewer moves, and a tie is listed in order of finishing. The list of shifts gives your own rank and score. A rival's page opens only for a ranked run, gives its rank, and replays it. A review says whether its reader's run was late.
 - **Overall** (src/overall.stet, src/access.stet).
   - It adds up the rankings of exactly the published shifts that its reader has finished or written, and counts each ranked run once. Each player in them has one row, with the right "Played", "Wins" and "Points", and only the reader's is marked as theirs.
   - The most points come first. A place is one more than the number of players with more points, so one player is placed above another exactly when they have more.
@@ -50,6 +52,7 @@ The rules:
   - Nobody joins or is invited under a name that another account has. The exception is an admin who's added from the settings. Which spellings count as one name, and that a free name is accepted, are only tested.
   - Placements are final, only its player adds to a run, and only an open shift is begun.
   - A run finishes at the server's time for its last placement, and that time and its score never change.
+  - A run is saved as late exactly when its shift is closed at its last placement, and that never changes. No run joins, leaves or changes in the ranking of a closed shift.
   - A saved run is one that the crane could have made, with the score that it really took.
   - Only someone who is now a supervisor or an admin creates, edits, publishes or deletes a draft, and only their own. Only its author or an admin closes or reopens a shift. Once an admin has closed someone else's, only an admin reopens it.
   - A published shift is never rewritten or deleted, and has passed the check for mistakes.
@@ -61,7 +64,7 @@ The rules:
 ## What's only tested
 `stet test --scripts` covers these.
 
-- That a secret doesn't leak in any other way: in a mutation's reply, in a reply about another shift, or to someone who may see the review, as an unfinished run or the author's could. Scenes are played with and without the secret, on open and closed shifts, and every route's replies are compared. That leaves out how long a reply takes, and when an open page is told to refresh.
+- That a secret doesn't leak in any other way: in a mutation's reply, in a reply about another shift, or to someone who may see the review, as an unfinished run, a late one or the author's could. Scenes are played with and without the secret, on open and closed shifts, and every route's replies are compared. That leaves out how long a reply takes, and when an open page is told to refresh.
 - That a player can't be sure how many surprises a shuffled shift has from how many pallets have no announcement. The proofs say nothing of what can be guessed from how a sequence was made, or from a copy of it.
 - That writing, publishing and copying a shift work, and that placing works through races, lost replies, crashes and restarts. The races are tried in about a dozen orders each.
 - The lanes that a charge suggests instead, and the pallets that were most often in the way.
@@ -70,7 +73,7 @@ The rules:
 - That turning points arrive within ten seconds. test/largest_review.py times the slowest shifts that we know in Chromium, where they took under a second on a desktop machine. No phone has been timed.
 - That a retry saves nothing, and that only those who may see a run get its turning points or a retry. Both happen on the page, from a finished run that the server has sent, so they have no routes of their own.
 - That "Overall" keeps up as runs finish, and is quick for a large group. test/large_group.py times it, and with 200 players and 365 shifts it took 0.1 s on a desktop machine.
-- That data from the first release still opens, with its shared names and its closed shifts. test/first_release_data.zip is a small store that it saved.
+- That data from the first release still opens, with its shared names and its closed shifts. test/first_release_data.zip is a small store that it saved, and test/before_late_runs_data.zip is one from before a run could be late.
 - The rest of accounts, and everything that the page shows.
 
 The access test notes that drafts/par shows nothing of anyone's. That's right, since it reads no saved data. It isn't listed as an exception, so that the test would notice if that changed.

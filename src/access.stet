@@ -137,7 +137,8 @@ pub fn own_board(db: State, user: User, id: Str) -> Board {
 // What the user's run would be after one more placement, or none if that can't be made.
 pub fn own_run_with(db: State, user: User, id: Str, lane: Int, now: Moment) -> Run? {
   if own_run(db, user, id)?.finish is not none { return none }
-  state.scored_run(puzzle_of(db, id).plan, own_placements(db, user, id) + [lane], now)
+  placements = own_placements(db, user, id) + [lane]
+  state.scored_run(puzzle_of(db, id).plan, placements, now, shift(db, user, id).status)
 }
 
 // ## Secrets
@@ -186,10 +187,11 @@ pub data Results {
   placements: Map<Text, List<Int>> = Map(),
 }
 
-// A run is ranked if it's finished, and isn't the author's.
+// A run is ranked if it's finished, and is neither late nor the author's.
 pub spec fn ranked_run(db: State, id: Text, player_id: Text) -> Run? {
   run = try saved_run(db, id, player_id)
-  if run.finish is none or db.shifts.row(id)?.author_id == player_id { none } else { run }
+  finish = try run.finish
+  if finish.is_late or db.shifts.row(id)?.author_id == player_id { none } else { run }
 }
 
 pub spec fn is_ranked(db: State, id: Text, score: Score) -> Bool {

@@ -1,7 +1,8 @@
 // Scenes of runs that are still under way when their shift is closed.
+import tasks
 import test_tabs { css }
 import server/scenarios { kill, start, TestClient, wait }
-import ./account { joined }
+import ./account { joined, signed_in }
 import ./crew { monday, published, supervisor, work }
 import ./main { play }
 import ./overall
@@ -34,7 +35,7 @@ test "a run that's finished after closing isn't ranked, and one after reopening 
     expect not anns.is_visible(warning)
     sam.send(Server.shifts.set_open(id, false))
     wait(5s)
-    was_warned = anns.is_visible(warning) and cys.is_visible(warning)
+    expect anns.is_visible(warning) and cys.is_visible(warning)
 
     choose(anns, "BBAA")
     for reader in [sam, bo, ann] {
@@ -50,7 +51,7 @@ test "a run that's finished after closing isn't ranked, and one after reopening 
       }
     }
 
-    expect was_warned and not anns.is_visible(warning)
+    expect not anns.is_visible(warning)
     anns.click("See the review")
     expect anns.is_visible(late) and anns.texts(css(".figures dd")) == ["1", "9", "0", "0"]
     expect turning_points(anns)[0] == "0 extra moves: 0 unavoidable, 0 misjudged, 0 bad luck."
@@ -75,5 +76,46 @@ test "a run that's finished after closing isn't ranked, and one after reopening 
       kill()
       start([])
     }
+  })
+}
+
+test "only a run that would otherwise be ranked is warned, whoever closed the shift"
+    with test_tabs {
+  play(() => {
+    (sam, ann, bo) = (supervisor("sam"), joined("ann"), joined("bo"))
+    id = published(sam, monday())
+    for player in [sam, ann] { work(player, id, "A") }
+    work(bo, id, "AAABB")
+    signed_in(each("sam", "admin")).send(Server.shifts.set_open(id, false))
+    expect [sam, ann, bo].map(it => it.open_tab("/shifts/{id}").is_visible(warning))
+      == [false, true, false]
+    expect not bo.open_tab("/shifts/{id}/review").is_visible(late)
+    work(ann, id, "BBAA")
+    expect ranking(ann, id) == ["1 bo 13"]
+  })
+}
+
+test "a run that finishes just as its shift is closed is either in the closed ranking, or late" {
+  play(() => {
+    (sam, players) = (supervisor("sam"), [joined("ann"), joined("bo")])
+    id = published(sam, monday())
+    for player in players { work(player, id, "ABBA") }
+    simulate(only: [], () => {
+      seen = tasks.map_index(3, i => {
+        if i == 1 {
+          sam.send(Server.shifts.set_open(id, false))
+        } else {
+          players[i / 2].send(Server.runs.place(id, :eggs, 0))
+        }
+
+        ranking(sam, id)
+      })
+
+      expect ranking(sam, id) == seen[1]
+      for player in players {
+        review = player.send(Server.reviews.overview(id))
+        expect review.is_own_late != review.standings.any(it => it.is_me)
+      }
+    })
   })
 }

@@ -12,6 +12,7 @@ import ./playing { choose, draws }
 import ./reset
 import ./retries { try_again }
 import ./reviews
+import ./shifts
 
 test "the widest name, title and briefing fit on every screen that shows them"
     with scenarios, test_tabs {
@@ -121,6 +122,23 @@ test "so they are under the longest title and briefing, with the widest goods"
     for width in [390, 360] {
       tab.resize(width, 800)
       expect has_play_in_view(tab)
+    }
+  })
+}
+
+test "so they are with the warning that the shift has closed" with scenarios, test_tabs {
+  set_time_limit(2m)
+  play(() => {
+    (sam, ann) = (supervisor("sam"), joined("ann"))
+    steps = written("+milk +helmets +guitars +carrots -helmets")
+    plan = Plan { depths: List.filled(each(2, 6), 3), steps }
+    id = published(sam, Details { title: "W".repeat(60), briefing: "W".repeat(300), plan })
+    work(ann, id, "A")
+    sam.send(Server.shifts.set_open(id, false))
+    tab = ann.open_tab("/shifts/{id}")
+    for width in [390, 360] {
+      tab.resize(width, 800)
+      expect has_play_in_view(tab) and tab.is_visible(css(".closed"))
     }
   })
 }

@@ -57,6 +57,7 @@ pub data Review {
   shift: Heading,
   steps: List<Step>,
   own: Board?,
+  is_own_late: Bool,
   best: Board,
   is_best_optimal: Bool,
   standings: List<Standing>,
@@ -70,7 +71,7 @@ export query overview(user: User, db: State, id: Text) -> Review {
       and saved.status != :draft
       and (saved.author_id == user.id or access.saved_run(db, id, user.id)?.finish is not none))
 
-  // It ranks exactly the finished runs, less the author's.
+  // It ranks exactly the finished runs, less the late ones and the author's.
   claim if succeeds {
     access.are_scores_of(db, id, result.standings.map(it => it.score()))
   }
@@ -93,6 +94,10 @@ export query overview(user: User, db: State, id: Text) -> Review {
       and if board.is_finished() { result.own == board } else { result.own is none }
   }
 
+  claim if succeeds {
+    result.is_own_late == (access.saved_run(db, id, user.id)?.finish?.is_late == true)
+  }
+
   results = access.results(db, user, id)
   plan = results.puzzle.plan
   best = best_of(results)
@@ -101,6 +106,7 @@ export query overview(user: User, db: State, id: Text) -> Review {
     shift: heading_of(db, user, id, access.shift(db, user, id)),
     steps: plan.steps,
     own: if own.is_finished() { own } else { none },
+    is_own_late: access.own_run(db, user, id)?.finish?.is_late == true,
     best: board_of(plan, best.placements),
     is_best_optimal: best.is_optimal,
     standings: standings_of(db, user, results),

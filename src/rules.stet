@@ -136,6 +136,14 @@ pub fn finishes_are_final(before: State, after: State, tx: Tx) -> Bool {
   })
 }
 
+pub fn lateness_is_true(before: State, after: State) -> Bool {
+  after.runs.all_changes(before.runs, ((shift_id, _), old_run, new_run) => {
+    finish = opened(new_run)?.finish else return true
+    opened(old_run)?.finish is not none
+      or finish.is_late == (before.shifts.get(shift_id)?.status == :closed)
+  })
+}
+
 // This covers the change that closes or reopens a shift too.
 pub fn closed_rankings_stand(before: State, after: State) -> Bool {
   after.runs.all_changes(before.runs, ((shift_id, player_id), old_run, new_run) => {

@@ -138,6 +138,28 @@ test "nothing tells a player who has finished of the author's own run" {
   })
 }
 
+// Bo's late run would have beaten Ann's, and has extra moves, so it could show in a rank or a trap.
+test "nothing tells anyone else that a run was finished late, even after reopening" {
+  set_time_limit(5m)
+  is_open = each(true, false)
+  two_worlds.run(play, worlds => {
+    (sam, ann, bo) = (supervisor("sam"), joined("ann"), joined("bo"))
+    id = published(sam, monday())
+    work(ann, id, "AAAAB")
+    work(bo, id, "AAAB")
+    sam.send(Server.shifts.set_open(id, false))
+    _ = worlds.secretly(owner: bo, outsiders: [sam, ann], () => {
+      bo.post_call(Server.runs.place(id, :eggs, 1))
+    })
+
+    sam.send(Server.shifts.set_open(id, is_open))
+    for outsider in [sam, ann] {
+      guess_at(outsider, id, monday())
+      _ = outsider.post_call(Server.people.withdraw(id_of(sam, "bo")))
+    }
+  })
+}
+
 // Ann has begun, and Cy hasn't. The admin can still see the shift, and can reopen it.
 test "closing a shift gives away neither its surprises nor a finished run" {
   set_time_limit(5m)

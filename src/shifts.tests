@@ -51,7 +51,7 @@ test "a closed shift can be finished, but not begun until it's reopened" with sc
     work(ann, id, "A")
     (office, latecomer) = (sam.open_tab("/"), bo.open_tab("/shifts/{id}"))
     office.click("More for Monday")
-    office.click("Close to new players")
+    office.click("Close the shift")
     wait(5s)
     expect latecomer.has_text(css("body"), "This shift has been closed.")
     expect bo.send(Server.runs.place(id, :apples, 0)) fails e
@@ -146,7 +146,7 @@ test "an author can't reopen what an admin closed, until an admin has" with scen
     admin.send(reopening)
     office.reload()
     office.click("More for Monday")
-    office.click("Close to new players")
+    office.click("Close the shift")
     expect office.texts(css("article .badge")) == ["Closed"]
     office.click("More for Monday")
     office.click("Reopen")

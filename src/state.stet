@@ -46,21 +46,27 @@ pub data Shift {
 pub data Puzzle { plan: Plan, best: Solution? = none }
 
 // A finished run keeps its score, so that a ranking doesn't have to replay it.
-pub data Finish { extra_moves: Int, at: Moment }
+pub data Finish {
+  extra_moves: Int,
+  at: Moment,
+  is_late: Bool = false,  // Its shift was closed at that time.
+}
 
 // `placements` has the lane that was chosen for each delivery so far.
 pub data Run { placements: List<Int>, finish: Finish? = none }
 
 // What a player's run puts in this shift's ranking, if anything.
 pub fn Shift.ranked_finish(self, player_id: Str, run: Run?) -> Finish? {
-  if player_id == @author_id { none } else { run?.finish }
+  finish = try run?.finish
+  if finish.is_late or player_id == @author_id { none } else { finish }
 }
 
 // Returns none if the placements couldn't have been made.
-pub fn scored_run(plan: Plan, placements: [Int], now: Moment) -> Run? {
+pub fn scored_run(plan: Plan, placements: [Int], now: Moment, status: Status) -> Run? {
   played = try board.replay(plan, placements)
   if not played.is_finished() { return Run { placements } }
-  Run { placements, finish: Finish { extra_moves: yard.count_extra(played.moves), at: now } }
+  extra_moves = yard.count_extra(played.moves)
+  Run { placements, finish: Finish { extra_moves, at: now, is_late: status is :closed } }
 }
 
 // What would spoil a shift is Private, so that only access.stet can hand it out.
@@ -148,6 +154,12 @@ pub State is saved_state.Stored {
       rules.finishes_are_final(before, after, tx),
     )
     proved require kept_finishes
+
+    kept_lateness = tx.keeps_rule(
+      "a run is late just if its shift was closed when it finished",
+      rules.lateness_is_true(before, after),
+    )
+    proved require kept_lateness
 
     kept_rankings = tx.keeps_rule(
       "while a shift is closed, its ranking never changes",

@@ -30,9 +30,15 @@ fn put_run(
   placements: [Int],
   extra_moves: Int? = none,
   at: Moment = now,
+  is_late: Bool = false,
 ) {
-  finish = extra_moves.map(moves => Finish { extra_moves: moves, at })
+  finish = extra_moves.map(moves => Finish { extra_moves: moves, at, is_late })
   db.runs.put((id, player), Private(player, Run { placements, finish }))
+}
+
+// Ann's run of the closed shift, which would be late if she finished it.
+fn put_anns_run(edit db: State, placements: [Int], extra_moves: Int? = none, at: Moment = now) {
+  put_run(edit db, "closed", "ann", placements, extra_moves, at, is_late: true)
 }
 
 // Sam has written three shifts, and each has its status for an id. Ann has begun the closed one,
@@ -190,21 +196,49 @@ test "placements are final" {
 }
 
 test "a run fits in the lanes, and its score is the crane's" {
-  expect is_allowed("ann", db => put_run(edit db, "closed", "ann", [1, 0, 0], extra_moves: 2))
-  expect not is_allowed("ann", db => put_run(edit db, "closed", "ann", [1, 0, 0], extra_moves: 0))
-  expect not is_allowed("ann", db => put_run(edit db, "closed", "ann", [1, 0, 0]))
-  expect not is_allowed("ann", db => put_run(edit db, "closed", "ann", [1, 0], extra_moves: 0))
-  expect not is_allowed("ann", db => put_run(edit db, "closed", "ann", [1, 1]))
+  expect is_allowed("ann", db => put_anns_run(edit db, [1, 0, 0], extra_moves: 2))
+  expect not is_allowed("ann", db => put_anns_run(edit db, [1, 0, 0], extra_moves: 0))
+  expect not is_allowed("ann", db => put_anns_run(edit db, [1, 0, 0]))
+  expect not is_allowed("ann", db => put_anns_run(edit db, [1, 0], extra_moves: 0))
+  expect not is_allowed("ann", db => put_anns_run(edit db, [1, 1]))
 }
 
 test "a run finishes at the time of its last placement, and is then never changed" {
-  expect is_allowed("ann", db => put_run(edit db, "closed", "ann", [1, 0, 0], extra_moves: 2))
+  expect is_allowed("ann", db => put_anns_run(edit db, [1, 0, 0], extra_moves: 2))
   for at in [now - 1ms, now + 1ms] {
-    expect not is_allowed("ann", db => put_run(edit db, "closed", "ann", [1, 0, 0], 2, at))
+    expect not is_allowed("ann", db => put_anns_run(edit db, [1, 0, 0], 2, at))
     expect not is_allowed("bo", db => put_run(edit db, "open", "bo", [1, 0, 0], 2, at))
   }
 
   for at in [now - 2h, now] {
     expect not is_allowed("cy", db => put_run(edit db, "closed", "cy", [1, 0, 0], 2, at))
   }
+}
+
+test "a run is late just if its shift was closed when it finished, and that never changes" {
+  is_late = each(true, false)
+  expect is_allowed("ann", db => put_run(edit db, "closed", "ann", [1, 0, 0], 2, now, is_late))
+    == is_late
+  expect is_allowed("bo", db => put_run(edit db, "open", "bo", [1, 0, 0], 2, now, is_late))
+    != is_late
+  expect is_allowed("cy", db => put_run(edit db, "closed", "cy", [1, 0, 0], 2, now - 1h, is_late))
+    != is_late
+}
+
+// The rule above would refuse most of these too, so this asks the one about rankings by itself.
+test "while a shift is closed, its ranking never changes" {
+  (before, change) = (sample(), each(0..5))
+  var after = copy before
+  match change {
+    0 => put_anns_run(edit after, [1, 0, 0], 2)
+    1 => put_run(edit after, "closed", "ann", [1, 0, 0], 2)
+    2 => put_run(edit after, "closed", "cy", [1, 0, 0], 0, now - 1h)
+    3 => _ = after.runs.remove(("closed", "cy"))
+    else => {
+      put_shift(edit after, "open", :closed)
+      put_run(edit after, "open", "bo", [1, 0, 0], 2)
+    }
+  }
+
+  expect rules.closed_rankings_stand(before, after) == (change == 0)
 }

@@ -18,6 +18,9 @@ view PlayScreen(id: Text) at "/shifts/{id}" in Shell {
       <span class="badge">"You wrote this, so your run isn't ranked"</span>
     }
   </header>
+  if @shift.status is :closed and not @shift.is_mine and not @run.board.is_finished() {
+    <p class="alert warning closed" role="alert">"This shift has closed, so your run won't be ranked."</p>
+  }
   <Game played={@run.board} on.place={await Server.runs.place(id, value.pallet, value.lane)}>
     <p>
       "Shift finished, with {count_extra(@run.board.moves).with_noun("extra move", "extra moves")}."

@@ -76,7 +76,7 @@ view MoreMenu(shift: Listed) {
     }
     if @may_switch {
       <menus.MenuItem on.click={await Server.shifts.set_open(@id, not @is_open)}>
-        if @is_open { "Close to new players" } else { "Reopen" }
+        if @is_open { "Close the shift" } else { "Reopen" }
       </menus.MenuItem>
     }
   </menus.Menu>

@@ -1,0 +1,29 @@
+#!/usr/bin/env python3
+"""Starts the built server on data that was saved before a run could be late.
+
+Sam closed Monday with Bo on 13 moves. Ann then finished on 9, and Cy has put Apples in lane A. Sam
+also published Stairs, with a hindsight run of 4 extra moves where 0 is possible. The mailboxes "you"
+and "hidden" have accounts named "Ann (you)" and "Ann" plus U+200B, and "ivy" has an invitation as
+"Ivy (you)". Every password is served.PASSWORD.
+"""
+import zipfile
+from pathlib import Path
+
+from served import server, signed_in
+
+zipfile.ZipFile(Path(__file__).with_name("before_late_runs_data.zip")).extractall("old")
+
+
+def ranking(reader, shift):
+    return [(it["name"], it["moves"]) for it in reader.call("reviews/overview", id=shift)["standings"]]
+
+
+with server(DATA="old", DATA_THERE="1"):
+    sam, ann, cy = map(signed_in, ["sam", "ann", "cy"])
+    stairs, monday = (card["heading"]["id"] for card in sam.call("shifts/list"))
+
+    for pallet, lane in zip(["books", "coffee", "drums", "eggs"], [1, 1, 0, 0]):
+        cy.call("runs/place", id=monday, pallet=pallet, lane=lane)
+    for reader in [sam, ann, cy]:
+        assert ranking(reader, monday) == [("Ann", 9), ("Bo", 13)]
+        assert reader.call("reviews/overview", id=monday)["is_own_late"] == (reader is cy)

@@ -1,0 +1,41 @@
+// Scenes of "Extra with hindsight". src/solver.tests checks the search on many more shifts.
+import test_tabs { css }
+import server/scenarios
+import ../share/plan { Plan }
+import ../share/sequence { Pallet, written }
+import ./account { joined }
+import ./crew { monday, published, supervisor, work }
+import ./drafts { Details }
+import ./main { play }
+
+with scenarios
+
+// Ann's extra moves, and then those with hindsight.
+fn figures_after(made: Plan, lanes: Str) -> List<Text> {
+  (id, ann) = (published(supervisor("sam"), Details { ..monday(), plan: made }), joined("ann"))
+  work(ann, id, lanes)
+  ann.open_tab("/shifts/{id}/review?show=ranking").texts(css(".figures dd"))[2..]
+}
+
+fn all_of(sign: Str, pallets: [Pallet]) -> Text { pallets.map(it => "{sign}{it.name}").join(" ") }
+
+test "hindsight does as well as a player who took no extra moves in a large warehouse"
+    with test_tabs {
+  set_time_limit(2m)
+  play(() => {
+    out = "-carrots -coffee -drills -apples -guitars -bikes -milk -grapes -drums -eggs -chairs"
+    steps = written("{all_of("+", Pallet.all[..15])} {out}")
+    expect figures_after(Plan { depths: [6, 5, 4, 3, 2, 1], steps }, "ACBABCFBEDBBDDE")
+      == ["0", "0"]
+  })
+}
+
+// No run takes fewer than 72, but there are too many for the search to rule out.
+test "the figure says \"at most\" when a better run hasn't been ruled out" with test_tabs {
+  set_time_limit(2m)
+  play(() => {
+    steps = written("{all_of("+", Pallet.all)} {all_of("-", Pallet.all)}")
+    expect figures_after(Plan { depths: [6, 6, 6, 6, 6, 6], steps }, "ABCDEF".repeat(4))
+      == ["72", "at most 72"]
+  })
+}

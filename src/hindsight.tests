@@ -1,12 +1,13 @@
 // Scenes of "Extra with hindsight". src/solver.tests checks the search on many more shifts.
 import test_tabs { css }
 import server/scenarios
-import ../share/plan { Plan }
+import ../share/plan { lane_name, Plan }
 import ../share/sequence { Pallet, written }
 import ./account { joined }
 import ./crew { monday, published, supervisor, work }
 import ./drafts { Details }
 import ./main { play }
+import ./solver { shift_with_free_run }
 
 with scenarios
 
@@ -37,5 +38,15 @@ test "the figure says \"at most\" when a better run hasn't been ruled out" with 
     steps = written("{all_of("+", Pallet.all)} {all_of("-", Pallet.all)}")
     expect figures_after(Plan { depths: [6, 6, 6, 6, 6, 6], steps }, "ABCDEF".repeat(4))
       == ["72", "at most 72"]
+  })
+}
+
+test "a player never beats the figure, unless it says \"at most\"" (seed: Int) with test_tabs {
+  set_time_limit(2m)
+  play(() => {
+    (made, placements) = shift_with_free_run(seed)
+    [own, figure] =
+      figures_after(made, placements.map(lane_name).join("")) else panic("two figures")
+    expect own == "0" and (figure == "0" or figure.starts_with("at most "))
   })
 }

@@ -1,5 +1,7 @@
+import random
 import ../share/board { fewest_extra_moves, played, random_run }
-import ../share/sequence { written }
+import ../share/plan { Depths }
+import ../share/sequence { Pallet, Step, written }
 import ../share/yard { count_extra }
 
 test "three pallets that leave as they came can't share two lanes for free" {
@@ -23,4 +25,47 @@ test "the run that's found can be played, and costs what it says" (seed: Int) {
   best = solve(made, width: 10)
   finished = played(made, best.placements)
   expect finished.is_finished() and count_extra(finished.moves) == best.extra_moves
+}
+
+// ## Large shifts
+
+const large_shapes: List<Depths> = [
+  [6, 6, 6, 6],
+  [6, 5, 4, 3, 2, 1],
+  [5, 5, 5, 5],
+  [4, 4, 4, 4, 4, 4],
+]
+
+// A large shift, and a run of it with no extra moves. They're made up together, by only ever
+// collecting a pallet that's at the front of its lane.
+pub fn shift_with_free_run(seed: Int) -> (Plan, List<Int>) {
+  depths = large_shapes[seed.floor_mod(large_shapes.size)]
+  var rng = random.new(seed), steps = List<Step>(), placements = List<Int>()
+  var lanes = List.filled(depths.size, List<Pallet>())
+  while steps.size < 2 * Pallet.all.size {
+    lane = rng.below(lanes.size)
+    if Pallet.all.get(placements.size) is some(pallet) and rng.chance(0.9) {
+      if lanes[lane].size == depths[lane] { continue }
+      lanes[lane].push(pallet)
+      placements.push(lane)
+      steps.push(Step { kind: :delivery, pallet })
+    } else if lanes[lane].pop() is some(pallet) {
+      steps.push(Step { kind: :announced, pallet })
+    }
+  }
+
+  (Plan { depths, steps }, placements)
+}
+
+// The seeds are fixed, since the search doesn't promise to find every such run.
+test "a run with no extra moves is found in each of forty large shifts that have one" {
+  set_time_limit(2m)
+  var missed = List<Int>()
+  for seed in 0..40 {
+    (made, placements) = shift_with_free_run(seed)
+    expect count_extra(played(made, placements).moves) == 0
+    if solve(made).extra_moves > 0 { missed.push(seed) }
+  }
+
+  expect missed == []
 }

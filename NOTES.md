@@ -31,7 +31,8 @@ Overall:
 - The table agrees with the rankings that it adds up, and counts no run twice.
 - Nobody is placed below someone with the same points or fewer.
 
-Turning points and retries:
+Hindsight, turning points and retries:
+- "Extra with hindsight" says "at most" unless no run can do better.
 - The unavoidable moves and the turning points' costs add up to the run's extra moves, and each
   saving is shown by a run that the crane could really make.
 - A turning point's verdict never depends on a surprise that was still to come.
@@ -103,6 +104,8 @@ Writing a shift:
   erased when its author signs out, or the site is opened after their session has ended, since the
   next person there may be a player.
 - The editor searches for the best run when it opens, and when the lanes or the sequence change.
+  That and Publish each answer within five seconds, and hold up nobody else.
+- A shift keeps the hindsight run that it was published with, even if the search has since improved.
 - A shuffled sequence leaves a random number of pallets uncollected, up to half of the places.
   Shifts that an earlier release shuffled stay as they were published.
 - A supervisor can copy a shift of their own to a new draft, and publish it, even if an admin closed

@@ -68,7 +68,8 @@ The rules:
 - That a player can't be sure how many surprises a shuffled shift has from how many pallets have no announcement. The proofs say nothing of what can be guessed from how a sequence was made, or from a copy of it.
 - That writing, publishing and copying a shift work, and that placing works through races, lost replies, crashes and restarts. The races are tried in about a dozen orders each.
 - The lanes that a charge suggests instead, and the pallets that were most often in the way.
-- That the hindsight run is the best, and that its search holds up no other call. On a large shift it may miss a better run, and the page then says so.
+- That the hindsight run is the best unless its figure says "at most". That's compared with trying every run on small shifts, and on large ones that are made to have a run with no extra moves. A figure that says "at most" is often the best too, but the search couldn't rule out a better one.
+- That this search answers within five seconds, and holds up no other call. test/largest_shift.py times it, and it took 0.2 s on a desktop machine.
 - That turning points and verdicts are exact with nine places or fewer. They're compared with trying every run, on shifts of up to eight pallets. On larger shifts, that the unavoidable part is never above the hindsight run's, and that "These are estimates." is only left out when nothing better was missed.
 - That turning points arrive within ten seconds. test/largest_review.py times the slowest shifts that we know in Chromium, where they took under a second on a desktop machine. No phone has been timed.
 - That a retry saves nothing, and that only those who may see a run get its turning points or a retry. Both happen on the page, from a finished run that the server has sent, so they have no routes of their own.
@@ -80,7 +81,7 @@ The access test notes that drafts/par shows nothing of anyone's. That's right, s
 
 ## Finding your way
 - share/ is the game, which the server and the page both use. Start with yard.stet and board.stet. rulebook.stet states the game a second time for the proofs, so a change to the game goes in both. search.stet finds cheap runs, for the hindsight run and for turning.stet.
-- src/ is the server. state.stet has the data, and access.stet says who may see and do what.
+- src/ is the server. state.stet has the data, and access.stet says who may see and do what. solver.stet finds the hindsight run, with annealing.stet for large shifts.
 - site/src/ is the page, with a file for each screen. floor.stet draws the warehouse. Turning points are worked out in a worker, as Wasm, each time that a review opens, and `effort` in share/alternatives.stet sets how hard it tries on a large shift.
 
 The page uses Stet's look, data table, sortable list, undo, dialog, menus, tabs, toasts, shortcuts and icons. It leaves out two parts that might fit. extra/sortable's board doesn't draw the lanes, since it lets any row be moved again, to any position. widgets/tooltips isn't used, since what a player needs has to be in view on a touch screen too.

@@ -11,9 +11,9 @@ pub data Outcome { best: Found?, is_exact: Bool }
 
 // A set of pallets has a bit for each, in the order that they arrive. `present` are those in the
 // warehouse when this one comes, and `leaving_first` are the ones that it would block.
-data Arrival { bit: u32, present: u32, leaving_first: u32 }
+pub data Arrival { bit: u32, present: u32, leaving_first: u32 }
 
-fn Arrival.cost_in_front_of(self, pallets: u32) -> Int {
+pub fn Arrival.cost_in_front_of(self, pallets: u32) -> Int {
   2 * Int((pallets & @leaving_first).count_ones())
 }
 
@@ -73,7 +73,7 @@ fn foresee(lanes: [(Depth, u32)], later: [Arrival]) -> Int {
   })
 }
 
-fn describe_arrivals(steps: [Step]) -> List<Arrival> {
+pub fn describe_arrivals(steps: [Step]) -> List<Arrival> {
   pallets = arrivals(steps)
   comes = pallets.map(pallet => steps.find(Step { kind: :delivery, pallet }) else never)
   goes = pallets.map(pallet => sequence.collected_at(steps, pallet) else steps.size)

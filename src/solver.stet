@@ -2,8 +2,11 @@
 import server/http
 import ../share/plan { Plan }
 import ../share/search
+import ./annealing
 
+const first_width = 100
 const usual_width = 1_500
+const usual_rounds = 30
 
 // Unless `is_optimal`, the search had to give up on an attempt that might have done better.
 pub data Solution { placements: List<Int>, extra_moves: Int, is_optimal: Bool }
@@ -14,9 +17,17 @@ pub fn best_run(request: http.Request, plan: Plan) -> Solution {
   request.compute(() => solve(plan))
 }
 
-fn solve(plan: Plan, width: Size = usual_width) -> Solution {
-  outcome = search.cheapest_run(plan, width)
-  best = outcome.best else panic("a playable plan can be finished")
+// A narrow search settles most small shifts. On the rest, annealing finds a good run, and a wide
+// search then tries to beat that or to rule out anything better.
+fn solve(plan: Plan, width: Size = usual_width, rounds: Int = usual_rounds) -> Solution {
+  var outcome = search.cheapest_run(plan, min(width, first_width), looks_ahead: true)
+  var best = outcome.best else panic("a playable plan can be finished")
+  if not outcome.is_exact {
+    best = annealing.improved(plan, best, rounds)
+    outcome = search.cheapest_run(plan, width, below: best.extra_moves, looks_ahead: true)
+    best = outcome.best else best
+  }
+
   Solution {
     placements: best.placements,
     extra_moves: best.extra_moves,

@@ -15,14 +15,14 @@ test "a run that's called the best possible is, however narrow the search" (seed
   fewest = fewest_extra_moves(short, []) else never
   expect solve(short).extra_moves == fewest and solve(short).is_optimal
   for width in 1..=3 {
-    found = solve(short, width: width)
+    found = solve(short, width: width, rounds: 0)
     expect found.extra_moves == fewest or (found.extra_moves > fewest and not found.is_optimal)
   }
 }
 
 test "the run that's found can be played, and costs what it says" (seed: Int) {
   (made, _) = random_run(seed)
-  best = solve(made, width: 10)
+  best = solve(made, width: 10, rounds: 1)
   finished = played(made, best.placements)
   expect finished.is_finished() and count_extra(finished.moves) == best.extra_moves
 }
@@ -55,6 +55,11 @@ pub fn shift_with_free_run(seed: Int) -> (Plan, List<Int>) {
   }
 
   (Plan { depths, steps }, placements)
+}
+
+test "a search that misses such a run doesn't call its own the best possible" (seed: Int) {
+  found = solve(shift_with_free_run(seed).0, width: each(1, 20), rounds: each(0, 1))
+  expect found.is_optimal == (found.extra_moves == 0)
 }
 
 // The seeds are fixed, since the search doesn't promise to find every such run.

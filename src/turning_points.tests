@@ -167,7 +167,7 @@ test "an estimate's unavoidable part is never above the hindsight run's" with te
     work(ann, id, "DBCCDCACABBCDAADADBBDBDB")
 
     tab = ann.open_tab("/shifts/{id}/review")
-    expect tab.texts(css(".figures dd"))[2..] == ["48", "32"]
+    expect tab.texts(css(".figures dd"))[2..] == ["48", "at most 32"]
     own = turning_points(tab)
     expect own[0].starts_with("48 extra moves: 32 unavoidable,")
       and own[1] == "These are estimates."

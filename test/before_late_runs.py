@@ -27,3 +27,7 @@ with server(DATA="old", DATA_THERE="1"):
     for reader in [sam, ann, cy]:
         assert ranking(reader, monday) == [("Ann", 9), ("Bo", 13)]
         assert reader.call("reviews/overview", id=monday)["is_own_late"] == (reader is cy)
+
+    # The page shows this as "at most 4".
+    review = sam.call("reviews/overview", id=stairs)
+    assert (len(review["best"]["moves"]) - len(review["steps"]), review["is_best_optimal"]) == (4, False)

@@ -52,6 +52,16 @@ def check_that_searching_holds_nobody_up(shift):
     assert max(waits.values()) < 0.5, waits
 
 
+def check_that_searching_is_quick():
+    began = time.monotonic()
+    par = call("drafts/par", plan=LARGEST["plan"])
+    searched = time.monotonic()
+    publish_largest_shift()
+    took = searched - began, time.monotonic() - searched
+    print(f"the editor's search took {took[0]:.2f} s, and Publish {took[1]:.2f} s")
+    assert par["extra_moves"] == 72 and max(took) < 5, (par, took)
+
+
 def check_that_a_copy_is_noticed(shift):
     assert call("drafts/spoiled_by", id=call("drafts/duplicate", id=shift)) == "Largest"
 
@@ -70,6 +80,7 @@ with server(STET_CORES="1"):
     call = admin.call
     largest = publish_largest_shift()
     play_and_review(largest)
+    check_that_searching_is_quick()
     check_that_searching_holds_nobody_up(largest)
     check_that_a_copy_is_noticed(largest)
     check_the_longest_names(admin)

@@ -74,7 +74,10 @@ view Figures(review: Review) {
       <Figure label="Crane moves" value="{own.moves.size}"/>
       <Figure label="Extra moves" value="{count_extra(own.moves)}"/>
     }
-    <Figure label="Extra with hindsight" value="{count_extra(review.best.moves)}"/>
+    <Figure
+      label="Extra with hindsight"
+      value="{if review.is_best_optimal { "" } else { "at most " }}{count_extra(review.best.moves)}"
+    />
   </dl>
 }
 

@@ -175,3 +175,22 @@ test "an estimate's unavoidable part is never above the hindsight run's" with te
     expect turning_points(sam.open_tab("/shifts/{id}/runs/{ann_id}")) == own
   })
 }
+
+test "nothing is bad luck on a large shift where everything was announced" with test_tabs {
+  set_time_limit(2m)
+  play(() => {
+    steps = [
+      "+books +radios +wheat +eggs +paint +carrots +apples +bikes +guitars -eggs +drills +wine",
+      "+fish +pizza +plants +chairs +coffee +milk -coffee -wine -fish +sweets -paint +helmets",
+      "+grapes -drills +lamps -milk -guitars +tents -wheat +shirts +drums -grapes -carrots -tents",
+      "-books -sweets",
+    ].join(" ")
+    told = turning_points(review_of([5, 5, 5, 5], steps, "AACCCDCCBDBBBDCBDBDBCDBC"))
+    expect told[0] == "52 extra moves: 2 unavoidable, 50 misjudged, 0 bad luck."
+    at = told.find("Placement 2: Radios in lane A +2") else panic("it's a turning point")
+    expect told[at + 1..at + 3] == [
+      "Lane B, C or D would have saved 2.",
+      "Misjudged: on what was announced, lane B, C or D was best.",
+    ]
+  })
+}

@@ -123,6 +123,12 @@ pub spec fn extra_moves_of(moves: [Move], pallet: Pallet) -> Int {
   moves.count(move => move.is_extra() and move.pallet == pallet)
 }
 
+pub spec fn has_surprise_to_come(plan: Plan, placed: Int) -> Bool {
+  require placed >= 0
+
+  any step in plan.steps[reach(plan.steps, placed)..] { step.kind is :surprise }
+}
+
 // For someone who has placed this many pallets, they differ only in the surprises still to come.
 pub spec fn look_alike(plan: Plan, other: Plan, placed: Int) -> Bool {
   require placed >= 0

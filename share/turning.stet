@@ -3,6 +3,7 @@
 import ./alternatives { better_than, is_run_of }
 import ./board { Board, replay }
 import ./plan { Plan }
+import ./rulebook
 import ./sequence { Pallet }
 import ./yard { count_extra }
 
@@ -49,6 +50,14 @@ pub spec fn TurningPoint.is_judged_fairly(self, plan: Plan, placements: [Int]) -
     and @verdict == judge(seen, placements[@placement - 1]).verdict
 }
 
+// With no surprise still to come it's misjudged, and its best lanes are those that would have kept
+// the outlook.
+spec fn TurningPoint.needs_a_surprise_for_bad_luck(self, plan: Plan) -> Bool {
+  @placement >= 1
+    and (rulebook.has_surprise_to_come(plan, @placement - 1)
+      or @verdict == :misjudged(@better_lanes))
+}
+
 // They're in order, and each better run is cheaper by its point's cost than the next one, or than
 // the run itself.
 spec fn lead_up_to(points: [TurningPoint], extra_moves: Int) -> Bool {
@@ -84,6 +93,8 @@ pub fn analyze(plan: Plan, placements: [Int], known: [List<Int>] = []) -> Analys
     point.is_true_of(plan, placements) and point.is_judged_fairly(plan, placements)
   }
 
+  claim every point in result.points { point.needs_a_surprise_for_bad_luck(plan) }
+
   played = replay(plan, placements) else panic("the run can be replayed")
   var outlook = count_extra(played.moves), points = List<TurningPoint>(), is_exact = true
   comparable = known.map(run => alternatives.aligned(plan, run, placements))
@@ -100,6 +111,8 @@ pub fn analyze(plan: Plan, placements: [Int], known: [List<Int>] = []) -> Analys
     invariant every point in points {
       point.is_true_of(plan, placements) and point.is_judged_fairly(plan, placements)
     }
+
+    invariant every point in points { point.needs_a_surprise_for_bad_luck(plan) }
 
     seen = replay(plan, placements[..at]) else panic("so can the start of it")
     better = better_than(plan, placements[..at], lane, outlook, comparable)

@@ -19,7 +19,9 @@ view PlayScreen(id: Text) at "/shifts/{id}" in Shell {
     }
   </header>
   if @shift.status is :closed and not @shift.is_mine and not @run.board.is_finished() {
-    <p class="alert warning closed" role="alert">"This shift has closed, so your run won't be ranked."</p>
+    <p class="alert warning closed" role="alert">
+      "This shift has closed, so your run won't be ranked."
+    </p>
   }
   <Game played={@run.board} on.place={await Server.runs.place(id, value.pallet, value.lane)}>
     <p>

@@ -31,7 +31,9 @@ view ReviewScreen(id: Text, edit show: Section = :own) at "/shifts/{id}/review" 
     <Figures review={@review}/>
   </header>
   <div class="stack">
-    if @review.is_own_late { <p class="alert">"Finished after closing, so not ranked."</p> }
+    if @review.is_own_late {
+      <p class="alert">"Finished after closing, so not ranked."</p>
+    }
     <tabs.Tabs
       id="review"
       aria-label="Review"

@@ -35,7 +35,9 @@ Hindsight, turning points and retries:
 - "Extra with hindsight" says "at most" unless no run can do better.
 - The unavoidable moves and the turning points' costs add up to the run's extra moves, and each
   saving is shown by a run that the crane could really make.
-- A turning point's verdict never depends on a surprise that was still to come.
+- A turning point with no surprise still to come is never called bad luck.
+- A turning point's verdict never depends on a surprise that was still to come, except that an
+  estimate may use the fact that there was none.
 - A retry never changes anyone's run, score or rank, and nobody else sees it.
 - Whoever may see a run may see its turning points and retry it, and nobody else may.
 
@@ -85,6 +87,8 @@ Turning points:
 - One is *misjudged* if another lane would have allowed fewer extra moves on what its player could
   see: the lanes as they stood, and "Coming up" with no further surprise. A delivery that would then
   find the warehouse full is left out, with its collection. Any other is *bad luck*.
+- With no surprise still to come, it's misjudged on a shift of any size, and its best lanes are
+  those that would have kept the outlook.
 - They're exact with nine places or fewer. On a larger shift they come from the best runs found, and
   the review says "These are estimates." unless the search ruled out anything better. Costs are
   still positive, and the unavoidable part is never above "Extra with hindsight".

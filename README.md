@@ -14,6 +14,7 @@ NOTES.md has the rules, and the choices that the brief left open.
 - **Closing a shift fixes its ranking** for as long as it stays closed. A run that's under way can still be finished, but it's then *late*, and is never ranked.
 - **Second accounts that play badly earn their owner points** in "Overall", and disabling them doesn't take those back.
 - **"Overall" can differ from one person to the next,** since it leaves out the shifts whose rankings its reader can't open yet. Read the final result from someone who has finished or written every shift.
+- **A surprise counts as unforeseen even if a player could have deduced it,** as when the announced deliveries wouldn't fit without it. So a turning point can be "Bad luck" though a sharp player saw it coming.
 - **The Publish dialog warns of a copy whose surprises are known,** if it has just the same deliveries and collections as a shift that its author has published. A sequence with even one step changed gets no warning.
 
 ## What's proved
@@ -32,8 +33,9 @@ The rules:
 - **Turning points** (share/turning.stet, share/promises.stet), even when the review calls them estimates.
   - The unavoidable, misjudged and bad-luck moves add up to the run's extra moves. The points are in order, each is a placement that was really made, and each cost is positive.
   - Each saving is real. If a lane "would have saved 4", there's a run that keeps the earlier placements and takes that lane. It saves those 4 moves, and the cost of every later turning point too. The search isn't proved, so that run is checked on every call.
-  - A verdict comes only from the board that its player saw, so it's the same whatever surprises were still to come.
-  - It isn't proved that "unavoidable" moves couldn't be avoided, that no turning point or better lane is missed, or that a verdict is right. Those are tested for shifts with nine places or fewer. On a larger shift, each can be wrong.
+  - A turning point with no surprise still to come is misjudged, and its best lanes are the ones that it says would have saved moves.
+  - Any other verdict comes only from the board that its player saw, so it's the same whichever surprises were still to come. Unless the review says "These are estimates.", it's also the same as if there were none.
+  - It isn't proved that "unavoidable" moves couldn't be avoided, that no turning point or better lane is missed, or that a verdict is right when a surprise was still to come. Those are tested for shifts with nine places or fewer. On a larger shift, each can be wrong.
 - **Ranks** (src/reviews.stet, src/shifts.stet). A review ranks exactly the finished runs, less the late ones and the author's, each once and with its saved score. One outranks another exactly when it took fewer moves, and a tie is listed in order of finishing. The list of shifts gives your own rank and score. A rival's page opens only for a ranked run, gives its rank, and replays it. A review says whether its reader's run was late.
 - **Overall** (src/overall.stet, src/access.stet).
   - It adds up the rankings of exactly the published shifts that its reader has finished or written, and counts each ranked run once. Each player in them has one row, with the right "Played", "Wins" and "Points", and only the reader's is marked as theirs.

@@ -78,19 +78,24 @@ pub proof fn surprises_stay_hidden(plan: Plan, other: Plan, placements: [Int], l
   rulebook.room_is_enough(other, placements, floor, lane)
 }
 
-// `analyze` claims that each of its points is judged fairly.
+// `analyze` claims that each of its points is judged fairly. An estimate may depend on whether any
+// surprise was still to come, but not on which, when or how many.
 pub proof fn a_verdict_ignores_surprises_to_come(
   plan: Plan,
   placements: [Int],
   point: TurningPoint,
+  is_exact: Bool,
   other_plan: Plan,
   other_placements: [Int],
   other: TurningPoint,
+  is_other_exact: Bool,
 ) {
-  require point.is_judged_fairly(plan, placements)
-  require other.is_judged_fairly(other_plan, other_placements)
+  require point.is_judged_fairly(plan, placements, is_exact)
+  require other.is_judged_fairly(other_plan, other_placements, is_other_exact)
   require placements[..point.placement] == other_placements[..other.placement]
   require rulebook.look_alike(plan, other_plan, point.placement - 1)
+  require is_exact or rulebook.has_surprise_to_come(plan, point.placement - 1)
+  require is_other_exact or rulebook.has_surprise_to_come(other_plan, other.placement - 1)
   claim point.verdict == other.verdict
 
   // Both players saw the same board.

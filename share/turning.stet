@@ -43,11 +43,18 @@ pub spec fn TurningPoint.is_true_of(self, plan: Plan, placements: [Int]) -> Bool
     }
 }
 
-// Its verdict comes from the board that its player saw, and from nothing else.
-pub spec fn TurningPoint.is_judged_fairly(self, plan: Plan, placements: [Int]) -> Bool {
+// Its verdict comes from the board that its player saw, and from nothing else. The one exception is
+// an estimate with no surprise still to come.
+pub spec fn TurningPoint.is_judged_fairly(
+  self,
+  plan: Plan,
+  placements: [Int],
+  is_exact: Bool,
+) -> Bool {
   1 <= @placement <= placements.size
     and replay(plan, placements[..@placement - 1]) is some(seen)
-    and @verdict == judge(seen, placements[@placement - 1]).verdict
+    and (@verdict == judge(seen, placements[@placement - 1]).verdict
+      or not (is_exact or rulebook.has_surprise_to_come(plan, @placement - 1)))
 }
 
 // With no surprise still to come it's misjudged, and its best lanes are those that would have kept
@@ -90,7 +97,7 @@ pub fn analyze(plan: Plan, placements: [Int], known: [List<Int>] = []) -> Analys
     and result.unavoidable + result.misjudged() + result.bad_luck() == count_extra(run.moves)
     and lead_up_to(result.points, count_extra(run.moves))
   claim every point in result.points {
-    point.is_true_of(plan, placements) and point.is_judged_fairly(plan, placements)
+    point.is_true_of(plan, placements) and point.is_judged_fairly(plan, placements, result.is_exact)
   }
 
   claim every point in result.points { point.needs_a_surprise_for_bad_luck(plan) }
@@ -109,7 +116,7 @@ pub fn analyze(plan: Plan, placements: [Int], known: [List<Int>] = []) -> Analys
     }
 
     invariant every point in points {
-      point.is_true_of(plan, placements) and point.is_judged_fairly(plan, placements)
+      point.is_true_of(plan, placements) and point.is_judged_fairly(plan, placements, is_exact)
     }
 
     invariant every point in points { point.needs_a_surprise_for_bad_luck(plan) }
@@ -118,14 +125,22 @@ pub fn analyze(plan: Plan, placements: [Int], known: [List<Int>] = []) -> Analys
     better = better_than(plan, placements[..at], lane, outlook, comparable)
     is_exact = is_exact and better.is_exact
     first = better.runs.first() else continue
-    judgment = judge(seen, lane)
+    better_lanes = better.runs.map(run => run[at])
+    var judgment = judge(seen, lane)
+
+    // With no surprise to come, both searches were of the same plan. If they disagree, one of them
+    // missed a run, and the verdict follows the runs that the review shows.
+    if is_all_announced(plan, at) and judgment.verdict != :misjudged(better_lanes) {
+      judgment = Judgment { verdict: :misjudged(better_lanes), is_exact: false }
+    }
+
     is_exact = is_exact and judgment.is_exact
     points.insert(0, TurningPoint {
       placement: at + 1,
       pallet: seen.at_dock() else panic("each placement has a pallet"),
       lane,
       cost: outlook - better.extra_moves,
-      better_lanes: better.runs.map(run => run[at]),
+      better_lanes,
       better_run: replay(plan, first) else panic("a better run has been replayed"),
       verdict: judgment.verdict,
     })
@@ -135,6 +150,14 @@ pub fn analyze(plan: Plan, placements: [Int], known: [List<Int>] = []) -> Analys
 
   proof each_is_misjudged_or_bad_luck(points)
   Analysis { unavoidable: outlook, points, is_exact }
+}
+
+// Whether all that's left is announced, once this many pallets are placed.
+fn is_all_announced(plan: Plan, placed: Size) -> Bool {
+  claim result == not rulebook.has_surprise_to_come(plan, placed)
+
+  last = plan.steps.find_last_where(step => step.kind is :surprise) else return true
+  plan.steps[..last].count(step => step.is_delivery()) <= placed
 }
 
 proof fn each_is_misjudged_or_bad_luck(points: [TurningPoint]) {

@@ -142,3 +142,31 @@ test "so they are with the warning that the shift has closed" with scenarios, te
     }
   })
 }
+
+// ## Tables
+
+// The headings, if every cell that's drawn is on the screen and nothing scrolls sideways.
+fn whole_columns(tab: BrowserTab, table: Str, width: Int) -> List<Text>? {
+  if ["html", table].any(it => tab.overflows_horizontally(css(it))) { return none }
+  cells = tab.bounding_boxes(css("{table} :is(th, td)"))
+  if cells.any(box => box.x < 0.0 or box.x + box.width > F64(width)) { return none }
+  tab.texts(css("{table} th"))
+}
+
+test "both tables show all their columns on a narrow phone" with scenarios, test_tabs {
+  set_time_limit(2m)
+  play(() => {
+    (id, ann) = (published(supervisor("sam"), monday()), joined("Ann"))
+    work(ann, id, "ABBAA")
+    for name in ["Bo", "Wolfeschlegelsteinhausenbergerdorff"] { work(joined(name), id, "AAABB") }
+    tab = ann.open_tab("/")
+    for width in [390, 375, 360, 320] {
+      tab.resize(width, 800)
+      tab.visit("/overall")
+      expect whole_columns(tab, ".overall", width)
+        == ["Place", "Player", "Played", "Wins", "Points"]
+      tab.visit("/shifts/{id}/review?show=ranking")
+      expect whole_columns(tab, ".ranking", width) == ["Rank", "Player", "Moves", "Extra"]
+    }
+  })
+}

@@ -3,27 +3,15 @@
 
 Nothing limits either number, so to try others, pass the players and then the shifts.
 """
-import re
 import sys
 import time
 from concurrent.futures import ThreadPoolExecutor
-from pathlib import Path
 
-from served import PASSWORD, Browser, server, signed_in
+from served import invited, server, signed_in
 
 PLAYERS, SHIFTS = map(int, sys.argv[1:] or [40, 60])
 STEPS = [("delivery", "apples"), ("delivery", "books"), ("announced", "apples")]
 PLAN = {"depths": [2, 2], "steps": [{"kind": kind, "pallet": pallet} for kind, pallet in STEPS]}
-
-
-def invited(name):
-    admin.call("people/invite", name=name, email=f"{name}@example.com", role="player")
-    deadline = time.monotonic() + 30
-    while not (link := re.search(rf'to "{name}@.*?/reset#(\w+)"', Path("log").read_text(), re.DOTALL)):
-        assert time.monotonic() < deadline, f"no mail for {name}"
-        time.sleep(0.02)
-    Browser().call("reset/set_password", code=link[1], password=PASSWORD)
-    return signed_in(name)
 
 
 def published():
@@ -52,7 +40,7 @@ def timed(route):
 with open("log", "w") as log, server(log):
     admin = signed_in("admin")
     names = [f"p{number:04}" for number in range(PLAYERS)]
-    players, shifts = [invited(name) for name in names], [published() for _ in range(SHIFTS)]
+    players, shifts = [invited(admin, name, name) for name in names], [published() for _ in range(SHIFTS)]
     with ThreadPoolExecutor(8) as pool:
         list(pool.map(play, range(PLAYERS)))
 

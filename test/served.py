@@ -3,11 +3,13 @@ import contextlib
 import http.cookiejar
 import json
 import os
+import re
 import subprocess
 import time
 import urllib.error
 import urllib.request
 import uuid
+from pathlib import Path
 
 URL = os.environ["URL"]
 PASSWORD = "a-long-password"
@@ -48,6 +50,17 @@ def signed_in(mailbox):
     browser = Browser()
     browser.call("account/sign_in", email=f"{mailbox}@example.com", password=PASSWORD)
     return browser
+
+
+def invited(staff, mailbox, name):
+    """This reads their mail from the server's log, which has to be in the file "log"."""
+    staff.call("people/invite", name=name, email=f"{mailbox}@example.com", role="player")
+    deadline = time.monotonic() + 30
+    while not (link := re.search(rf'to "{mailbox}@.*?/reset#(\w+)"', Path("log").read_text(), re.DOTALL)):
+        assert time.monotonic() < deadline, f"no mail for {mailbox}"
+        time.sleep(0.02)
+    Browser().call("reset/set_password", code=link[1], password=PASSWORD)
+    return signed_in(mailbox)
 
 
 def wait_for_server():

@@ -79,7 +79,10 @@ Overall:
   An unfinished or late run, an author's run of their own shift, a retry and Practice earn nothing.
 - The most points come first. Equal points share a place, as in 1, 1, 3, and are listed by name.
   Names are compared as under Accounts, so an accented first letter comes after Z.
-- The table keeps up as runs finish, and all five columns fit a phone.
+- The table keeps up as runs finish.
+- From 320 wide up, it shows all five columns, and a shift's ranking shows "Rank", "Player", "Moves"
+  and "Extra". No heading or figure is cut and nothing scrolls sideways, with any name and up to five
+  digits of points. Long names wrap.
 
 Turning points:
 - They're listed for my own run, a rival's, Practice and a retry, however old the run is. Each names

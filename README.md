@@ -76,6 +76,7 @@ The rules:
 - That turning points arrive within ten seconds. test/largest_review.py times the slowest shifts that we know in Chromium, where they took under a second on a desktop machine. No phone has been timed.
 - That a retry saves nothing, and that only those who may see a run get its turning points or a retry. Both happen on the page, from a finished run that the server has sent, so they have no routes of their own.
 - That "Overall" keeps up as runs finish, and is quick for a large group. test/large_group.py times it, and with 200 players and 365 shifts it took 0.1 s on a desktop machine.
+- That "Overall" and a shift's ranking fit screens from 320 wide up. test/narrow_tables.py measures them in Chromium, and no other browser has been tried.
 - That data from the first release still opens, with its shared names and its closed shifts. test/first_release_data.zip is a small store that it saved, and test/before_late_runs_data.zip is one from before a run could be late.
 - The rest of accounts, and everything that the page shows.
 

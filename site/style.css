@@ -66,8 +66,16 @@ dialog p { white-space: pre-line }
 
 .player { display: inline-flex; align-items: center; gap: 0.6rem; overflow-wrap: anywhere }
 
-@media (width < 40rem) {
+/* A table of players is narrow on a phone, and beside a tablet's sidebar. Its figures then take the
+   room that they need, and the names get the rest. */
+.overall, .ranking { container: players / inline-size }
+
+@container players (width < 38rem) {
   .player .avatar { display: none }
+  :is(.overall, .ranking) :is(th, td) { padding-inline: 0.5rem 0 }
+  :is(.overall, .ranking) :is(th, td):first-child { padding-inline: 0 }
+  .ranking :is(th, td):nth-child(5) { padding-inline-start: 1rem }
+  :is(.overall, .ranking) td.wrap { width: 100%; min-width: 0; max-width: 0 }
 }
 
 .shift-cards { display: grid; grid-template-columns: repeat(auto-fill, minmax(min(100%, 19rem), 1fr)); gap: 1rem }

@@ -33,7 +33,10 @@ FAULTS = """(selector, widest) => {
   const [headings, ...rows] = [...table.querySelectorAll("tr")].map(row => [...row.cells])
   const columns = Object.entries(widest)
   for (const row of rows) columns.forEach(([, figure], at) => { if (figure) textsOf(row[at])[0].data = figure })
+  for (const time of table.querySelectorAll("time")) time.textContent = "59 minutes ago"
 
+  const names = [...table.querySelectorAll(".name")].map(name => name.getBoundingClientRect().width)
+  if (Math.max(...names) < 64) faults.push("the names have no room")
   for (const box of [root, table]) if (box.scrollWidth > box.clientWidth) faults.push(`${box.tagName} scrolls`)
   columns.forEach(([heading, figure], at) => {
     if (headings[at].innerText.trim() != heading) faults.push(`${heading} is missing`)
@@ -73,6 +76,9 @@ with open("log", "w") as log, server(log), chromium() as tab:
         for at, pallet in enumerate(GOODS):
             player.call("runs/place", id=shift, pallet=pallet, lane=at % 6 if number < 5 else at // 6)
 
+    # A supervisor has the most links in the top bar.
+    [reader] = (it for it in admin.call("people/list") if it["name"] == NAMES[0])
+    admin.call("people/set_role", id=reader["id"], role="supervisor")
     tab.sign_in_as(players[0])
     faults = faults_in("/overall", ".overall", OVERALL)
     faults += faults_in(f"/shifts/{shift}/review?show=ranking", ".ranking", RANKING)

@@ -3,7 +3,7 @@ import tasks
 import test_tabs { open_tab }
 import server/scenarios { anonymous, checkpoint, consistently, kill, Reply, start, wait }
 import ../share/joining { anyone_may_join }
-import ./account { ask_to_join, mailed_code, signed_in }
+import ./account { ask_to_join, joined, mailed_code, signed_in }
 import ./crew { supervisor }
 import ./main { play }
 import ./people { id_of, invited }
@@ -12,6 +12,7 @@ import ./state { UserName }
 with scenarios
 
 const taken = "That name is taken. Add an initial or a surname."
+const not_plain = "Use a plain name that others can read."
 
 // `mailbox` is what comes before the @ of their address.
 fn code_to_join(mailbox: Str) -> Text {
@@ -143,5 +144,46 @@ test "the settings can add a second admin, though the name is taken" {
     start(["ADMIN_EMAIL=second@example.com"])
     expect signed_in("second").send(Server.account.is_admin())
     expect names_in_use() == ["Admin", "Admin"]
+  })
+}
+
+// ## Passing for someone else
+
+const disguises: List<(Text, Text)> = [
+  ("Ann\u{200b}", taken),
+  ("A\u{ad}nn", taken),
+  ("Ann (you)", not_plain),
+  ("Di (YOU)", not_plain),
+  ("\u{202e}nnA", not_plain),
+  ("\u{3164}", not_plain),
+]
+
+test "nobody joins or is invited in disguise, and names in any script are accepted" {
+  play(() => {
+    (sam, _) = (supervisor("sam"), joined("Ann"))
+    since = checkpoint()
+    for (name, refusal) in disguises {
+      expect sam.send(Server.people.invite(name, "other@example.com", :player)) fails e
+        and e.message == refusal
+    }
+
+    expect consistently(1m, () => since.outgoing_calls("MAIL").is_empty())
+    if anyone_may_join {
+      code = code_to_join("other")
+      for (name, refusal) in disguises {
+        expect finish_joining("other", name, code).contains(refusal)
+      }
+    }
+
+    is_joining = each(false, anyone_may_join)
+    for nth, name in ["Zoë", "李明", "Ali\u{200c}Reza"] {
+      if is_joining {
+        _ = join_as("p{nth}", name)
+      } else {
+        sam.send(Server.people.invite(name, "p{nth}@example.com", :player))
+      }
+    }
+
+    expect names_in_use() == ["Admin", "Ali\u{200c}Reza", "Ann", "Zoë", "sam", "李明"]
   })
 }

@@ -5,7 +5,7 @@ import server/saved_state { Tx }
 import ../share/board
 import ../share/yard
 import ./roles { Role }
-import ./state { name_key, Shift, State }
+import ./state { is_plain, name_key, Shift, State }
 
 // The rules have to look inside everyone's rows. main.stet keeps any other caller from getting
 // here.
@@ -21,6 +21,13 @@ pub fn new_names_are_free(before: State, after: State, tx: Tx) -> Bool {
     if old_name is some(kept) and name_key(kept) == key { return true }
     is_from_settings = old_name is none and id == tx.user_id and tx.role >= Role.admin.rank()
     is_from_settings or after.names.count_by(it => it.by_key, key) == 1
+  })
+}
+
+pub fn new_names_are_plain(before: State, after: State) -> Bool {
+  after.names.all_changes(before.names, (_, old_name, new_name) => {
+    name = new_name else return true
+    old_name == name or is_plain(name)
   })
 }
 

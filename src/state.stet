@@ -19,6 +19,17 @@ pub type UserName = Text
 // Two names count as the same if their keys are.
 pub fn name_key(name: Str) -> Text { unicode.words(unicode.name_key(name)).join(" ") }
 
+// Others can read it as it's written, and won't take it for their own row. This isn't part of
+// UserName, since older accounts keep their names.
+pub fn is_plain(name: Str) -> Bool {
+  for char in name.chars {
+    if char is '\u{202a}'..='\u{202e}' | '\u{2066}'..='\u{2069}' { return false }
+  }
+
+  key = name_key(name)
+  not key.is_empty() and not key.contains("(you)")
+}
+
 // This index isn't unique, since accounts that already share a name keep it.
 pub data NameIndexes { by_key: store.Index<Text> }
 
@@ -115,6 +126,12 @@ pub State is saved_state.Stored {
       rules.new_names_are_free(before, after, tx),
     )
     proved require kept_names
+
+    kept_plain = tx.keeps_rule(
+      "nobody takes a name that isn't plain",
+      rules.new_names_are_plain(before, after),
+    )
+    proved require kept_plain
 
     kept_writers = tx.keeps_rule(
       "only a supervisor writes a shift, in their own name",

@@ -111,6 +111,28 @@ test "names match whatever their capitals and spaces, and differ in anything els
   }
 }
 
+test "no invisible character makes a name differ, wherever it's put" {
+  var tried = 0
+  for code in 0..=0x10ffff {
+    char = Char.of(u32(code)) else continue
+    if not unicode.is_default_ignorable(char) { continue }
+    tried += 1
+    spelled = ["", "Zo", "e", "\u{308}", " ", " ", "Lee", ""].join("{char}")
+    expect name_key(spelled) == name_key("Zoë Lee")
+  }
+
+  expect tried > 4_000
+}
+
+test "nobody takes a name that isn't plain" {
+  user_id = each("ann", "sam", "admin")
+  for name in ["Ann (you)", "\u{2067}Ann", "\u{200e}"] {
+    expect not is_allowed(user_id, db => db.names.put(user_id, name))
+  }
+
+  expect not is_allowed("sam", db => db.names.put("kim", "\u{202e}Kim Lee"))
+}
+
 test "only a supervisor writes a shift, in their own name" {
   expect is_allowed("sam", db => put_shift(edit db, "new", :draft))
   expect not is_allowed(each("sue", "admin"), db => put_shift(edit db, "new", :draft))

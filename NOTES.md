@@ -26,6 +26,7 @@ Players:
 - While a shift is closed, its ranking never changes, even if someone finishes just as it's closed.
 - A late run earns nothing and counts nowhere, and nobody else sees it, even after reopening.
 - Nobody joins or is invited under a name that another account has, even if two try at once.
+- Every new name is plain, as under Accounts.
 
 Overall:
 - The table agrees with the rankings that it adds up, and counts no run twice.
@@ -138,8 +139,13 @@ Closing a shift:
 
 Accounts:
 - A supervisor can invite players, and withdraw a player's invitation that isn't disabled.
-- Names are compared without capitals or outer spaces, and a run of spaces counts as one. Someone
-  who's joining is told that their name is taken when they enter their code, which they can use again.
+- Names are compared without capitals, outer spaces or invisible characters, which are Unicode's
+  default ignorables. A run of spaces counts as one. Someone who's joining is told that their name is
+  taken when they enter their code, which they can use again.
+- A name isn't *plain* if it has a direction control (U+202A to U+202E, U+2066 to U+2069), or if, as
+  names are compared, it's blank or has "(you)" in it. Joining or inviting is then refused with "Use
+  a plain name that others can read.", and no mail is sent.
+- An older account keeps a name that isn't plain. So does an older invitation that's sent again.
 - Invited and disabled accounts hold their names, and withdrawing an invitation frees its name.
 - An address can be invited again under its own name. Accounts that already share a name keep it,
   and an admin who's added from the settings is called "Admin" even if someone else is.

@@ -10,7 +10,7 @@ NOTES.md has the rules, and the choices that the brief left open.
 
 ## Holding a contest
 - **Second accounts can't be detected,** and one can scout a shift's surprises. So a contest that matters needs joining turned off, in share/joining.stet, and staff who are trusted, since they can invite a second address of their own.
-- **A name that's taken is refused, but look-alike letters aren't caught,** such as a Cyrillic А for a Latin A. Nor are invisible characters.
+- **A name that's taken is refused, but look-alike letters aren't caught,** such as a Cyrillic А for a Latin A. Invisible characters are ignored when names are compared, and a new name can't be blank, turn the text around or say "(you)". Accounts from before those rules keep their names.
 - **Closing a shift fixes its ranking** for as long as it stays closed. A run that's under way can still be finished, but it's then *late*, and is never ranked.
 - **Second accounts that play badly earn their owner points** in "Overall", and disabling them doesn't take those back.
 - **"Overall" can differ from one person to the next,** since it leaves out the shifts whose rankings its reader can't open yet. Read the final result from someone who has finished or written every shift.
@@ -51,7 +51,7 @@ The rules:
 - **The warning about a copy** (src/drafts.stet). The server warns exactly when the draft has a surprise, and its author has published a shift with the same deliveries and collections in the same order. If there are several, it names the one whose draft was created last. Nobody else's shift affects it.
 - **Closing** (src/shifts.stet). An admin can always close or reopen a published shift. So can its author, except for reopening one that an admin closed.
 - **Every change to saved data** (src/rules.stet).
-  - Nobody joins or is invited under a name that another account has. The exception is an admin who's added from the settings. Which spellings count as one name, and that a free name is accepted, are only tested.
+  - Nobody joins or is invited under a name that another account has. The exception is an admin who's added from the settings. Every new name has passed the check for a plain one. Which spellings count as one name, which are plain, and that a free name is accepted, are only tested.
   - Placements are final, only its player adds to a run, and only an open shift is begun.
   - A run finishes at the server's time for its last placement, and that time and its score never change.
   - A run is saved as late exactly when its shift is closed at its last placement, and that never changes. No run joins, leaves or changes in the ranking of a closed shift.

@@ -5,21 +5,30 @@ import server/backend { Password, Session, User }
 import ../share/joining { anyone_may_join }
 import ./account_mail
 import ./roles { Role }
-import ./state { database, name_key, State }
+import ./state { database, name_key, PlainName, State }
 
-pub type UserName = state.UserName
+// A name as it's sent, which may be refused.
+pub type TypedName = Text where it.char_count() <= 100, "Enter a name of up to 100 characters."
 
 pub fn name_of(db: State, user_id: Str) -> Text { db.names.get(user_id) else "" }
 
-// Gives an account this name, unless it's another's. Accounts that already share one can keep it.
-pub fn give_name(edit db: State, user_id: Str, name: UserName) {
+fn refuse_name(why: error.Sentence) -> error.Error {
+  error.with_field(error.bad_request(why), "name")
+}
+
+fn plain_name(typed: Str) -> PlainName {
+  PlainName.of(typed) else fail refuse_name("Use a plain name that others can read.")
+}
+
+// Gives an account this name, unless it's another's or isn't plain. It can keep the one that it
+// has.
+pub fn give_name(edit db: State, user_id: Str, typed: TypedName) {
+  if db.names.get(user_id) == typed { return }
+  name = plain_name(typed)
   key = name_key(name)
   is_own = db.names.get(user_id) is some(own) and name_key(own) == key
   if not is_own and db.names.count_by(it => it.by_key, key) > 0 {
-    fail error.with_field(
-      error.bad_request("That name is taken. Add an initial or a surname."),
-      "name",
-    )
+    fail refuse_name("That name is taken. Add an initial or a surname.")
   }
 
   db.names.put(user_id, name)
@@ -36,7 +45,7 @@ export query is_admin(user: User) -> Bool { user.role >= Role.admin.rank() }
 // save rows.
 export mutation join(
   edit session: Session,
-  name: UserName,
+  name: TypedName,
   email: Text,
   password: Password,
   code: Text?,
@@ -45,6 +54,7 @@ export mutation join(
 
   if not anyone_may_join { fail calls.forbidden("You need an invitation to join.") }
   account_mail.check_can_send()
+  _ = plain_name(name)  // so that they're told before a code is mailed
   backend.sign_up_with_code(edit session, email, password, code, database, (draft, user) => {
     give_name(edit draft.state, user.id, name)
   })

@@ -121,7 +121,7 @@ test "a name is refused just when it's unreadable, or looks like one that's take
 
   var db = State {}
   give_name(edit db, "ann", "Ann")
-  name = UserName.of(pieces.map(piece => piece.typed).join("")) else return
+  name = pieces.map(piece => piece.typed).join("")
   answer: Text = {
     give_name(edit db, "other", name)
     "accepted"

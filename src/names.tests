@@ -3,11 +3,10 @@ import tasks
 import test_tabs { open_tab }
 import server/scenarios { anonymous, checkpoint, consistently, kill, Reply, start, wait }
 import ../share/joining { anyone_may_join }
-import ./account { ask_to_join, joined, mailed_code, signed_in }
+import ./account { ask_to_join, joined, mailed_code, signed_in, TypedName }
 import ./crew { supervisor }
 import ./main { play }
 import ./people { id_of, invited }
-import ./state { UserName }
 
 with scenarios
 
@@ -21,11 +20,11 @@ fn code_to_join(mailbox: Str) -> Text {
   mailed_code(mailbox, since)
 }
 
-fn finish_joining(mailbox: Str, name: UserName, code: Text?) -> Reply {
+fn finish_joining(mailbox: Str, name: TypedName, code: Text?) -> Reply {
   anonymous().post_call(Server.account.join(name, "{mailbox}@example.com", "a-password", code))
 }
 
-fn join_as(mailbox: Str, name: UserName) -> Reply {
+fn join_as(mailbox: Str, name: TypedName) -> Reply {
   finish_joining(mailbox, name, code_to_join(mailbox))
 }
 
@@ -185,5 +184,24 @@ test "nobody joins or is invited in disguise, and names in any script are accept
     }
 
     expect names_in_use() == ["Admin", "Ali\u{200c}Reza", "Ann", "Zoë", "sam", "李明"]
+  })
+}
+
+test "someone whose name isn't plain is told so before any code is mailed" with test_tabs {
+  if not anyone_may_join { return }
+  play(() => {
+    (tab, since) = (open_tab("/"), checkpoint())
+    ask_to_join(tab, "di", each("Di (YOU)", "\u{200b}", " "))
+    expect tab.is_visible(not_plain) and not tab.is_visible("Code")
+    expect consistently(1m, () => since.outgoing_calls("MAIL").is_empty())
+  })
+}
+
+test "sending an invitation again can't put its name in disguise" {
+  play(() => {
+    sam = supervisor("sam")
+    sam.send(Server.people.invite("Ivy", "ivy@example.com", :player))
+    expect sam.send(Server.people.invite("\u{202e}Ivy", "ivy@example.com", :player)) fails e
+      and e.message == not_plain
   })
 }

@@ -17,10 +17,15 @@ pub type UserName = Text
   where not it.is_blank() and it.char_count() <= 100, "Enter a name of up to 100 characters."
 
 // Two names count as the same if their keys are.
-pub fn name_key(name: Str) -> Text { unicode.words(unicode.name_key(name)).join(" ") }
+pub fn name_key(name: Str) -> Text {
+  visible = unicode.split_where(name, char => unicode.is_default_ignorable(char)).join("")
+  unicode.words(unicode.name_key(visible)).join(" ")
+}
 
-// Others can read it as it's written, and won't take it for their own row. This isn't part of
-// UserName, since older accounts keep their names.
+// Every new name is one of these. Older accounts keep theirs, so the table holds any UserName.
+pub type PlainName = UserName where is_plain(it)
+
+// Others can read it as it's written, and won't take it for their own row.
 pub fn is_plain(name: Str) -> Bool {
   for char in name.chars {
     if char is '\u{202a}'..='\u{202e}' | '\u{2066}'..='\u{2069}' { return false }

@@ -9,7 +9,7 @@ and "hidden" have accounts named "Ann (you)" and "Ann" plus U+200B, and "ivy" ha
 import zipfile
 from pathlib import Path
 
-from served import server, signed_in
+from served import GOODS, server, signed_in
 
 zipfile.ZipFile(Path(__file__).with_name("before_late_runs_data.zip")).extractall("old")
 
@@ -31,3 +31,13 @@ with server(DATA="old", DATA_THERE="1"):
     # The page shows this as "at most 4".
     review = sam.call("reviews/overview", id=stairs)
     assert (len(review["best"]["moves"]) - len(review["steps"]), review["is_best_optimal"]) == (4, False)
+
+    for mailbox, name in [("you", "Ann (you)"), ("hidden", "Ann\u200b")]:
+        player = signed_in(mailbox)
+        for pallet, lane in zip(GOODS, "ACBABCFBEDBBDDE"):
+            player.call("runs/place", id=stairs, pallet=pallet, lane=ord(lane) - ord("A"))
+        assert ranking(player, stairs)[-1] == (name, 26)
+
+    # Names that were saved are compared as new ones are, and an invitation can be sent again.
+    assert "That name is taken." in sam.refusal("people/invite", name="A\u00adnn", email="new@example.com", role="player")
+    sam.call("people/invite", name="Ivy (you)", email="ivy@example.com", role="player")

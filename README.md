@@ -34,7 +34,7 @@ The rules:
   - The unavoidable, misjudged and bad-luck moves add up to the run's extra moves. The points are in order, each is a placement that was really made, and each cost is positive.
   - Each saving is real. If a lane "would have saved 4", there's a run that keeps the earlier placements and takes that lane. It saves those 4 moves, and the cost of every later turning point too. The search isn't proved, so that run is checked on every call.
   - A turning point with no surprise still to come is misjudged, and its best lanes are the ones that it says would have saved moves.
-  - Any other verdict comes only from the board that its player saw, so it's the same whichever surprises were still to come. Unless the review says "These are estimates.", it's also the same as if there were none.
+  - Any other verdict comes only from the board that its player saw, so it's the same whichever surprises were still to come. With none to come, the verdict is checked against that one on every call, and if they differ the review says "These are estimates."
   - It isn't proved that "unavoidable" moves couldn't be avoided, that no turning point or better lane is missed, or that a verdict is right when a surprise was still to come. Those are tested for shifts with nine places or fewer. On a larger shift, each can be wrong.
 - **Ranks** (src/reviews.stet, src/shifts.stet). A review ranks exactly the finished runs, less the late ones and the author's, each once and with its saved score. One outranks another exactly when it took fewer moves, and a tie is listed in order of finishing. The list of shifts gives your own rank and score. A rival's page opens only for a ranked run, gives its rank, and replays it. A review says whether its reader's run was late.
 - **Overall** (src/overall.stet, src/access.stet).
@@ -68,7 +68,7 @@ The rules:
 
 - That a secret doesn't leak in any other way: in a mutation's reply, in a reply about another shift, or to someone who may see the review, as an unfinished run, a late one or the author's could. Scenes are played with and without the secret, on open and closed shifts, and every route's replies are compared. That leaves out how long a reply takes, and when an open page is told to refresh.
 - That a player can't be sure how many surprises a shuffled shift has from how many pallets have no announcement. The proofs say nothing of what can be guessed from how a sequence was made, or from a copy of it.
-- That writing, publishing and copying a shift work, and that placing works through races, lost replies, crashes and restarts. The races are tried in about a dozen orders each.
+- That writing, publishing and copying a shift work, and that placing works through races, lost replies, crashes and restarts. The races are tried in about ten orders each.
 - The lanes that a charge suggests instead, and the pallets that were most often in the way.
 - That the hindsight run is the best unless its figure says "at most". That's compared with trying every run on small shifts, and on large ones that are made to have a run with no extra moves. A figure that says "at most" is often the best too, but the search couldn't rule out a better one.
 - That this search answers within five seconds, and holds up no other call. test/largest_shift.py times it, and it took 0.2 s on a desktop machine.
@@ -95,6 +95,6 @@ Stet's pages are experimental.
 For a hosting service, run `stet release --verify --target x86_64-linux-gnu` and then `stet deploy docker`, which adds a Dockerfile and out/backup. Ship everything in out/, and give it these settings. `stet deploy --help` lists the other ways to run it.
 - HOST=0.0.0.0 serves other machines, and PORT is 8080 by default. HOSTS lists the names that people call it by, separated by commas, such as notes.example.com or a router's nas.lan or nas.fritz.box. The server refuses any other, apart from an address or a local name such as localhost.
 - STET_BEHIND_PROXY=https says that a proxy in front of it handles TLS. With no proxy, as on a local network, set it to `none`. Passwords and cookies then travel unencrypted.
-- DATA is the folder that it saves in, which has to be on a disk that lasts. After the first start, set DATA_THERE=1, so that it won't start empty if that disk is missing. Back it up with `out/backup --from FOLDER --to NEW_FOLDER`, and never with cp. Once an admin has closed someone else's shift, the first release won't start on that folder unless it's told to forget who closed it, as its log explains.
+- DATA is the folder that it saves in, which has to be on a disk that lasts. After the first start, set DATA_THERE=1, so that it won't start empty if that disk is missing. Back it up with `out/backup --from FOLDER --to NEW_FOLDER`, and never with cp. Once an admin has closed someone else's shift, the first release won't start on that folder unless it's told to forget who closed it, as its log explains. In the same way, once a run is late, an earlier release has to be told to forget that, and then ranks it.
 - ADMIN_EMAIL and ADMIN_PASSWORD add an admin. Use an address that's yours, since its mail can reset the password. If no admin can sign in, a new address adds another.
 - SMTP is the mail relay's HOST:PORT, and SMTP_LOGIN is user:password@HOST if it needs a login. MAIL_FROM is the sender's address, and SITE_URL is where a mail's links lead.

@@ -22,6 +22,34 @@ pub fn random_placements(edit rng: Rng, made: Plan) -> List<Int> {
   placements
 }
 
+const large_shapes: List<Depths> = [
+  [6, 6, 6, 6],
+  [6, 5, 4, 3, 2, 1],
+  [5, 5, 5, 5],
+  [4, 4, 4, 4, 4, 4],
+]
+
+// A large shift, and a run of it with no extra moves. They're made up together, by only ever
+// collecting a pallet that's at the front of its lane.
+pub fn shift_with_free_run(seed: Int) -> (Plan, List<Int>) {
+  depths = large_shapes[seed.floor_mod(large_shapes.size)]
+  var rng = random.new(seed), steps = List<Step>(), placements = List<Int>()
+  var lanes = List.filled(depths.size, List<Pallet>())
+  while steps.size < 2 * Pallet.all.size {
+    lane = rng.below(lanes.size)
+    if Pallet.all.get(placements.size) is some(pallet) and rng.chance(0.9) {
+      if lanes[lane].size == depths[lane] { continue }
+      lanes[lane].push(pallet)
+      placements.push(lane)
+      steps.push(Step { kind: :delivery, pallet })
+    } else if lanes[lane].pop() is some(pallet) {
+      steps.push(Step { kind: :announced, pallet })
+    }
+  }
+
+  (Plan { depths, steps }, placements)
+}
+
 // Reads placements such as "ABBA".
 pub fn lanes_of(letters: Str) -> List<Int> { letters.bytes.map(letter => Int(letter - 'A')) }
 

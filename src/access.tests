@@ -1,12 +1,11 @@
 import server/access_test { Customer }
 import server/scenarios { anonymous }
 import server/two_worlds
-import ./account { joined, signed_in }
-import ./crew { guess_at, monday, supervisor, write_shifts }
+import ./crew { guess_at, invited, joined, monday, signed_in, supervisor, write_shifts }
 import ./drafts { Details }
 import ./main { play }
-import ./people { invited }
 import ./reviews
+import ./people
 
 // This fails if a user can see or change what's another's, or use what's only for staff. It finds
 // each export by itself.

@@ -2,8 +2,7 @@
 import calls { Seen }
 import test_tabs { BrowserTab, css, role }
 import server/scenarios
-import ./account { joined, signed_in }
-import ./crew { monday, published, supervisor, work }
+import ./crew { joined, monday, published, signed_in, supervisor, work }
 import ./drafts { Details }
 import ./main { play }
 import ./reviews

@@ -1,13 +1,93 @@
-// The people and the shift that most scenes start from.
+// The helpers that scenes share. Each scene runs inside `play`, from main.tests.
+//
+// `Server.FILE.NAME(…)` makes the call that the page would. A client's `send` sends it and returns
+// the result, or fails as it would on the page. `post_call` returns the whole reply.
 import calls { Edit, Seen }
-import server/scenarios { TestClient }
+import test_tabs { BrowserTab, css, role }
+import server/scenarios {
+  anonymous, as_user, becomes_true, Checkpoint, checkpoint, last_as_reply, Reply, TestClient, wait,
+}
+import ../share/joining { anyone_may_join }
 import ../share/plan { Plan }
 import ../share/sequence { Pallet, written }
+import ./account
 import ./drafts { Details }
-import ./people { invited }
+import ./overall
+import ./people
+import ./reset
+import ./roles { Role }
 import ./runs
 
+// ## People
+
+pub fn joined(name: Str) -> TestClient {
+  if not anyone_may_join { return invited(name).0 }
+  since = checkpoint()
+  _ = post_join(name, none)
+  as_user(name).with_login(post_join(name, mailed_code(name, since)))
+}
+
+pub fn post_join(name: Str, code: Text?) -> Reply {
+  anonymous().post_call(Server.account.join(name, "{name}@example.com", "a-password", code))
+}
+
+// Returns the code in the newest mail to them, which starts with that or with a link that ends in
+// it.
+pub fn mailed_code(name: Str, since: Checkpoint) -> Text {
+  to_them: Text = "MAIL {name.lower_ascii()}@example.com"
+  expect becomes_true(20s, () => not since.outgoing_calls(to_them).is_empty())
+  line = copy last_as_reply(since.outgoing_calls(to_them)).body.lines()[0]
+  Text(line.cut('#').1 else line)
+}
+
+// The settings in `play` add an admin, who is `signed_in("admin")`.
+pub fn signed_in(name: Str) -> TestClient {
+  signing_in = Server.account.sign_in("{name}@example.com", "a-password")
+  as_user(name).with_login(anonymous().post_call(signing_in))
+}
+
+// Returns someone whom the admin has invited, and their account's id.
+pub fn invited(name: Str, role: Role = :player) -> (TestClient, Text) {
+  (admin, since) = (signed_in("admin"), checkpoint())
+  admin.send(Server.people.invite(name, "{name}@example.com", role))
+  anonymous().send(Server.reset.set_password(mailed_code(name, since), "a-password"))
+  (signed_in(name), id_of(admin, name))
+}
+
 pub fn supervisor(name: Str) -> TestClient { invited(name, :supervisor).0 }
+
+pub fn id_of(staff: TestClient, name: Str) -> Text {
+  everyone = staff.send(Server.people.list())
+  copy (everyone.first_where(it => it.email == "{name}@example.com") else panic("not listed")).id
+}
+
+pub fn join_by_form(tab: BrowserTab, name: Str) {
+  if not anyone_may_join {
+    _ = invited(name)
+    return sign_in_by_form(tab, name, "a-password")
+  }
+
+  since = checkpoint()
+  ask_to_join(tab, name, name)
+  tab.type("Code", mailed_code(name, since))
+  tab.click("Join")
+}
+
+pub fn ask_to_join(tab: BrowserTab, mailbox: Str, name: Str) {
+  tab.click("Create an account")
+  tab.type("Email", "{mailbox}@example.com")
+  tab.type("Name", name)
+  tab.type("Password", "a-password")
+  tab.click("Join")
+}
+
+pub fn sign_in_by_form(tab: BrowserTab, name: Str, password: Str) {
+  tab.type("Email", "{name}@example.com")
+  tab.type("Password", password)
+  tab.click("Sign in")
+}
+
+// ## Shifts and results
 
 // Lane A is three deep, and B is two.
 pub fn monday(
@@ -34,6 +114,63 @@ pub fn work(player: TestClient, id: Text, lanes: Str) {
     player.send(Server.runs.place(id, pallet, Int(letter - 'A')))
   }
 }
+
+// Each row is its place, player, played, wins and points.
+pub fn sent_to(reader: TestClient) -> List<Text> {
+  reader.send(Server.overall.totals())
+    .map(it => "{it.place} {it.name} {it.played} {it.wins} {it.points}")
+}
+
+// ## The page
+
+// Clicks each lane, and lets the crane finish.
+pub fn choose(tab: BrowserTab, lanes: Str) {
+  for letter in lanes.chars {
+    tab.click("Lane {letter}")
+    wait(10s)
+  }
+}
+
+pub fn draws(tab: BrowserTab, crates: [Str]) -> Bool {
+  tab.count(css(".crate")) == crates.size
+    and crates.all(crate => tab.is_visible(role(:img, name: crate)))
+}
+
+// The summary, and then each turning point, once they've come.
+pub fn turning_points(tab: BrowserTab) -> List<Text> {
+  wait(1s)
+  tab.texts(css(".summary p, .turning-point h3, .turning-point p"))
+}
+
+// Of a run of Monday as A, A, A, B, A.
+pub const anns_turning_points: List<Text> = [
+  "6 extra moves: 0 unavoidable, 2 misjudged, 4 bad luck.",
+  "Placement 2: Books in lane A +4",
+  "Lane B would have saved 4.",
+  "Bad luck: nothing announced warned against it.",
+  "Placement 5: Eggs in lane A +2",
+  "Lane B would have saved 2.",
+  "Misjudged: on what was announced, lane B was best.",
+]
+
+// The lanes of the run that's in the replay.
+pub fn replayed_lanes(tab: BrowserTab) -> Text {
+  lanes = tab.texts(css(".timeline button > .muted"))
+  lanes.filter_map(it => it.strip_prefix("to ").map(letter => Text(letter))).join("")
+}
+
+pub fn see_better_run(tab: BrowserTab, nth: Int) {
+  tab.click(css(".turning-point:nth-of-type({nth}) > button"))
+}
+
+pub const retry_heading = "Retry: not saved or ranked"
+
+pub fn try_again(tab: BrowserTab, placement: Int) {
+  tab.click("Try again from here, placement {placement}")
+  expect tab.is_visible(retry_heading)
+}
+
+// ## Examples for access.tests and secrets.tests
 
 // Uses each of a supervisor's routes, for the tests that learn requests by example.
 // Only the draft has the name in it, since what's published is no secret.

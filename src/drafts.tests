@@ -1,11 +1,10 @@
 import tasks
 import server/scenarios
-import ./account { joined, signed_in }
-import ./crew { monday, published, supervisor }
+import ./crew { invited, joined, monday, published, signed_in, supervisor }
 import ./main { play }
-import ./people { invited }
 import ./reviews
 import ./shifts
+import ./people
 
 with scenarios
 

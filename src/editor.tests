@@ -4,8 +4,7 @@ import test_tabs { BrowserTab, css, TabStorageArea }
 import server/request_watcher { Ending, Request, Watcher }
 import server/scenarios { wait }
 import ../share/sequence { written }
-import ./account { sign_in_by_form }
-import ./crew { monday, supervisor }
+import ./crew { monday, sign_in_by_form, supervisor }
 import ./drafts
 import ./main { play }
 import ./shifts

@@ -1,13 +1,12 @@
 // Scenes of "Extra with hindsight". src/solver.tests checks the search on many more shifts.
 import test_tabs { css }
 import server/scenarios
+import ../share/board { shift_with_free_run }
 import ../share/plan { lane_name, Plan }
 import ../share/sequence { Pallet, written }
-import ./account { joined }
-import ./crew { monday, published, supervisor, work }
+import ./crew { joined, monday, published, supervisor, work }
 import ./drafts { Details }
 import ./main { play }
-import ./solver { shift_with_free_run }
 
 with scenarios
 

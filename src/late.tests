@@ -2,16 +2,13 @@
 import tasks
 import test_tabs { css }
 import server/scenarios { kill, start, TestClient, wait }
-import ./account { joined, signed_in }
-import ./crew { monday, published, supervisor, work }
+import ./crew {
+  choose, invited, joined, monday, published, sent_to, signed_in, supervisor, turning_points, work,
+}
 import ./main { play }
-import ./overall
-import ./people { invited }
-import ./playing { choose }
 import ./reviews
 import ./runs
 import ./shifts
-import ./turning_points { turning_points }
 
 with scenarios
 
@@ -39,7 +36,7 @@ test "a run that's finished after closing isn't ranked, and one after reopening 
 
     choose(anns, "BBAA")
     for reader in [sam, bo, ann] {
-      expect ranking(reader, id) == ["1 Bo 13"] and overall.sent_to(reader) == ["1 Bo 1 1 1"]
+      expect ranking(reader, id) == ["1 Bo 13"] and sent_to(reader) == ["1 Bo 1 1 1"]
       expect reader.open_tab("/shifts/{id}/review?show=ranking").texts(css(".traps li"))
         == ["Books 1 of 1 run", "Coffee 1 of 1 run"]
     }
@@ -65,7 +62,7 @@ test "a run that's finished after closing isn't ranked, and one after reopening 
     for _ in 0..2 {
       for reader in [sam, bo, ann, cy] {
         expect ranking(reader, id) == ["1 Bo 13", "2 cy 15"]
-        expect overall.sent_to(reader) == ["1 Bo 1 1 2", "2 cy 1 0 1"]
+        expect sent_to(reader) == ["1 Bo 1 1 2", "2 cy 1 0 1"]
       }
 
       expect ann.open_tab("/shifts/{id}/review").is_visible(late)

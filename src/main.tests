@@ -1,7 +1,6 @@
 // Scenes run the real main on a simulated network, disk and clock.
 import server/scenarios
-import ./account { joined, signed_in }                 // so that stet eval has it
-import ./crew { monday, published, supervisor, work }  // so that stet eval has it
+import ./crew { joined, monday, published, signed_in, supervisor, work }  // for stet eval
 
 // Starts the server and runs a scene. Put any settings that the server needs here, as in "LIMIT=5".
 pub fn play(scene: fn()) {

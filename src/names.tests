@@ -3,10 +3,10 @@ import tasks
 import test_tabs { open_tab }
 import server/scenarios { anonymous, checkpoint, consistently, kill, Reply, start, wait }
 import ../share/joining { anyone_may_join }
-import ./account { ask_to_join, joined, mailed_code, signed_in, TypedName }
-import ./crew { supervisor }
+import ./account { TypedName }
+import ./crew { ask_to_join, id_of, invited, joined, mailed_code, signed_in, supervisor }
 import ./main { play }
-import ./people { id_of, invited }
+import ./people
 
 with scenarios
 

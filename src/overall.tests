@@ -3,28 +3,21 @@ import test_tabs { BrowserTab, css }
 import server/scenarios { anonymous, kill, start, TestClient, wait }
 import ../share/plan { Plan }
 import ../share/sequence { written }
-import ./account { joined, signed_in }
-import ./crew { monday, published, supervisor, work }
+import ./crew {
+  choose, id_of, joined, monday, published, sent_to, signed_in, supervisor, try_again, work,
+}
 import ./drafts { Details }
 import ./main { play }
 import ./overall
-import ./people { id_of }
-import ./playing { choose }
-import ./retries { try_again }
 import ./reviews
 import ./shifts
+import ./people
 
 with scenarios
 
 fn tuesday() -> Details {
   steps = written("+apples +books +coffee -books -apples -coffee")
   Details { title: "Tuesday", briefing: "", plan: Plan { depths: [2, 2], steps } }
-}
-
-// Each row is its place, player, played, wins and points.
-pub fn sent_to(reader: TestClient) -> List<Text> {
-  reader.send(Server.overall.totals())
-    .map(it => "{it.place} {it.name} {it.played} {it.wins} {it.points}")
 }
 
 test "a shift joins my table with my last placement, whatever my role" {

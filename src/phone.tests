@@ -2,15 +2,14 @@ import test_tabs { BrowserTab, css }
 import server/scenarios { anonymous, checkpoint, wait }
 import ../share/plan { Plan }
 import ../share/sequence { written }
-import ./account { joined, mailed_code, signed_in }
-import ./crew { monday, published, supervisor, work }
+import ./crew {
+  choose, draws, joined, mailed_code, monday, published, signed_in, supervisor, try_again, work,
+}
 import ./drafts { Details }
 import ./main { play }
 import ./overall { has_five_columns_in_view }
 import ./people
-import ./playing { choose, draws }
 import ./reset
-import ./retries { try_again }
 import ./reviews
 import ./shifts
 

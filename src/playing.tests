@@ -1,24 +1,10 @@
 // Scenes of a player at the floor. The figures are worked out by hand from `crew.monday`.
 import test_tabs { BrowserTab, css, role }
 import server/scenarios { wait }
-import ./account { joined }
-import ./crew { monday, published, supervisor, work }
+import ./crew { choose, draws, joined, monday, published, supervisor, work }
 import ./main { play }
 
 with scenarios
-
-// Clicks each lane, and lets the crane finish.
-pub fn choose(tab: BrowserTab, lanes: Str) {
-  for letter in lanes.chars {
-    tab.click("Lane {letter}")
-    wait(10s)
-  }
-}
-
-pub fn draws(tab: BrowserTab, crates: [Str]) -> Bool {
-  tab.count(css(".crate")) == crates.size
-    and crates.all(crate => tab.is_visible(role(:img, name: crate)))
-}
 
 fn score(tab: BrowserTab) -> List<Text> { tab.texts(css(".score dd")) }
 

@@ -1,9 +1,7 @@
 import test_tabs { css }
 import server/scenarios
-import ./account { joined }
+import ./crew { choose, joined, turning_points }
 import ./main { play }
-import ./playing { choose }
-import ./turning_points { turning_points }
 
 test "a newcomer practices on a server with no shifts" with scenarios, test_tabs {
   play(() => {

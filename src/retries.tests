@@ -1,23 +1,15 @@
 // Scenes of trying a run again, and of who may see its turning points.
 import test_tabs { BrowserTab, css }
 import server/scenarios { kill, start, TestClient, wait }
-import ./account { joined, signed_in }
-import ./crew { monday, published, supervisor, work }
+import ./crew {
+  anns_turning_points, choose, draws, invited, joined, monday, published, replayed_lanes,
+  retry_heading, see_better_run, signed_in, supervisor, try_again, turning_points, work,
+}
 import ./main { play }
-import ./people { invited }
-import ./playing { choose, draws }
 import ./reviews
 import ./shifts
-import ./turning_points { anns_turning_points, replayed_lanes, see_better_run, turning_points }
 
 with scenarios
-
-const heading = "Retry: not saved or ranked"
-
-pub fn try_again(tab: BrowserTab, placement: Int) {
-  tab.click("Try again from here, placement {placement}")
-  expect tab.is_visible(heading)
-}
 
 fn ranking(reader: TestClient, id: Text) -> List<Text> {
   reader.send(Server.reviews.overview(id)).standings.map(it => "{it.name} {it.moves}")
@@ -50,7 +42,7 @@ test "a player retries her own run and a rival's on a closed shift, and nothing 
     choose(tab, "B")
     expect tab.is_visible("2 extra moves, against 0")
     tab.click("See the review")
-    expect tab.is_visible(heading)
+    expect tab.is_visible(retry_heading)
       and turning_points(tab) == [
         "2 extra moves: 0 unavoidable, 2 misjudged, 0 bad luck.",
         "Placement 5: Eggs in lane B +2",

@@ -1,10 +1,7 @@
 import test_tabs { css }
 import server/scenarios { wait }
-import ./account { joined, signed_in }
-import ./crew { monday, published, supervisor, work }
+import ./crew { choose, draws, invited, joined, monday, published, signed_in, supervisor, work }
 import ./main { play }
-import ./people { invited }
-import ./playing { choose, draws }
 import ./drafts
 
 with scenarios

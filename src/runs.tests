@@ -1,7 +1,6 @@
 import tasks
 import server/scenarios { anonymous, kill, start, TestClient }
-import ./account { joined }
-import ./crew { monday, published, supervisor, work }
+import ./crew { joined, monday, published, supervisor, work }
 import ./drafts
 import ./main { play }
 

@@ -1,8 +1,7 @@
 // What has to be true of every screen.
 import test_tabs { BrowserTab, css }
 import server/scenarios
-import ./account { signed_in }
-import ./crew { monday, published, supervisor, work }
+import ./crew { monday, published, signed_in, supervisor, work }
 import ./drafts
 import ./main { play }
 import ./reviews

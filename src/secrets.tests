@@ -3,14 +3,13 @@
 import calls { Edit, Seen }
 import server/scenarios { Reply, TestClient }
 import server/two_worlds
-import ./account { joined, signed_in }
-import ./crew { guess_at, monday, published, supervisor, work }
+import ./crew { guess_at, id_of, joined, monday, published, signed_in, supervisor, work }
 import ./drafts
 import ./main { play }
 import ./overall
-import ./people { id_of }
 import ./runs
 import ./shifts
+import ./people
 
 with scenarios
 

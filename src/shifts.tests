@@ -1,13 +1,12 @@
 import tasks
 import test_tabs { css, open_tab, role }
 import server/scenarios { anonymous, kill, start, wait }
-import ./account { join_by_form, joined, signed_in }
-import ./crew { monday, published, supervisor, work }
+import ./crew { invited, join_by_form, joined, monday, published, signed_in, supervisor, work }
 import ./drafts { Details }
 import ./main { play }
-import ./people { invited }
 import ./reviews
 import ./runs
+import ./people
 
 test "a newcomer to an empty server is told so, and can sign out" with scenarios, test_tabs {
   play(() => {

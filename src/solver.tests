@@ -1,7 +1,5 @@
-import random
-import ../share/board { fewest_extra_moves, played, random_run }
-import ../share/plan { Depths }
-import ../share/sequence { Pallet, Step, written }
+import ../share/board { fewest_extra_moves, played, random_run, shift_with_free_run }
+import ../share/sequence { written }
 import ../share/yard { count_extra }
 
 test "three pallets that leave as they came can't share two lanes for free" {
@@ -29,35 +27,9 @@ test "the run that's found can be played, and costs what it says" (seed: Int) {
 
 // ## Large shifts
 
-const large_shapes: List<Depths> = [
-  [6, 6, 6, 6],
-  [6, 5, 4, 3, 2, 1],
-  [5, 5, 5, 5],
-  [4, 4, 4, 4, 4, 4],
-]
-
-// A large shift, and a run of it with no extra moves. They're made up together, by only ever
-// collecting a pallet that's at the front of its lane.
-pub fn shift_with_free_run(seed: Int) -> (Plan, List<Int>) {
-  depths = large_shapes[seed.floor_mod(large_shapes.size)]
-  var rng = random.new(seed), steps = List<Step>(), placements = List<Int>()
-  var lanes = List.filled(depths.size, List<Pallet>())
-  while steps.size < 2 * Pallet.all.size {
-    lane = rng.below(lanes.size)
-    if Pallet.all.get(placements.size) is some(pallet) and rng.chance(0.9) {
-      if lanes[lane].size == depths[lane] { continue }
-      lanes[lane].push(pallet)
-      placements.push(lane)
-      steps.push(Step { kind: :delivery, pallet })
-    } else if lanes[lane].pop() is some(pallet) {
-      steps.push(Step { kind: :announced, pallet })
-    }
-  }
-
-  (Plan { depths, steps }, placements)
-}
-
-test "a search that misses such a run doesn't call its own the best possible" (seed: Int) {
+test "a search that misses a run with no extra moves doesn't call its own the best possible" (
+  seed: Int,
+) {
   found = solve(shift_with_free_run(seed).0, width: each(1, 20), rounds: each(0, 1))
   expect found.is_optimal == (found.extra_moves == 0)
 }

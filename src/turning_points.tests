@@ -3,41 +3,14 @@ import test_tabs { BrowserTab, css }
 import server/scenarios { wait }
 import ../share/plan { Depths, Plan }
 import ../share/sequence { Pallet, written }
-import ./account { joined }
-import ./crew { monday, published, supervisor, work }
+import ./crew {
+  anns_turning_points, draws, invited, joined, monday, published, replayed_lanes, see_better_run,
+  supervisor, turning_points, work,
+}
 import ./drafts { Details }
 import ./main { play }
-import ./people { invited }
-import ./playing { draws }
 
 with scenarios
-
-// The summary, and then each turning point, once they've come.
-pub fn turning_points(tab: BrowserTab) -> List<Text> {
-  wait(1s)
-  tab.texts(css(".summary p, .turning-point h3, .turning-point p"))
-}
-
-// Of a run of Monday as A, A, A, B, A.
-pub const anns_turning_points: List<Text> = [
-  "6 extra moves: 0 unavoidable, 2 misjudged, 4 bad luck.",
-  "Placement 2: Books in lane A +4",
-  "Lane B would have saved 4.",
-  "Bad luck: nothing announced warned against it.",
-  "Placement 5: Eggs in lane A +2",
-  "Lane B would have saved 2.",
-  "Misjudged: on what was announced, lane B was best.",
-]
-
-// The lanes of the run that's in the replay.
-pub fn replayed_lanes(tab: BrowserTab) -> Text {
-  lanes = tab.texts(css(".timeline button > .muted"))
-  lanes.filter_map(it => it.strip_prefix("to ").map(letter => Text(letter))).join("")
-}
-
-pub fn see_better_run(tab: BrowserTab, nth: Int) {
-  tab.click(css(".turning-point:nth-of-type({nth}) > button"))
-}
 
 fn review_of(depths: Depths, shorthand: Str, lanes: Str) -> BrowserTab {
   details = Details { ..monday(), plan: Plan { depths, steps: written(shorthand) } }

@@ -2,7 +2,7 @@
 import calls { Seen }
 import test_tabs { BrowserTab, css, role }
 import server/scenarios
-import ./crew { joined, monday, published, signed_in, supervisor, work }
+import ./crew { joined, monday, published, ranking, signed_in, supervisor, work }
 import ./drafts { Details }
 import ./main { play }
 import ./reviews
@@ -48,8 +48,7 @@ test "an author is warned that a copy's surprises are known, and can still publi
     expect tab.screen().contains(warning)
     tab.click("Publish it")
     work(ann, copy_id, "ABBAA")
-    standings = ann.send(Server.reviews.overview(copy_id)).standings
-    expect standings.map(it => "{it.rank} {it.name}") == ["1 ann"]
+    expect ranking(ann, copy_id) == ["1 ann 9"]
   })
 }
 

@@ -8,13 +8,14 @@ import server/scenarios {
   anonymous, as_user, becomes_true, Checkpoint, checkpoint, last_as_reply, Reply, TestClient, wait,
 }
 import ../share/joining { anyone_may_join }
-import ../share/plan { Plan }
+import ../share/plan { Depths, Plan }
 import ../share/sequence { Pallet, written }
-import ./account
+import ./account { TypedName }
 import ./drafts { Details }
 import ./overall
 import ./people
 import ./reset
+import ./reviews
 import ./roles { Role }
 import ./runs
 
@@ -23,12 +24,13 @@ import ./runs
 pub fn joined(name: Str) -> TestClient {
   if not anyone_may_join { return invited(name).0 }
   since = checkpoint()
-  _ = post_join(name, none)
-  as_user(name).with_login(post_join(name, mailed_code(name, since)))
+  _ = post_join(name, name, none)
+  as_user(name).with_login(post_join(name, name, mailed_code(name, since)))
 }
 
-pub fn post_join(name: Str, code: Text?) -> Reply {
-  anonymous().post_call(Server.account.join(name, "{name}@example.com", "a-password", code))
+// `mailbox` is what comes before the @ of their address. With no code, this asks for one.
+pub fn post_join(mailbox: Str, name: TypedName, code: Text?) -> Reply {
+  anonymous().post_call(Server.account.join(name, "{mailbox}@example.com", "a-password", code))
 }
 
 // Returns the code in the newest mail to them, which starts with that or with a link that ends in
@@ -93,11 +95,16 @@ pub fn sign_in_by_form(tab: BrowserTab, name: Str, password: Str) {
 pub fn monday(
   shorthand: Str = "+apples +books +coffee ?apples +drums -coffee +eggs -books -eggs",
 ) -> Details {
-  Details {
-    title: "Monday",
-    briefing: "Mind the fruit.",
-    plan: Plan { depths: [3, 2], steps: written(shorthand) },
-  }
+  Details { title: "Monday", briefing: "Mind the fruit.", plan: plan_of([3, 2], shorthand) }
+}
+
+pub fn plan_of(depths: Depths, shorthand: Str) -> Plan {
+  Plan { depths, steps: written(shorthand) }
+}
+
+// The shorthand for these pallets, each with this sign.
+pub fn all_of(sign: Str, pallets: [Pallet] = Pallet.all) -> Text {
+  pallets.map(it => "{sign}{it.name}").join(" ")
 }
 
 // Returns the shift's id.
@@ -115,8 +122,13 @@ pub fn work(player: TestClient, id: Text, lanes: Str) {
   }
 }
 
+// Each row is its rank, player and moves.
+pub fn ranking(reader: TestClient, id: Text) -> List<Text> {
+  reader.send(Server.reviews.overview(id)).standings.map(it => "{it.rank} {it.name} {it.moves}")
+}
+
 // Each row is its place, player, played, wins and points.
-pub fn sent_to(reader: TestClient) -> List<Text> {
+pub fn overall_rows(reader: TestClient) -> List<Text> {
   reader.send(Server.overall.totals())
     .map(it => "{it.place} {it.name} {it.played} {it.wins} {it.points}")
 }
@@ -135,6 +147,16 @@ pub fn draws(tab: BrowserTab, crates: [Str]) -> Bool {
   tab.count(css(".crate")) == crates.size
     and crates.all(crate => tab.is_visible(role(:img, name: crate)))
 }
+
+// Sam publishes the plan, and Ann plays it in these lanes and opens her review.
+pub fn review_of(plan: Plan, lanes: Str, show: Str = "own") -> BrowserTab {
+  (id, ann) = (published(supervisor("sam"), Details { ..monday(), plan }), joined("ann"))
+  work(ann, id, lanes)
+  ann.open_tab("/shifts/{id}/review?show={show}")
+}
+
+// The figures at the top of a review or a rival's run.
+pub fn figures(tab: BrowserTab) -> List<Text> { tab.texts(css(".figures dd")) }
 
 // The summary, and then each turning point, once they've come.
 pub fn turning_points(tab: BrowserTab) -> List<Text> {
@@ -168,6 +190,19 @@ pub const retry_heading = "Retry: not saved or ranked"
 pub fn try_again(tab: BrowserTab, placement: Int) {
   tab.click("Try again from here, placement {placement}")
   expect tab.is_visible(retry_heading)
+}
+
+pub const overall_columns: List<Text> = ["Place", "Player", "Played", "Wins", "Points"]
+
+// A table's headings, if every cell that's drawn is on the screen and nothing scrolls sideways.
+pub fn whole_columns(tab: BrowserTab, table: Str, width: Int) -> List<Text>? {
+  if ["html", table].any(it => tab.overflows_horizontally(css(it))) { return none }
+  cells = tab.bounding_boxes(css("{table} :is(th, td)"))
+  if cells.any(box => box.width <= 0.0 or box.x < 0.0 or box.x + box.width > F64(width)) {
+    return none
+  }
+
+  tab.texts(css("{table} th"))
 }
 
 // ## Examples for access.tests and secrets.tests

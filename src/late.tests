@@ -3,7 +3,8 @@ import tasks
 import test_tabs { css }
 import server/scenarios { kill, start, TestClient, wait }
 import ./crew {
-  choose, invited, joined, monday, published, sent_to, signed_in, supervisor, turning_points, work,
+  choose, figures, invited, joined, monday, overall_rows, published, ranking, signed_in, supervisor,
+  turning_points, work,
 }
 import ./main { play }
 import ./reviews
@@ -14,11 +15,6 @@ with scenarios
 
 const warning = "This shift has closed, so your run won't be ranked."
 const late = "Finished after closing, so not ranked."
-
-// Each row is its rank, player and moves.
-fn ranking(reader: TestClient, id: Text) -> List<Text> {
-  reader.send(Server.reviews.overview(id)).standings.map(it => "{it.rank} {it.name} {it.moves}")
-}
 
 test "a run that's finished after closing isn't ranked, and one after reopening is" with test_tabs {
   set_time_limit(2m)
@@ -36,7 +32,7 @@ test "a run that's finished after closing isn't ranked, and one after reopening 
 
     choose(anns, "BBAA")
     for reader in [sam, bo, ann] {
-      expect ranking(reader, id) == ["1 Bo 13"] and sent_to(reader) == ["1 Bo 1 1 1"]
+      expect ranking(reader, id) == ["1 Bo 13"] and overall_rows(reader) == ["1 Bo 1 1 1"]
       expect reader.open_tab("/shifts/{id}/review?show=ranking").texts(css(".traps li"))
         == ["Books 1 of 1 run", "Coffee 1 of 1 run"]
     }
@@ -50,7 +46,7 @@ test "a run that's finished after closing isn't ranked, and one after reopening 
 
     expect not anns.is_visible(warning)
     anns.click("See the review")
-    expect anns.is_visible(late) and anns.texts(css(".figures dd")) == ["1", "9", "0", "0"]
+    expect anns.is_visible(late) and figures(anns) == ["1", "9", "0", "0"]
     expect turning_points(anns)[0] == "0 extra moves: 0 unavoidable, 0 misjudged, 0 bad luck."
     anns.click("Ranking")
     expect anns.texts(css(".player .name")) == ["Bo"]
@@ -62,7 +58,7 @@ test "a run that's finished after closing isn't ranked, and one after reopening 
     for _ in 0..2 {
       for reader in [sam, bo, ann, cy] {
         expect ranking(reader, id) == ["1 Bo 13", "2 cy 15"]
-        expect sent_to(reader) == ["1 Bo 1 1 2", "2 cy 1 0 1"]
+        expect overall_rows(reader) == ["1 Bo 1 1 2", "2 cy 1 0 1"]
       }
 
       expect ann.open_tab("/shifts/{id}/review").is_visible(late)

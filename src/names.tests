@@ -4,7 +4,7 @@ import test_tabs { open_tab }
 import server/scenarios { anonymous, checkpoint, consistently, kill, Reply, start, wait }
 import ../share/joining { anyone_may_join }
 import ./account { TypedName }
-import ./crew { ask_to_join, id_of, invited, joined, mailed_code, signed_in, supervisor }
+import ./crew { ask_to_join, id_of, invited, joined, mailed_code, post_join, signed_in, supervisor }
 import ./main { play }
 import ./people
 
@@ -13,19 +13,14 @@ with scenarios
 const taken = "That name is taken. Add an initial or a surname."
 const not_plain = "Use a plain name that others can read."
 
-// `mailbox` is what comes before the @ of their address.
 fn code_to_join(mailbox: Str) -> Text {
   since = checkpoint()
-  _ = finish_joining(mailbox, "Anyone", none)
+  _ = post_join(mailbox, "Anyone", none)
   mailed_code(mailbox, since)
 }
 
-fn finish_joining(mailbox: Str, name: TypedName, code: Text?) -> Reply {
-  anonymous().post_call(Server.account.join(name, "{mailbox}@example.com", "a-password", code))
-}
-
 fn join_as(mailbox: Str, name: TypedName) -> Reply {
-  finish_joining(mailbox, name, code_to_join(mailbox))
+  post_join(mailbox, name, code_to_join(mailbox))
 }
 
 fn names_in_use() -> List<Text> {
@@ -79,7 +74,7 @@ test "when two people finish joining under one name at once, just one gets in" {
     mailboxes = ["kim", "kimberly"]
     codes = mailboxes.map(mailbox => code_to_join(mailbox))
     simulate(only: [], () => {
-      replies = tasks.map_index(2, i => finish_joining(mailboxes[i], "Kim", codes[i]))
+      replies = tasks.map_index(2, i => post_join(mailboxes[i], "Kim", codes[i]))
       expect replies.count(reply => reply.contains(taken)) == 1
     })
 
@@ -169,9 +164,7 @@ test "nobody joins or is invited in disguise, and names in any script are accept
     expect consistently(1m, () => since.outgoing_calls("MAIL").is_empty())
     if anyone_may_join {
       code = code_to_join("other")
-      for (name, refusal) in disguises {
-        expect finish_joining("other", name, code).contains(refusal)
-      }
+      for (name, refusal) in disguises { expect post_join("other", name, code).contains(refusal) }
     }
 
     is_joining = each(false, anyone_may_join)

@@ -4,7 +4,8 @@ import server/scenarios { anonymous, kill, start, TestClient, wait }
 import ../share/plan { Plan }
 import ../share/sequence { written }
 import ./crew {
-  choose, id_of, joined, monday, published, sent_to, signed_in, supervisor, try_again, work,
+  choose, id_of, joined, monday, overall_columns, overall_rows, published, signed_in, supervisor,
+  try_again, whole_columns, work,
 }
 import ./drafts { Details }
 import ./main { play }
@@ -34,13 +35,13 @@ test "a shift joins my table with my last placement, whatever my role" {
 
     name = reader.send(Server.account.my_name())
     work(reader, first, "AAAB")
-    expect sent_to(reader) == []
+    expect overall_rows(reader) == []
     work(reader, first, "A")
-    expect sent_to(reader) == ["1 bo 1 1 2", "2 {name} 1 0 1"]
+    expect overall_rows(reader) == ["1 bo 1 1 2", "2 {name} 1 0 1"]
 
     sam.send(Server.shifts.set_open(second, false))
-    expect sent_to(reader) == ["1 bo 1 1 2", "2 {name} 1 0 1"]
-    expect sent_to(sam) == ["1 bo 2 2 3", "2 {name} 1 0 1"]
+    expect overall_rows(reader) == ["1 bo 1 1 2", "2 {name} 1 0 1"]
+    expect overall_rows(sam) == ["1 bo 2 2 3", "2 {name} 1 0 1"]
   })
 }
 
@@ -50,7 +51,7 @@ test "equal points share a place, and are listed by name without capitals" {
     id = published(sam, tuesday())
     work(joined("Al"), id, "ABA")
     for name in ["di", "Cy", "bo"] { work(joined(name), id, "AAB") }
-    expect sent_to(sam) == ["1 bo 1 1 2", "1 Cy 1 1 2", "1 di 1 1 2", "4 Al 1 0 1"]
+    expect overall_rows(sam) == ["1 bo 1 1 2", "1 Cy 1 1 2", "1 di 1 1 2", "4 Al 1 0 1"]
   })
 }
 
@@ -116,7 +117,7 @@ test "everyone's table is what they'd get by opening each ranking" (actions: Act
       }
     }
 
-    for reader in people { expect sent_to(reader) == by_hand(reader, ids) }
+    for reader in people { expect overall_rows(reader) == by_hand(reader, ids) }
   })
 }
 
@@ -130,14 +131,6 @@ fn rows(tab: BrowserTab) -> List<Text> {
 // `me` is the name that has to say "(you)".
 fn shows(tab: BrowserTab, me: Str, expected: [Str]) -> Bool {
   rows(tab) == expected.map(row => row.replace(me, "{me} (you)"))
-}
-
-pub fn has_five_columns_in_view(tab: BrowserTab) -> Bool {
-  tab.texts(css(".overall th")) == ["Place", "Player", "Played", "Wins", "Points"]
-    and not tab.overflows_horizontally(css("html"))
-    and not tab.overflows_horizontally(css(".overall"))
-    and tab.bounding_boxes(css(".overall :is(th, td)"))
-      .all(box => box.width > 0.0 and box.x >= 0.0 and box.x + box.width <= 390.0)
 }
 
 const at_the_end: [Str] = ["1 Bo 2 1 5", "2 Cy 2 1 4", "3 Ann 2 1 3", "4 Di 1 0 2"]
@@ -220,7 +213,8 @@ test "on a phone, the navigation leads to all five columns" with test_tabs {
       tab.resize(390, 800)
       expect not tab.overflows_horizontally(css(".shell nav"))
       tab.click("Overall")
-      expect shows(tab, name, at_the_end) and has_five_columns_in_view(tab)
+      expect shows(tab, name, at_the_end)
+      expect whole_columns(tab, ".overall", 390) == overall_columns
     }
   })
 }

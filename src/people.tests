@@ -1,10 +1,11 @@
 import test_tabs { BrowserTab, open_tab, role }
 import server/scenarios { TestClient, anonymous, checkpoint }
-import ./crew { id_of, invited, mailed_code, monday, published, signed_in, supervisor, work }
+import ./crew {
+  id_of, invited, mailed_code, monday, published, ranking, signed_in, supervisor, work,
+}
 import ./main { play }
 import ./people
 import ./reset
-import ./reviews
 import ./roles { Role }
 
 test "an admin invites someone as a supervisor, demotes them, and disables them"
@@ -78,8 +79,7 @@ test "a supervisor can't lock out a rival, or let in someone whom an admin disab
     signed_in("admin").send(Server.people.set_disabled(bo_id, true))
     expect sue.send(Server.people.set_disabled(bo_id, false)) fails e and e.kind is :forbidden
     expect bo.send(Server.account.my_name()) fails e and e.kind is :signed_out
-    standings = ann.send(Server.reviews.overview(id)).standings
-    expect standings.map(it => "{it.rank} {it.name} {it.moves}") == ["1 bo 9", "2 ann 13"]
+    expect ranking(ann, id) == ["1 bo 9", "2 ann 13"]
   })
 }
 

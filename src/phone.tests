@@ -3,11 +3,11 @@ import server/scenarios { anonymous, checkpoint, wait }
 import ../share/plan { Plan }
 import ../share/sequence { written }
 import ./crew {
-  choose, draws, joined, mailed_code, monday, published, signed_in, supervisor, try_again, work,
+  choose, draws, joined, mailed_code, monday, overall_columns, published, signed_in, supervisor,
+  try_again, whole_columns, work,
 }
 import ./drafts { Details }
 import ./main { play }
-import ./overall { has_five_columns_in_view }
 import ./people
 import ./reset
 import ./reviews
@@ -48,7 +48,7 @@ test "the widest name, title and briefing fit on every screen that shows them"
     expect too_wide == []
 
     tab.visit("/overall")
-    expect has_five_columns_in_view(tab)
+    expect whole_columns(tab, ".overall", 390) == overall_columns
 
     _ = published(sam, widest)
     tab.visit("/shifts/{draft}/edit")
@@ -109,7 +109,7 @@ test "the lanes, the extra moves and the next three entries are in view together
   })
 }
 
-test "so they are under the longest title and briefing, with the widest goods"
+test "play stays in view on a phone under the longest title and briefing, with the widest goods"
     with scenarios, test_tabs {
   set_time_limit(2m)
   play(() => {
@@ -125,7 +125,8 @@ test "so they are under the longest title and briefing, with the widest goods"
   })
 }
 
-test "so they are with the warning that the shift has closed" with scenarios, test_tabs {
+test "play stays in view on a phone under the warning that the shift has closed"
+    with scenarios, test_tabs {
   set_time_limit(2m)
   play(() => {
     (sam, ann) = (supervisor("sam"), joined("ann"))
@@ -144,14 +145,6 @@ test "so they are with the warning that the shift has closed" with scenarios, te
 
 // ## Tables
 
-// The headings, if every cell that's drawn is on the screen and nothing scrolls sideways.
-fn whole_columns(tab: BrowserTab, table: Str, width: Int) -> List<Text>? {
-  if ["html", table].any(it => tab.overflows_horizontally(css(it))) { return none }
-  cells = tab.bounding_boxes(css("{table} :is(th, td)"))
-  if cells.any(box => box.x < 0.0 or box.x + box.width > F64(width)) { return none }
-  tab.texts(css("{table} th"))
-}
-
 test "both tables show all their columns on a narrow phone" with scenarios, test_tabs {
   set_time_limit(2m)
   play(() => {
@@ -162,8 +155,7 @@ test "both tables show all their columns on a narrow phone" with scenarios, test
     for width in [390, 375, 360, 320] {
       tab.resize(width, 800)
       tab.visit("/overall")
-      expect whole_columns(tab, ".overall", width)
-        == ["Place", "Player", "Played", "Wins", "Points"]
+      expect whole_columns(tab, ".overall", width) == overall_columns
       tab.visit("/shifts/{id}/review?show=ranking")
       expect whole_columns(tab, ".ranking", width) == ["Rank", "Player", "Moves", "Extra"]
     }

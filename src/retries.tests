@@ -2,18 +2,15 @@
 import test_tabs { BrowserTab, css }
 import server/scenarios { kill, start, TestClient, wait }
 import ./crew {
-  anns_turning_points, choose, draws, invited, joined, monday, published, replayed_lanes,
-  retry_heading, see_better_run, signed_in, supervisor, try_again, turning_points, work,
+  anns_turning_points, choose, draws, figures, invited, joined, monday, published, ranking,
+  replayed_lanes, retry_heading, see_better_run, signed_in, supervisor, try_again, turning_points,
+  work,
 }
 import ./main { play }
 import ./reviews
 import ./shifts
 
 with scenarios
-
-fn ranking(reader: TestClient, id: Text) -> List<Text> {
-  reader.send(Server.reviews.overview(id)).standings.map(it => "{it.name} {it.moves}")
-}
 
 test "a player retries her own run and a rival's on a closed shift, and nothing is saved"
     with test_tabs {
@@ -54,7 +51,7 @@ test "a player retries her own run and a rival's on a closed shift, and nothing 
     expect tab.is_visible("bo's run") and replayed_lanes(tab) == "ABBAA"
 
     for _ in 0..2 {
-      expect ranking(ann, id) == ["bo 9", "ann 15"]
+      expect ranking(ann, id) == ["1 bo 9", "2 ann 15"]
       expect [sam, ann, bo].map(reader => reader.send(Server.reviews.overview(id)))
         == reviews_before
       tab.visit("/shifts/{id}/review")
@@ -116,7 +113,7 @@ test "a retry goes on while a rival finishes, needs no server, and can be left p
     expect tab.texts(css(".score dd")) == ["3/5", "4", "0"]
     tab.set_network(:ok)
     tab.click("Back to the original review")
-    expect tab.texts(css(".figures dd")) == ["2 of 2", "15", "6", "0"]
+    expect figures(tab) == ["2 of 2", "15", "6", "0"]
   })
 }
 

@@ -1,6 +1,8 @@
 import test_tabs { css }
 import server/scenarios { wait }
-import ./crew { choose, draws, invited, joined, monday, published, signed_in, supervisor, work }
+import ./crew {
+  choose, draws, figures, invited, joined, monday, published, signed_in, supervisor, work,
+}
 import ./main { play }
 import ./drafts
 
@@ -63,7 +65,7 @@ test "a player finishes, and follows each extra move back to its placement" with
     tab = joined("ann").open_tab("/shifts/{published(supervisor("sam"), monday())}")
     choose(tab, "AAAAB")
     tab.click("See the review")
-    expect tab.texts(css(".figures dd")) == ["1 of 1", "17", "8", "0"]
+    expect figures(tab) == ["1 of 1", "17", "8", "0"]
     expect tab.texts(css(".charge h3"))
       == ["Books in lane A +2", "Coffee in lane A +2", "Drums in lane A +4"]
     expect tab.texts(css(".charge li")) == [
@@ -111,12 +113,12 @@ test "the ranking follows the runs as they finish, and ties share a rank" with t
     expect tab.texts(css(".traps li"))
       == ["Books 2 of 4 runs", "Coffee 2 of 4 runs", "Drums 1 of 4 runs"]
     expect tab.attribute(css(".traps li:first-child progress"), "value") == "2"
-    expect tab.texts(css(".figures dd")) == ["4", "0"]
+    expect figures(tab) == ["4", "0"]
 
     rival = bo.open_tab("/shifts/{id}/review?show=ranking")
-    expect rival.is_visible("bo (you)") and rival.texts(css(".figures dd"))[0] == "1 of 4"
+    expect rival.is_visible("bo (you)") and figures(rival)[0] == "1 of 4"
     rival.click(css(".name", text: "di"))
-    expect rival.is_visible("di's run") and rival.texts(css(".figures dd")) == ["3", "13", "4"]
+    expect rival.is_visible("di's run") and figures(rival) == ["3", "13", "4"]
     expect rival.texts(css(".charge h3")) == ["Books in lane A +2", "Coffee in lane A +2"]
   })
 }

@@ -4,29 +4,20 @@ import server/scenarios { wait }
 import ../share/plan { Depths, Plan }
 import ../share/sequence { Pallet, written }
 import ./crew {
-  anns_turning_points, draws, invited, joined, monday, published, replayed_lanes, see_better_run,
-  supervisor, turning_points, work,
+  all_of, anns_turning_points, draws, figures, invited, monday, plan_of, published, replayed_lanes,
+  review_of, see_better_run, supervisor, turning_points, work,
 }
 import ./drafts { Details }
 import ./main { play }
 
 with scenarios
 
-fn review_of(depths: Depths, shorthand: Str, lanes: Str) -> BrowserTab {
-  details = Details { ..monday(), plan: Plan { depths, steps: written(shorthand) } }
-  (id, ann) = (published(supervisor("sam"), details), joined("ann"))
-  work(ann, id, lanes)
-  ann.open_tab("/shifts/{id}/review")
-}
-
 test "a player sees where Monday was lost, and replays each better run" with test_tabs {
   play(() => {
-    (id, ann) = (published(supervisor("sam"), monday()), joined("ann"))
-    work(ann, id, "AAABA")
-    tab = ann.open_tab("/shifts/{id}/review")
+    tab = review_of(monday().plan, "AAABA")
     charged: List<Text> = ["Books in lane A +2", "Coffee in lane A +2", "Eggs in lane A +2"]
     expect turning_points(tab) == anns_turning_points and tab.is_visible("Turning points")
-    expect tab.texts(css(".figures dd")) == ["1 of 1", "15", "6", "0"]
+    expect figures(tab) == ["1 of 1", "15", "6", "0"]
     expect tab.texts(css(".charge h3")) == charged
 
     tab.click("Placement 5: Eggs in lane A")
@@ -56,14 +47,14 @@ test "a player sees where Monday was lost, and replays each better run" with tes
 test "the same run is all misjudged if the collection was announced" with test_tabs {
   play(() => {
     steps = "+apples +books +coffee -apples +drums -coffee +eggs -books -eggs"
-    expect turning_points(review_of([3, 2], steps, "AAABA"))[0]
+    expect turning_points(review_of(plan_of([3, 2], steps), "AAABA"))[0]
       == "6 extra moves: 0 unavoidable, 6 misjudged, 0 bad luck."
   })
 }
 
 test "the turning point can be a placement that isn't charged" with test_tabs {
   play(() => {
-    tab = review_of([2, 2], "+apples +books +coffee -books -apples -coffee", "ABA")
+    tab = review_of(plan_of([2, 2], "+apples +books +coffee -books -apples -coffee"), "ABA")
     expect tab.texts(css(".charge h3")) == ["Coffee in lane A +2"]
     expect turning_points(tab)[1..] == [
       "Placement 2: Books in lane B +2",
@@ -76,7 +67,7 @@ test "the turning point can be a placement that isn't charged" with test_tabs {
 test "a run that couldn't have been better says so" with test_tabs {
   play(() => {
     steps = "+apples +books +coffee +drums -apples -books -coffee -drums"
-    expect turning_points(review_of([2, 2], steps, "AABB")) == [
+    expect turning_points(review_of(plan_of([2, 2], steps), "AABB")) == [
       "4 extra moves: 4 unavoidable, 0 misjudged, 0 bad luck.",
       "No placement could have been better.",
     ]
@@ -86,7 +77,7 @@ test "a run that couldn't have been better says so" with test_tabs {
 test "a verdict leaves out a delivery that wouldn't have fitted" with test_tabs {
   play(() => {
     steps = "+apples +books +coffee +drums ?apples +eggs -eggs -coffee"
-    expect turning_points(review_of([2, 2], steps, "AABBA")) == [
+    expect turning_points(review_of(plan_of([2, 2], steps), "AABBA")) == [
       "4 extra moves: 2 unavoidable, 2 misjudged, 0 bad luck.",
       "Placement 2: Books in lane A +2",
       "Lane B would have saved 2.",
@@ -97,7 +88,7 @@ test "a verdict leaves out a delivery that wouldn't have fitted" with test_tabs 
 
 test "a verdict names every lane that was best on what was announced" with test_tabs {
   play(() => {
-    tab = review_of([2, 2, 2], "+apples +books +coffee +drums ?apples -books", "ABCB")
+    tab = review_of(plan_of([2, 2, 2], "+apples +books +coffee +drums ?apples -books"), "ABCB")
     expect turning_points(tab)[1..] == [
       "Placement 4: Drums in lane B +2",
       "Lane C would have saved 2.",
@@ -110,8 +101,8 @@ test "the largest shift has estimates, and nothing misjudged if nothing was anno
     with test_tabs {
   set_time_limit(2m)
   play(() => {
-    steps = (Pallet.all.map(it => "+{it.name}") + Pallet.all.map(it => "?{it.name}")).join(" ")
-    tab = review_of([6, 6, 6, 6, 6, 6], steps, "AAAAAABBBBBBCCCCCCDDDDDD")
+    steps = "{all_of("+")} {all_of("?")}"
+    tab = review_of(plan_of([6, 6, 6, 6, 6, 6], steps), "AAAAAABBBBBBCCCCCCDDDDDD")
     expect turning_points(tab)[..2]
       == ["120 extra moves: 72 unavoidable, 0 misjudged, 48 bad luck.", "These are estimates."]
 
@@ -129,7 +120,7 @@ test "an estimate's unavoidable part is never above the hindsight run's" with te
   play(() => {
     steps = written(
       [
-        Pallet.all[..20].map(it => "+{it.name}").join(" "),
+        all_of("+", pallets: Pallet.all[..20]),
         "-chairs -grapes +sweets +tents -apples -bikes +wheat +wine -lamps -shirts -guitars ?pizza",
         "-drums ?milk -sweets -coffee -plants ?radios -carrots -paint -wine -eggs -books ?fish",
         "-tents -drills -helmets -wheat",
@@ -140,7 +131,7 @@ test "an estimate's unavoidable part is never above the hindsight run's" with te
     work(ann, id, "DBCCDCACABBCDAADADBBDBDB")
 
     tab = ann.open_tab("/shifts/{id}/review")
-    expect tab.texts(css(".figures dd"))[2..] == ["48", "at most 32"]
+    expect figures(tab)[2..] == ["48", "at most 32"]
     own = turning_points(tab)
     expect own[0].starts_with("48 extra moves: 32 unavoidable,")
       and own[1] == "These are estimates."
@@ -158,7 +149,7 @@ test "nothing is bad luck on a large shift where everything was announced" with 
       "+grapes -drills +lamps -milk -guitars +tents -wheat +shirts +drums -grapes -carrots -tents",
       "-books -sweets",
     ].join(" ")
-    told = turning_points(review_of([5, 5, 5, 5], steps, "AACCCDCCBDBBBDCBDBDBCDBC"))
+    told = turning_points(review_of(plan_of([5, 5, 5, 5], steps), "AACCCDCCBDBBBDCBDBDBCDBC"))
     expect told[0] == "52 extra moves: 2 unavoidable, 50 misjudged, 0 bad luck."
     at = told.find("Placement 2: Radios in lane A +2") else panic("it's a turning point")
     expect told[at + 1..at + 3] == [

@@ -7,18 +7,10 @@ import sys
 import time
 from concurrent.futures import ThreadPoolExecutor
 
-from served import invited, server, signed_in
+from served import invited, published, server, signed_in, steps
 
 PLAYERS, SHIFTS = map(int, sys.argv[1:] or [40, 60])
-STEPS = [("delivery", "apples"), ("delivery", "books"), ("announced", "apples")]
-PLAN = {"depths": [2, 2], "steps": [{"kind": kind, "pallet": pallet} for kind, pallet in STEPS]}
-
-
-def published():
-    details = {"title": "Daily", "briefing": "", "plan": PLAN}
-    shift = admin.call("drafts/create", details=details)
-    admin.call("drafts/publish", id=shift, seen=details)
-    return shift
+STEPS = steps("delivery", ["apples", "books"]) + steps("announced", ["apples"])
 
 
 def play(number):
@@ -40,7 +32,8 @@ def timed(route):
 with open("log", "w") as log, server(log):
     admin = signed_in("admin")
     names = [f"p{number:04}" for number in range(PLAYERS)]
-    players, shifts = [invited(admin, name, name) for name in names], [published() for _ in range(SHIFTS)]
+    players = [invited(admin, name, name) for name in names]
+    shifts = [published(admin, [2, 2], STEPS) for _ in range(SHIFTS)]
     with ThreadPoolExecutor(8) as pool:
         list(pool.map(play, range(PLAYERS)))
 

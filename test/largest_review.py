@@ -6,38 +6,31 @@ A scene can't do this, since its clock stands still while a worker runs.
 import time
 
 from browsing import chromium
-from served import GOODS, URL, server, signed_in
+from served import GOODS, URL, published, server, signed_in, steps
 
 
-def steps(kind, positions):
-    return [{"kind": kind, "pallet": GOODS[at]} for at in positions]
+def announced(positions):
+    return steps("announced", [GOODS[at] for at in positions])
 
 
-ALL_IN = steps("delivery", range(24))
-ALL_SURPRISES = [6] * 6, ALL_IN + steps("surprise", range(24)), "AAAAAABBBBBBCCCCCCDDDDDD"
+ALL_IN = steps("delivery")
+ALL_SURPRISES = [6] * 6, ALL_IN + steps("surprise"), "AAAAAABBBBBBCCCCCCDDDDDD"
 
 # These two were the slowest of some thousands of random shifts, of any size and of nine places.
 SCRAMBLED = [7, 4, 13, 21, 16, 2, 14, 15, 1, 10, 20, 12, 3, 17, 19, 9, 22, 6, 5, 0, 18, 8, 11, 23]
-ALL_ANNOUNCED = [6, 6, 5, 5, 4, 4], ALL_IN + steps("announced", SCRAMBLED), "CADFBEDAEBADDCFBACEEBDCA"
+ALL_ANNOUNCED = [6, 6, 5, 5, 4, 4], ALL_IN + announced(SCRAMBLED), "CADFBEDAEBADDCFBACEEBDCA"
 NINE_PLACES = (
     [1, 1, 2, 2, 3],
-    ALL_IN[:9] + steps("announced", [1, 2, 0, 3, 4, 6])
-    + ALL_IN[9:15] + steps("announced", [5, 7, 8, 10, 11, 12])
-    + ALL_IN[15:21] + steps("announced", [9, 13, 15, 14, 16, 18])
-    + ALL_IN[21:] + steps("announced", [19, 20, 17, 22, 23, 21]),
+    ALL_IN[:9] + announced([1, 2, 0, 3, 4, 6])
+    + ALL_IN[9:15] + announced([5, 7, 8, 10, 11, 12])
+    + ALL_IN[15:21] + announced([9, 13, 15, 14, 16, 18])
+    + ALL_IN[21:] + announced([19, 20, 17, 22, 23, 21]),
     "CEAECEBDDABCCEEDBECCDBDA",
 )
 
 
-def published(depths, sequence):
-    details = {"title": "Large", "briefing": "", "plan": {"depths": depths, "steps": sequence}}
-    shift = admin.call("drafts/create", details=details)
-    admin.call("drafts/publish", id=shift, seen=details)
-    return shift
-
-
 def summary_of(depths, sequence, lanes):
-    shift, other = published(depths, sequence), published(depths, sequence)
+    shift, other = published(admin, depths, sequence), published(admin, depths, sequence)
     for pallet, lane in zip(GOODS, lanes):
         admin.call("runs/place", id=shift, pallet=pallet, lane=ord(lane) - ord("A"))
 

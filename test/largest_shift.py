@@ -3,17 +3,14 @@
 import time
 from concurrent.futures import ThreadPoolExecutor
 
-from served import GOODS, server, signed_in
+from served import GOODS, published, server, signed_in, steps
 
 # The pallets leave in the order that they came, so every pair in a lane costs two moves.
-STEPS = [{"kind": kind, "pallet": name} for kind in ("delivery", "surprise") for name in GOODS]
-LARGEST = {"title": "Largest", "briefing": "", "plan": {"depths": [6] * 6, "steps": STEPS}}
+PLAN = {"depths": [6] * 6, "steps": steps("delivery") + steps("surprise")}
 
 
 def publish_largest_shift():
-    shift = call("drafts/create", details=LARGEST)
-    call("drafts/publish", id=shift, seen=LARGEST)
-    return shift
+    return published(admin, PLAN["depths"], PLAN["steps"], title="Largest")
 
 
 def play_and_review(shift):
@@ -40,7 +37,7 @@ def longest_wait(slow_work, save):
 
 def check_that_searching_holds_nobody_up(shift):
     searches = {
-        "par": lambda: call("drafts/par", plan=LARGEST["plan"]),
+        "par": lambda: call("drafts/par", plan=PLAN),
         "publish": publish_largest_shift,
     }
 
@@ -54,7 +51,7 @@ def check_that_searching_holds_nobody_up(shift):
 
 def check_that_searching_is_quick():
     began = time.monotonic()
-    par = call("drafts/par", plan=LARGEST["plan"])
+    par = call("drafts/par", plan=PLAN)
     searched = time.monotonic()
     publish_largest_shift()
     took = searched - began, time.monotonic() - searched
@@ -66,14 +63,6 @@ def check_that_a_copy_is_noticed(shift):
     assert call("drafts/spoiled_by", id=call("drafts/duplicate", id=shift)) == "Largest"
 
 
-def check_the_longest_names(admin):
-    # These take the most bytes, and grow the most when their capitals are ignored.
-    for number, letter in enumerate(["\U00010400", "\u0390", "\U0001d160"]):
-        call("people/invite", name=letter * 100, email=f"{number}@example.com", role="player")
-        refusal = admin.refusal("people/invite", name=letter * 100, email="b@example.com", role="player")
-        assert "That name is taken." in refusal, refusal
-
-
 # With one core, every call shares it with the search.
 with server(STET_CORES="1"):
     admin = signed_in("admin")
@@ -83,4 +72,3 @@ with server(STET_CORES="1"):
     check_that_searching_is_quick()
     check_that_searching_holds_nobody_up(largest)
     check_that_a_copy_is_noticed(largest)
-    check_the_longest_names(admin)

@@ -8,11 +8,10 @@ import json
 import time
 
 from browsing import chromium
-from served import GOODS, URL, invited, server, signed_in
+from served import GOODS, URL, invited, published, server, signed_in, steps
 
 # The hindsight run of this shift has the widest figure, "at most 72".
-STEPS = [{"kind": kind, "pallet": name} for kind in ("delivery", "announced") for name in GOODS]
-DETAILS = {"title": "Largest", "briefing": "", "plan": {"depths": [6] * 6, "steps": STEPS}}
+STEPS = steps("delivery") + steps("announced")
 
 # U+FDFD is one very wide character. There are enough players for a second page.
 NAMES = ["W" * 100, "Wolfeschlegelsteinhausenbergerdorff", "\ufdfd" * 3, "李明" * 50, "a\u00a0" * 49 + "a"]
@@ -69,8 +68,7 @@ def faults_in(address, selector, widest):
 
 with open("log", "w") as log, server(log), chromium() as tab:
     admin = signed_in("admin")
-    shift = admin.call("drafts/create", details=DETAILS)
-    admin.call("drafts/publish", id=shift, seen=DETAILS)
+    shift = published(admin, [6] * 6, STEPS, title="Largest")
     players = [invited(admin, f"p{number}", name) for number, name in enumerate(NAMES)]
     for number, player in enumerate(players):
         for at, pallet in enumerate(GOODS):

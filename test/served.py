@@ -63,6 +63,18 @@ def invited(staff, mailbox, name):
     return signed_in(mailbox)
 
 
+def steps(kind, pallets=GOODS):
+    return [{"kind": kind, "pallet": pallet} for pallet in pallets]
+
+
+def published(author, depths, sequence, title="Monday"):
+    """Returns the shift's id."""
+    details = {"title": title, "briefing": "", "plan": {"depths": depths, "steps": sequence}}
+    shift = author.call("drafts/create", details=details)
+    author.call("drafts/publish", id=shift, seen=details)
+    return shift
+
+
 def wait_for_server():
     for _ in range(300):
         try:

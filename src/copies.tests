@@ -2,7 +2,7 @@
 import calls { Seen }
 import test_tabs { BrowserTab, css, role }
 import server/scenarios
-import ./crew { joined, monday, published, ranking, signed_in, supervisor, work }
+import ./crew { joined, monday, plan_of, published, ranking, signed_in, supervisor, work }
 import ./drafts { Details }
 import ./main { play }
 import ./reviews
@@ -83,6 +83,19 @@ test "only a published shift with the very same steps gives a draft away" {
       id = sam.send(Server.drafts.create(monday(shorthand: shorthand)))
       expect sam.send(Server.drafts.spoiled_by(id)) == title
     }
+  })
+}
+
+test "the warning names the shift whose draft was created last, whichever was published first"
+    with test_tabs {
+  play(() => {
+    (sam, plan) = (supervisor("sam"), plan_of([2, 2], "+milk +eggs ?milk"))
+    days = ["Thursday", "Friday"].map(title => Details { ..monday(), title, plan })
+    ids = days.map(day => sam.send(Server.drafts.create(day)))
+    for at in [1, 0] { sam.send(Server.drafts.publish(ids[at], Seen.of(days[at]))) }
+    tab = sam.open_tab("/")
+    for button in ["More for Thursday", "Copy to a new draft", "Publish"] { tab.click(button) }
+    expect tab.has_text(css("dialog"), warning.replace("Monday", "Friday"))
   })
 }
 

@@ -4,8 +4,8 @@ import test_tabs { BrowserTab, css, TabStorageArea }
 import server/request_watcher { Ending, Request, Watcher }
 import server/scenarios { wait }
 import ../share/sequence { written }
-import ./crew { monday, sign_in_by_form, supervisor }
-import ./drafts
+import ./crew { all_of, monday, plan_of, sign_in_by_form, supervisor }
+import ./drafts { Details }
 import ./main { play }
 import ./shifts
 
@@ -79,6 +79,47 @@ test "a shuffled draft is ready to publish, and can be deleted instead" with tes
     tab.click("Delete")
     tab.click("Delete it")
     expect tab.address() == "/" and sam.send(Server.shifts.list()).is_empty()
+  })
+}
+
+test "the largest shift can't grow, and its hindsight run isn't called the best possible"
+    with test_tabs {
+  set_time_limit(2m)
+  play(() => {
+    (sam, plan) = (supervisor("sam"), plan_of([6, 6, 6, 6, 6, 6], "{all_of("+")} {all_of("-")}"))
+    id = sam.send(Server.drafts.create(Details { ..monday(), plan }))
+    tab = sam.open_tab("/shifts/{id}/edit")
+    expect verdict(tab)[1] == "Ready to publish. The best run that we found takes 72 extra moves."
+    expect tab.is_visible("There's nothing to deliver.")
+    expect tab.is_visible("There's nothing to collect.")
+    expect tab.is_disabled("Add a lane")
+    for lane in "ABCDEF".chars { expect tab.is_disabled("Make lane {lane} deeper") }
+
+    for button in ["Publish", "Publish it", "Review", "With hindsight"] { tab.click(button) }
+    expect tab.has_text(css("main"), "It didn't try every run, so there may be a better one.")
+  })
+}
+
+test "a title has 1 to 60 characters, and a briefing up to 300" with test_tabs {
+  play(() => {
+    sam = supervisor("sam")
+    id = sam.send(Server.drafts.create(monday()))
+    tab = sam.open_tab("/shifts/{id}/edit")
+    longest = Details { ..monday(), title: "t".repeat(60), briefing: "b".repeat(300) }
+    tab.type("Title", longest.title)
+    tab.type("Briefing", longest.briefing)
+    tab.click("Save draft")
+    expect sam.send(Server.drafts.get(id)) == longest
+
+    refusals: List<(Text, Text, Text)> = [
+      ("Title", "t".repeat(61), "Enter a title of up to 60 characters."),
+      ("Title", " ", "Enter a title of up to 60 characters."),
+      ("Briefing", "b".repeat(301), "Keep the briefing to 300 characters."),
+    ]
+    (field, typed, refusal) = each(refusals)
+    tab.type(field, typed)
+    tab.click("Save draft")
+    expect tab.is_visible(refusal) and sam.send(Server.drafts.get(id)) == longest
   })
 }
 

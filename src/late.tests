@@ -88,6 +88,31 @@ test "only a run that would otherwise be ranked is warned, whoever closed the sh
   })
 }
 
+test "a shift whose only runs are late has no results, and its author's run is late too"
+    with test_tabs {
+  set_time_limit(2m)
+  play(() => {
+    (sam, ann) = (supervisor("sam"), joined("ann"))
+    id = published(sam, monday())
+    for player in [ann, sam] { work(player, id, "A") }
+    sam.send(Server.shifts.set_open(id, false))
+    work(ann, id, "BBAA")
+    work(sam, id, "AABB")
+    for (reader, moves, group) in [(ann, "9", "Finished"), (sam, "13", "Written by you")] {
+      tab = reader.open_tab("/shifts/{id}/review")
+      expect tab.is_visible(late)
+      expect tab.texts(css(".figures :is(dt, dd)"))[..4]
+        == ["Ranked runs", "0", "Crane moves", moves]
+      tab.click("Ranking")
+      expect tab.is_visible("Nobody has finished this shift yet.")
+      tab.click("Shifts")
+      expect tab.texts(css("[aria-label='{group}'] .outcome")) == ["0 ranked runs"]
+      tab.click("Overall")
+      expect tab.is_visible("No results yet.")
+    }
+  })
+}
+
 test "a run that finishes just as its shift is closed is either in the closed ranking, or late" {
   play(() => {
     (sam, players) = (supervisor("sam"), [joined("ann"), joined("bo")])

@@ -141,6 +141,26 @@ test "the settings can add a second admin, though the name is taken" {
   })
 }
 
+test "an invitation's name has up to 100 characters, and isn't just spaces" with test_tabs {
+  play(() => {
+    office = supervisor("sam").open_tab("/people")
+    office.type("Their email", "ivy@example.com")
+    refusals: List<(Text, Text)> = [
+      ("n".repeat(101), "Enter a name of up to 100 characters."),
+      ("   ", not_plain),
+    ]
+    for (name, refusal) in refusals {
+      office.type("Their name", name)
+      office.click("Invite")
+      expect office.is_visible(refusal) and names_in_use() == ["Admin", "sam"]
+    }
+
+    office.type("Their name", "n".repeat(100))
+    office.click("Invite")
+    expect names_in_use() == ["Admin", "n".repeat(100), "sam"]
+  })
+}
+
 // ## Passing for someone else
 
 const disguises: List<(Text, Text)> = [

@@ -1,10 +1,11 @@
 import test_tabs { css }
 import server/scenarios { wait }
 import ./crew {
-  choose, draws, figures, invited, joined, monday, published, signed_in, supervisor, work,
+  choose, draws, figures, invited, joined, monday, plan_of, published, ranking, review_of,
+  signed_in, supervisor, work,
 }
 import ./main { play }
-import ./drafts
+import ./drafts { Details }
 
 with scenarios
 
@@ -120,6 +121,35 @@ test "the ranking follows the runs as they finish, and ties share a rank" with t
     rival.click(css(".name", text: "di"))
     expect rival.is_visible("di's run") and figures(rival) == ["3", "13", "4"]
     expect rival.texts(css(".charge h3")) == ["Books in lane A +2", "Coffee in lane A +2"]
+  })
+}
+
+test "just five pallets are listed as most often in the way, and ties go by name" with test_tabs {
+  play(() => {
+    made = plan_of([4, 4], "+apples +wine +tents +milk +bikes +fish +eggs +drums -apples -bikes")
+    (id, ann) = (published(supervisor("sam"), Details { ..monday(), plan: made }), joined("ann"))
+    work(ann, id, "AAAABBBB")
+    work(joined("bo"), id, "ABBAAABB")
+    expect ranking(ann, id) == ["1 bo 18", "2 ann 22"]
+    expect ann.open_tab("/shifts/{id}/review?show=ranking").texts(css(".traps li")) == [
+      "Fish 2 of 2 runs",
+      "Milk 2 of 2 runs",
+      "Bikes 1 of 2 runs",
+      "Drums 1 of 2 runs",
+      "Eggs 1 of 2 runs",
+    ]
+  })
+}
+
+test "a charge says when no lane was clear, and hindsight says when it can't be beaten"
+    with test_tabs {
+  play(() => {
+    tab = review_of(plan_of([2, 2], "+apples +books +coffee -books -apples -coffee"), "ABA")
+    expect tab.texts(css(".charge :is(h3, p)"))
+      == ["Coffee in lane A +2", "By then, it would have blocked something in any lane with room."]
+    tab.click("With hindsight")
+    expect tab.has_text(css("main"), "No run can take fewer moves.")
+    expect tab.is_visible("There were none. No pallet was ever in the way.")
   })
 }
 

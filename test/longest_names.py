@@ -11,3 +11,7 @@ with server():
         admin.call("people/invite", name=letter * 100, email=f"{number}@example.com", role="player")
         refusal = admin.refusal("people/invite", name=letter * 100, email="b@example.com", role="player")
         assert "That name is taken." in refusal, refusal
+
+    # The page stops a longer name before it's sent, so no scene sees the server refuse one.
+    refusal = admin.refusal("people/invite", name="n" * 101, email="b@example.com", role="player")
+    assert "Enter a name of up to 100 characters." in refusal, refusal

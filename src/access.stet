@@ -5,7 +5,7 @@ import server/backend { User }
 import server/private_rows { Private }
 import ../share/board { Board }
 import ../share/plan { Plan }
-import ./ranking { Ranking, Score }
+import ./ranking { Results }
 import ./roles { Role }
 import ./state { Puzzle, Run, Shift, State }
 
@@ -20,7 +20,8 @@ fn puzzle_of(db: State, id: Str) -> Puzzle {
 }
 
 // Claims read the private rows with these, which can't be run.
-pub spec fn saved_plan(db: State, id: Text) -> Plan? { opened(db.puzzles.row(id))?.plan }
+pub spec fn saved_puzzle(db: State, id: Text) -> Puzzle? { opened(db.puzzles.row(id)) }
+pub spec fn saved_plan(db: State, id: Text) -> Plan? { saved_puzzle(db, id)?.plan }
 
 pub spec fn saved_run(db: State, id: Text, player_id: Text) -> Run? {
   opened(db.runs.row((id, player_id)))
@@ -180,57 +181,11 @@ pub fn own_published(db: State, user: User) -> List<Published> {
   own.map(((id, saved)) => Published { id, title: saved.title, plan: whole_plan(db, user, id) })
 }
 
-// A shift's secrets, and its ranked runs. `placements` is by player.
-pub data Results {
-  puzzle: Puzzle,
-  scores: List<Score> = [],
-  placements: Map<Text, List<Int>> = Map(),
-}
-
-// A run is ranked if it's finished, and is neither late nor the author's.
-pub spec fn ranked_run(db: State, id: Text, player_id: Text) -> Run? {
-  run = try saved_run(db, id, player_id)
-  finish = try run.finish
-  if finish.is_late or db.shifts.row(id)?.author_id == player_id { none } else { run }
-}
-
-pub spec fn is_ranked(db: State, id: Text, score: Score) -> Bool {
-  finish = ranked_run(db, id, score.player_id)?.finish else return false
-  finish.extra_moves == score.extra_moves and finish.at == score.finished_at
-}
-
-// Each ranked run of the shift is here once, with its saved score, and nothing else is.
-pub spec fn are_scores_of(db: State, id: Text, scores: [Score]) -> Bool {
-  scores.all_distinct(score => score.player_id)
-    and (every score in scores { is_ranked(db, id, score) })
-    and every player_id: Text {
-      if ranked_run(db, id, player_id) is not none {
-        any score in scores { score.player_id == player_id }
-      }
-    }
-}
-
-pub spec fn is_rank_of(db: State, id: Text, player_id: Text, rank: Int) -> Bool {
-  finish = ranked_run(db, id, player_id)?.finish else return false
-  any scores: List<Score> {
-    are_scores_of(db, id, scores)
-      and rank == 1 + scores.count(score => score.extra_moves < finish.extra_moves)
-  }
-}
-
-pub spec fn Results.are_those_of(self, db: State, id: Text) -> Bool {
-  @puzzle == opened(db.puzzles.row(id))
-    and are_scores_of(db, id, @scores)
-    and every player_id: Text {
-      @placements.get(player_id) == ranked_run(db, id, player_id)?.placements
-    }
-}
-
 pub fn may_review(db: State, user: User, id: Str, saved: Shift) -> Bool {
   saved.status != :draft and (is_author(user, saved) or own_run(db, user, id)?.finish is not none)
 }
 
-// This is the only way to anyone else's run.
+// This is the only way to anyone else's run, and only the ranked ones leave it.
 pub fn results(db: State, user: User, id: Str) -> Results {
   claim if succeeds {
     db.shifts.row(id)?.author_id == user.id
@@ -247,83 +202,16 @@ pub fn results(db: State, user: User, id: Str) -> Results {
   gathered(db, id, saved)
 }
 
-// This doesn't call `may_review`, or a slip there would change the rule.
-spec fn has_earned_ranking(db: State, user: User, id: Text) -> Bool {
-  db.shifts.row(id) is some(saved)
-    and saved.status != :draft
-    and (saved.author_id == user.id or saved_run(db, id, user.id)?.finish is not none)
-}
-
-// Each published shift that the user wrote or has finished is here once, and no other is.
-pub spec fn are_rankings_for(db: State, user: User, found: [Ranking]) -> Bool {
-  found.all_distinct(it => it.shift_id)
-    and (every it in found {
-      has_earned_ranking(db, user, it.shift_id) and are_scores_of(db, it.shift_id, it.scores)
-    })
-    and every id: Text {
-      if has_earned_ranking(db, user, id) {
-        any it in found { it.shift_id == id }
-      }
-    }
-}
-
-// The ranking of each shift whose review the user may see.
-pub fn rankings(db: State, user: User) -> List<Ranking> {
-  claim succeeds
-  claim if succeeds { are_rankings_for(db, user, result) }
-
-  var found = List<Ranking>()
-  for row in db.shifts.all() {
-    invariant found.all_distinct(it => it.shift_id)
-    invariant every it in found {
-      has_earned_ranking(db, user, it.shift_id)
-        and are_scores_of(db, it.shift_id, it.scores)
-        and not _rest.rows_left().has(it.shift_id)
-    }
-
-    invariant every other: Text {
-      if has_earned_ranking(db, user, other) and not _rest.rows_left().has(other) {
-        any it in found { it.shift_id == other }
-      }
-    }
-
-    if ranking_of(db, user, row.key(), row.value()) is some(earned) { found.push(earned) }
-  }
-
-  found
-}
-
-pub fn ranking_of(db: State, user: User, id: Str, saved: Shift) -> Ranking? {
-  if not may_review(db, user, id, saved) { return none }
-  Ranking { shift_id: id, scores: results(db, user, id).scores }
-}
-
 fn gathered(db: State, id: Str, saved: Shift) -> Results {
   proved require db.shifts.row(id) == saved
   claim result.are_those_of(db, id)
 
   var found = Results { puzzle: puzzle_of(db, id) }
   for row in db.runs.all().under(id) {
-    invariant found.puzzle == opened(db.puzzles.row(id))
-    invariant found.scores.all_distinct(score => score.player_id)
-    invariant every score in found.scores {
-      is_ranked(db, id, score) and not _rest.rows_left().has((id, score.player_id))
-    }
+    invariant found.are_those_so_far(db, id, other => _rest.rows_left().has((id, other)))
 
-    invariant every other: Text {
-      if ranked_run(db, id, other) is some(ranked) and not _rest.rows_left().has((id, other)) {
-        found.placements.get(other) == ranked.placements
-          and any score in found.scores { score.player_id == other }
-      } else {
-        not found.placements.has(other)
-      }
-    }
-
-    (_, player_id) = row.key()
     run = opened(some(row.value())) else continue
-    finish = saved.ranked_finish(player_id, run) else continue
-    found.scores.push(Score { player_id, extra_moves: finish.extra_moves, finished_at: finish.at })
-    found.placements[player_id] = run.placements
+    found.add_if_ranked(saved, row.key().1, run)
   }
 
   found

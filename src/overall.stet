@@ -2,9 +2,8 @@
 // table has only the rankings that they may open.
 import fields
 import server/backend { User }
-import ./access
 import ./account
-import ./ranking { rank_among, Ranking, Score }
+import ./ranking { are_rankings_for, rank_among, Ranking, rankings_for, Score }
 import ./state { name_key, State }
 
 pub data Total {
@@ -80,7 +79,7 @@ export query totals(user: User, db: State) -> List<Total> {
   // It adds up just the rankings that the user may open, and counts each run in them once.
   claim if succeeds {
     any rankings: List<Ranking> {
-      access.are_rankings_for(db, user, rankings) and agree(result, rankings)
+      are_rankings_for(db, user, rankings) and agree(result, rankings)
     }
   }
 
@@ -94,7 +93,7 @@ export query totals(user: User, db: State) -> List<Total> {
     every row in result { 0 <= row.wins <= row.played <= row.points }
   }
 
-  found = access.rankings(db, user)
+  found = rankings_for(db, user)
   rows = totals_of(db, user, add_up(found))
   prove agree(rows, found)
   prove every mine in rows {

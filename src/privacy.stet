@@ -31,7 +31,7 @@ type Reply =
 fn answer(db: State, user: User, id: Text, asked: Query) -> Reply {
   match asked {
     :card => :card(shifts.listed(db, user, id, access.shift(db, user, id)))
-    :overall => :overall(access.ranking_of(db, user, id, access.shift(db, user, id)))
+    :overall => :overall(ranking.ranking_of(db, user, id, access.shift(db, user, id)))
     :draft => :draft(drafts.get(user, db, id))
     :spoiled_by => :spoiled_by(drafts.spoiled_by(user, db, id))
     :own_run => :own_run(runs.mine(user, db, id))

@@ -73,7 +73,7 @@ export query overview(user: User, db: State, id: Text) -> Review {
 
   // It ranks exactly the finished runs, less the late ones and the author's.
   claim if succeeds {
-    access.are_scores_of(db, id, result.standings.map(it => it.score()))
+    ranking.are_scores_of(db, id, result.standings.map(it => it.score()))
   }
 
   claim if succeeds {
@@ -119,10 +119,10 @@ pub data RivalRun { shift: Heading, standing: Standing, board: Board, best: Boar
 export query run_by(user: User, db: State, id: Text, player_id: Text) -> RivalRun {
   // It only shows a ranked run, and that's the one that was asked for.
   claim if succeeds {
-    result.standing.player_id == player_id and access.is_ranked(db, id, result.standing.score())
+    result.standing.player_id == player_id and ranking.is_ranked(db, id, result.standing.score())
   }
 
-  claim if succeeds { access.is_rank_of(db, id, player_id, result.standing.rank) }
+  claim if succeeds { ranking.is_rank_of(db, id, player_id, result.standing.rank) }
   claim if succeeds { result.board == access.saved_board(db, id, player_id) }
 
   results = access.results(db, user, id)
@@ -137,7 +137,7 @@ export query run_by(user: User, db: State, id: Text, player_id: Text) -> RivalRu
   }
 }
 
-fn best_of(results: access.Results) -> Solution {
+fn best_of(results: ranking.Results) -> Solution {
   results.puzzle.best else panic("publishing saves the best run")
 }
 
@@ -145,7 +145,7 @@ fn board_of(plan: Plan, placements: [Int]) -> Board {
   board.replay(plan, placements) else panic("a saved run can be replayed")
 }
 
-fn standings_of(db: State, user: User, results: access.Results) -> List<Standing> {
+fn standings_of(db: State, user: User, results: ranking.Results) -> List<Standing> {
   claim is_permutation(result.map(it => it.score()), results.scores)
   claim are_in_order(result) and are_fair(result)
   claim every it in result {
@@ -179,7 +179,7 @@ fn standings_of(db: State, user: User, results: access.Results) -> List<Standing
 
 const traps_shown = 5
 
-fn traps_in(results: access.Results) -> List<Trap> {
+fn traps_in(results: ranking.Results) -> List<Trap> {
   var counts = Map<Pallet, Int>()
   for _, placements in results.placements {
     for charge in trace.charges(board_of(results.puzzle.plan, placements)) {

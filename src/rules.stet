@@ -4,6 +4,7 @@ import server/private_rows { Private }
 import server/saved_state { Tx }
 import ../share/board
 import ../share/yard
+import ./ranking { ranked_finish }
 import ./roles { Role }
 import ./state { is_plain, name_key, Shift, State }
 
@@ -156,7 +157,7 @@ pub fn closed_rankings_stand(before: State, after: State) -> Bool {
   after.runs.all_changes(before.runs, ((shift_id, player_id), old_run, new_run) => {
     shift = before.shifts.get(shift_id) else return true
     if shift.status != :closed and after.shifts.get(shift_id)?.status != :closed { return true }
-    shift.ranked_finish(player_id, opened(old_run))
-      == shift.ranked_finish(player_id, opened(new_run))
+    ranked_finish(shift, player_id, opened(old_run))
+      == ranked_finish(shift, player_id, opened(new_run))
   })
 }

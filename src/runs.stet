@@ -8,6 +8,7 @@ import ../share/sequence { Pallet }
 import ./access
 import ./shifts { Heading, heading_of }
 import ./state { State }
+import ./ranking
 
 pub data OwnRun { shift: Heading, board: Board }
 
@@ -50,7 +51,7 @@ export mutation place(
   // A closed shift's ranking has the same runs as before.
   claim if (old db).shifts.row(id)?.status == :closed {
     every player_id: Text {
-      access.ranked_run(db, id, player_id) == access.ranked_run(old db, id, player_id)
+      ranking.ranked_run(db, id, player_id) == ranking.ranked_run(old db, id, player_id)
     }
   }
 

@@ -52,8 +52,8 @@ pub data Listed {
 // runs.
 pub spec fn Listed.has_true_rank(self, db: State, user: User) -> Bool {
   match @rank {
-    some(rank) => access.is_rank_of(db, @heading.id, user.id, rank)
-    none => access.ranked_run(db, @heading.id, user.id) is none or @heading.status is :draft
+    some(rank) => ranking.is_rank_of(db, @heading.id, user.id, rank)
+    none => ranking.ranked_run(db, @heading.id, user.id) is none or @heading.status is :draft
   }
 }
 
@@ -65,7 +65,7 @@ pub spec fn Listed.has_true_run(self, db: State, user: User) -> Bool {
 pub spec fn Listed.has_true_count(self, db: State) -> Bool {
   count = @ranked_runs else return @rank is none
   any scores: List<ranking.Score> {
-    access.are_scores_of(db, @heading.id, scores) and scores.size == count
+    ranking.are_scores_of(db, @heading.id, scores) and scores.size == count
   }
 }
 

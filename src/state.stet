@@ -71,12 +71,6 @@ pub data Finish {
 // `placements` has the lane that was chosen for each delivery so far.
 pub data Run { placements: List<Int>, finish: Finish? = none }
 
-// What a player's run puts in this shift's ranking, if anything.
-pub fn Shift.ranked_finish(self, player_id: Str, run: Run?) -> Finish? {
-  finish = try run?.finish
-  if finish.is_late or player_id == @author_id { none } else { finish }
-}
-
 // Returns none if the placements couldn't have been made.
 pub fn scored_run(plan: Plan, placements: [Int], now: Moment, status: Status) -> Run? {
   played = try board.replay(plan, placements)

@@ -1,7 +1,8 @@
 // Who may see and do what. Queries and mutations get their rows from these functions, and don't
-// test the user themselves.
+// test the user themselves. Claims and the store's rules do, so that a slip here can't change them.
 import calls
-import server/backend { User }
+import server/backend { Staff, User }
+import server/members { Member }
 import server/private_rows { Private }
 import ../share/board { Board }
 import ../share/plan { Plan }
@@ -31,23 +32,53 @@ pub spec fn saved_board(db: State, id: Text, player_id: Text) -> Board? {
   board.replay(try saved_plan(db, id), saved_run(db, id, player_id)?.placements else [])
 }
 
+// ## Roles
+
+pub fn is_admin(rank: Int) -> Bool { rank >= Role.admin.rank() }
+
+// A supervisor or an admin.
+pub fn is_staff(rank: Int) -> Bool { rank >= Role.supervisor.rank() }
+
+// ## Other people's accounts
+
+// Only an admin gives out roles, and disables or enables anyone.
+pub fn check_is_admin(staff: Staff) {
+  if not is_admin(staff.role) { fail calls.forbidden("You aren't allowed to do that.") }
+}
+
+pub fn check_may_invite(staff: Staff, role: Role) {
+  if role is not :player { check_is_admin(staff) }
+}
+
+// Stet itself refuses a member who has accepted, or who is a supervisor's equal or above.
+pub fn check_may_withdraw(staff: Staff, member: Member?) {
+  if member?.disabled == true { check_is_admin(staff) }
+}
+
+// These two say what the People screen offers, so they include what Stet itself refuses.
+pub fn may_change(staff: Staff, member: Member) -> Bool {
+  is_admin(staff.role) and member.id != staff.id
+}
+
+pub fn may_withdraw(staff: Staff, member: Member) -> Bool {
+  member.invited and (is_admin(staff.role) or (member.role < staff.role and not member.disabled))
+}
+
 // ## Shifts
 
 pub fn is_author(user: User, saved: Shift) -> Bool { saved.author_id == user.id }
 
-fn is_admin(user: User) -> Bool { user.role >= Role.admin.rank() }
-
 pub fn may_close(user: User, saved: Shift) -> Bool {
-  saved.status != :draft and (is_author(user, saved) or is_admin(user))
+  saved.status != :draft and (is_author(user, saved) or is_admin(user.role))
 }
 
 pub fn may_reopen(user: User, saved: Shift) -> Bool {
-  may_close(user, saved) and (is_admin(user) or not saved.is_closed_by_admin)
+  may_close(user, saved) and (is_admin(user.role) or not saved.is_closed_by_admin)
 }
 
 fn may_see(db: State, user: User, id: Str, saved: Shift) -> Bool {
   match saved.status {
-    :draft => is_author(user, saved) and may_write(user)
+    :draft => is_author(user, saved) and is_staff(user.role)
     :open => true
     :closed => may_close(user, saved) or db.runs.has((id, user.id))
   }
@@ -78,13 +109,11 @@ fn published_shift(db: State, user: User, id: Str) -> Shift {
 
 // ## Writing
 
-fn may_write(user: User) -> Bool { user.role >= Role.supervisor.rank() }
-
 pub fn check_may_write(user: User) {
-  if not may_write(user) { fail calls.forbidden("Only a supervisor can write shifts.") }
+  if not is_staff(user.role) { fail calls.forbidden("Only a supervisor can write shifts.") }
 }
 
-pub fn may_copy(user: User, saved: Shift) -> Bool { is_author(user, saved) and may_write(user) }
+pub fn may_copy(user: User, saved: Shift) -> Bool { is_author(user, saved) and is_staff(user.role) }
 
 pub fn shift_to_close(db: State, user: User, id: Str) -> Shift {
   saved = published_shift(db, user, id)
@@ -148,7 +177,7 @@ pub fn own_run_with(db: State, user: User, id: Str, lane: Int, now: Moment) -> R
 pub fn whole_plan(db: State, user: User, id: Str) -> Plan {
   claim if succeeds { db.shifts.row(id)?.author_id == user.id }
 
-  if shift(db, user, id).author_id != user.id { fail calls.forbidden("That isn't your shift.") }
+  if not is_author(user, shift(db, user, id)) { fail calls.forbidden("That isn't your shift.") }
   puzzle_of(db, id).plan
 }
 

@@ -3,8 +3,8 @@ import calls
 import error
 import server/backend { Password, Session, User }
 import ../share/joining { anyone_may_join }
+import ./access
 import ./account_mail
-import ./roles { Role }
 import ./state { database, name_key, PlainName, State }
 
 // A name as it's sent, which may be refused.
@@ -36,8 +36,8 @@ pub fn give_name(edit db: State, user_id: Str, typed: TypedName) {
 
 export query my_name(user: User, db: State) -> Text { name_of(db, user.id) }
 
-export query is_staff(user: User) -> Bool { user.role >= Role.supervisor.rank() }
-export query is_admin(user: User) -> Bool { user.role >= Role.admin.rank() }
+export query is_staff(user: User) -> Bool { access.is_staff(user.role) }
+export query is_admin(user: User) -> Bool { access.is_admin(user.role) }
 
 // The page calls this twice: the first call mails a code, and the second brings it. Without that, a
 // stranger could take someone's address, and be given their records by staff who go by it. The

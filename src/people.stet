@@ -8,6 +8,7 @@ import fields
 import server/backend { After, Staff, Tx }
 import server/members
 import server/password_reset
+import ./access
 import ./account
 import ./account { TypedName }
 import ./account_mail
@@ -25,7 +26,7 @@ pub fn add_first_admin() {
     Role.admin.rank(),
     (draft, admin) => {
       // The name may be taken, which the rules allow only in a new admin's own change.
-      if draft.tx.user_id != admin.id or draft.tx.role < Role.admin.rank() {
+      if draft.tx.user_id != admin.id or not access.is_admin(draft.tx.role) {
         panic("an admin is added by their own change")
       }
 
@@ -48,7 +49,6 @@ pub data Person {
 pub Person is fields.Fields
 
 export query list(staff: Staff) -> List<Person> {
-  is_admin = staff.role >= Role.admin.rank()
   database.members().list().items.map(member => Person {
     id: member.id,
     name: account.name_of(database.state(), member.id),
@@ -56,9 +56,8 @@ export query list(staff: Staff) -> List<Person> {
     role: roles.with_rank(member.role),
     is_invited: member.invited,
     is_disabled: member.disabled,
-    may_change: is_admin and member.id != staff.id,
-    may_withdraw: member.invited
-      and (is_admin or (member.role < staff.role and not member.disabled)),
+    may_change: access.may_change(staff, member),
+    may_withdraw: access.may_withdraw(staff, member),
   })
 }
 
@@ -84,7 +83,7 @@ Invitation is backend.Change {
       rank == Role.player.rank() or staff.role >= Role.admin.rank()
     }
 
-    if @role is not :player { roles.check_at_least(staff.role, :admin) }
+    access.check_may_invite(staff, @role)
     member = password_reset.invite(edit tx, @email, members.as_staff(staff), database)
     members.set_role(edit tx, member.id, @role.rank(), members.as_staff(staff), database)
     account.give_name(edit db, member.id, @name)
@@ -98,7 +97,7 @@ export mutation withdraw(staff: Staff, edit db: State, edit tx: Tx, id: Text) {
     staff.role >= Role.admin.rank() or (old tx.members.get(withdrawn))?.disabled != true
   }
 
-  if tx.members.get(id)?.disabled == true { roles.check_at_least(staff.role, :admin) }
+  access.check_may_withdraw(staff, tx.members.get(id))
   members.withdraw_invitation(edit tx, id, members.as_staff(staff), database)
   db.names.remove(id)
 }
@@ -107,7 +106,7 @@ export mutation set_role(staff: Staff, edit _db: State, edit tx: Tx, id: Text, r
   // Only an admin gives out roles.
   claim before members.set_role(_, _, _, _, _) { staff.role >= Role.admin.rank() }
 
-  roles.check_at_least(staff.role, :admin)
+  access.check_is_admin(staff)
   members.set_role(edit tx, id, role.rank(), members.as_staff(staff), database)
 }
 
@@ -123,7 +122,7 @@ export mutation set_disabled(
   claim before members.disable(_, _, _, _) { staff.role >= Role.admin.rank() }
   claim before members.enable(_, _, _, _) { staff.role >= Role.admin.rank() }
 
-  roles.check_at_least(staff.role, :admin)
+  access.check_is_admin(staff)
   if is_disabled {
     members.disable(edit tx, id, members.as_staff(staff), database)
   } else {

@@ -1,38 +1,11 @@
 // Joining, signing in, and a user's own account.
 import calls
-import error
 import server/backend { Password, Session, User }
 import ../share/joining { anyone_may_join }
 import ./access
 import ./account_mail
-import ./state { database, name_key, PlainName, State }
-
-// A name as it's sent, which may be refused.
-pub type TypedName = Text where it.char_count() <= 100, "Enter a name of up to 100 characters."
-
-pub fn name_of(db: State, user_id: Str) -> Text { db.names.get(user_id) else "" }
-
-fn refuse_name(why: error.Sentence) -> error.Error {
-  error.with_field(error.bad_request(why), "name")
-}
-
-fn plain_name(typed: Str) -> PlainName {
-  PlainName.of(typed) else fail refuse_name("Use a plain name that others can read.")
-}
-
-// Gives an account this name, unless it's another's or isn't plain. It can keep the one that it
-// has.
-pub fn give_name(edit db: State, user_id: Str, typed: TypedName) {
-  if db.names.get(user_id) == typed { return }
-  name = plain_name(typed)
-  key = name_key(name)
-  is_own = db.names.get(user_id) is some(own) and name_key(own) == key
-  if not is_own and db.names.count_by(it => it.by_key, key) > 0 {
-    fail refuse_name("That name is taken. Add an initial or a surname.")
-  }
-
-  db.names.put(user_id, name)
-}
+import ./names { give_name, name_of, plain_name, TypedName }
+import ./state { database, State }
 
 export query my_name(user: User, db: State) -> Text { name_of(db, user.id) }
 

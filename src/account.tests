@@ -29,50 +29,3 @@ test "nobody joins without the code that was mailed to their address" with scena
     expect anonymous().send(Server.account.sign_in("bo@example.com", "a-password")) fails _
   })
 }
-
-// ## Names, against what a reader sees
-
-table Piece       | typed: Str  | seen: Str {
-  ann             | "Ann"       | "ann"
-  shouted         | "ANN"       | "ann"
-  opening         | "(Y"        | "(y"
-  closing         | "ou)"       | "ou)"
-  space           | " "         | " "
-  wide_space      | "\u{3000}"  | " "
-  zero_width      | "\u{200b}"  | ""
-  filler          | "\u{3164}"  | ""
-  tag             | "\u{e0041}" | ""
-  first_embedding | "\u{202a}"  | ""
-  last_override   | "\u{202e}"  | ""
-  first_isolate   | "\u{2066}"  | ""
-  last_isolate    | "\u{2069}"  | ""
-}
-
-type Pieces = List<Piece> where it.size <= 5
-
-test "a name is refused just when it's unreadable, or looks like one that's taken" (
-  pieces: Pieces,
-) {
-  seen = pieces.map(piece => piece.seen).join("").words().list().join(" ")
-  turns_text =
-    pieces.any(piece => piece is :first_embedding | :last_override | :first_isolate | :last_isolate)
-  expected = if seen.is_empty() or turns_text or seen.contains("(you)") {
-    "Use a plain name"
-  } else if seen == "ann" {
-    "That name is taken."
-  } else {
-    "accepted"
-  }
-
-  var db = State {}
-  give_name(edit db, "ann", "Ann")
-  name = pieces.map(piece => piece.typed).join("")
-  answer: Text = {
-    give_name(edit db, "other", name)
-    "accepted"
-  } catch refusal {
-    "{refusal}"
-  }
-
-  expect answer.contains(expected)
-}

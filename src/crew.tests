@@ -10,8 +10,9 @@ import server/scenarios {
 import ../share/joining { anyone_may_join }
 import ../share/plan { Depths, Plan }
 import ../share/sequence { Pallet, written }
-import ./account { TypedName }
+import ./account
 import ./drafts { Details }
+import ./names { TypedName }
 import ./overall
 import ./people
 import ./reset

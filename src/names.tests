@@ -1,14 +1,12 @@
-// Scenes of people who want the same name.
+// Scenes of people who want the same name, and then the rules on names by themselves.
 import tasks
 import test_tabs { open_tab }
 import server/scenarios { anonymous, checkpoint, consistently, kill, Reply, start, wait }
 import ../share/joining { anyone_may_join }
-import ./account { TypedName }
+import ./account
 import ./crew { ask_to_join, id_of, invited, joined, mailed_code, post_join, signed_in, supervisor }
 import ./main { play }
 import ./people
-
-with scenarios
 
 const taken = "That name is taken. Add an initial or a surname."
 const not_plain = "Use a plain name that others can read."
@@ -27,7 +25,7 @@ fn names_in_use() -> List<Text> {
   signed_in("admin").send(Server.people.list()).map(it => it.name).sorted()
 }
 
-test "someone who picks a rival's name is asked for another" with test_tabs {
+test "someone who picks a rival's name is asked for another" with scenarios, test_tabs {
   if not anyone_may_join { return }
   play(() => {
     _ = join_as("ann", "Ann Lee")
@@ -45,7 +43,7 @@ test "someone who picks a rival's name is asked for another" with test_tabs {
   })
 }
 
-test "an invitation holds its name until it's withdrawn" with test_tabs {
+test "an invitation holds its name until it's withdrawn" with scenarios, test_tabs {
   play(() => {
     sue = supervisor("sue")
     for _ in 0..2 {
@@ -68,7 +66,7 @@ test "an invitation holds its name until it's withdrawn" with test_tabs {
   })
 }
 
-test "when two people finish joining under one name at once, just one gets in" {
+test "when two people finish joining under one name at once, just one gets in" with scenarios {
   if not anyone_may_join { return }
   play(() => {
     mailboxes = ["kim", "kimberly"]
@@ -82,7 +80,8 @@ test "when two people finish joining under one name at once, just one gets in" {
   })
 }
 
-test "a disabled account keeps its name, and so does an invitation that's sent again" {
+test "a disabled account keeps its name, and so does an invitation that's sent again"
+    with scenarios {
   play(() => {
     ((_, ann_id), admin) = (invited("ann"), signed_in("admin"))
     admin.send(Server.people.set_disabled(ann_id, true))
@@ -102,7 +101,7 @@ test "a disabled account keeps its name, and so does an invitation that's sent a
   })
 }
 
-test "when two people are invited under one name at once, just one is" {
+test "when two people are invited under one name at once, just one is" with scenarios {
   play(() => {
     staff = [supervisor("sue"), signed_in("admin")]
     simulate(only: [], () => {
@@ -117,7 +116,8 @@ test "when two people are invited under one name at once, just one is" {
   })
 }
 
-test "someone whose reply to joining is lost isn't refused their own name" with test_tabs {
+test "someone whose reply to joining is lost isn't refused their own name"
+    with scenarios, test_tabs {
   if not anyone_may_join { return }
   play(() => {
     (tab, since) = (open_tab("/"), checkpoint())
@@ -132,7 +132,7 @@ test "someone whose reply to joining is lost isn't refused their own name" with 
   })
 }
 
-test "the settings can add a second admin, though the name is taken" {
+test "the settings can add a second admin, though the name is taken" with scenarios {
   play(() => {
     kill()
     start(["ADMIN_EMAIL=second@example.com"])
@@ -141,7 +141,8 @@ test "the settings can add a second admin, though the name is taken" {
   })
 }
 
-test "an invitation's name has up to 100 characters, and isn't just spaces" with test_tabs {
+test "an invitation's name has up to 100 characters, and isn't just spaces"
+    with scenarios, test_tabs {
   play(() => {
     office = supervisor("sam").open_tab("/people")
     office.type("Their email", "ivy@example.com")
@@ -172,7 +173,7 @@ const disguises: List<(Text, Text)> = [
   ("\u{3164}", not_plain),
 ]
 
-test "nobody joins or is invited in disguise, and names in any script are accepted" {
+test "nobody joins or is invited in disguise, and names in any script are accepted" with scenarios {
   play(() => {
     (sam, _) = (supervisor("sam"), joined("Ann"))
     since = checkpoint()
@@ -200,7 +201,8 @@ test "nobody joins or is invited in disguise, and names in any script are accept
   })
 }
 
-test "someone whose name isn't plain is told so before any code is mailed" with test_tabs {
+test "someone whose name isn't plain is told so before any code is mailed"
+    with scenarios, test_tabs {
   if not anyone_may_join { return }
   play(() => {
     (tab, since) = (open_tab("/"), checkpoint())
@@ -210,11 +212,91 @@ test "someone whose name isn't plain is told so before any code is mailed" with 
   })
 }
 
-test "sending an invitation again can't put its name in disguise" {
+test "sending an invitation again can't put its name in disguise" with scenarios {
   play(() => {
     sam = supervisor("sam")
     sam.send(Server.people.invite("Ivy", "ivy@example.com", :player))
     expect sam.send(Server.people.invite("\u{202e}Ivy", "ivy@example.com", :player)) fails e
       and e.message == not_plain
   })
+}
+
+// ## Which spellings are one name
+
+test "names match whatever their capitals and spaces, and differ in anything else" {
+  alike: List<List<Text>> = [
+    ["Ann Lee", " ann  LEE ", "Ann\tLee\n", "\u{a0}Ann\u{a0} Lee\u{3000}"],
+    ["AnnLee"],
+    ["An nLee"],
+    ["Ann B Lee"],
+    ["\u{410}nn Lee"],  // with a Cyrillic A
+    ["Zoe"],
+    ["Zoë", "ZOË", "Zoe\u{308}"],
+    ["Οδός", "ΟΔΌΣ"],
+  ]
+  for one in alike.flat_map(names => copy names) {
+    for names in alike {
+      for other in names { expect (name_key(one) == name_key(other)) == names.has(one) }
+    }
+  }
+}
+
+test "no invisible character makes a name differ, wherever it's put" {
+  var tried = 0
+  for code in 0..=0x10ffff {
+    char = Char.of(u32(code)) else continue
+    if not unicode.is_default_ignorable(char) { continue }
+    tried += 1
+    spelled = ["", "Zo", "e", "\u{308}", " ", " ", "Lee", ""].join("{char}")
+    expect name_key(spelled) == name_key("Zoë Lee")
+  }
+
+  expect tried > 4_000
+}
+
+// ## Against what a reader sees
+
+table Piece       | typed: Str  | seen: Str {
+  ann             | "Ann"       | "ann"
+  shouted         | "ANN"       | "ann"
+  opening         | "(Y"        | "(y"
+  closing         | "ou)"       | "ou)"
+  space           | " "         | " "
+  wide_space      | "\u{3000}"  | " "
+  zero_width      | "\u{200b}"  | ""
+  filler          | "\u{3164}"  | ""
+  tag             | "\u{e0041}" | ""
+  first_embedding | "\u{202a}"  | ""
+  last_override   | "\u{202e}"  | ""
+  first_isolate   | "\u{2066}"  | ""
+  last_isolate    | "\u{2069}"  | ""
+}
+
+type Pieces = List<Piece> where it.size <= 5
+
+test "a name is refused just when it's unreadable, or looks like one that's taken" (
+  pieces: Pieces,
+) {
+  seen = pieces.map(piece => piece.seen).join("").words().list().join(" ")
+  turns_text =
+    pieces.any(piece => piece is :first_embedding | :last_override | :first_isolate | :last_isolate)
+  expected = if seen.is_empty() or turns_text or seen.contains("(you)") {
+    "Use a plain name"
+  } else if seen == "ann" {
+    "That name is taken."
+  } else {
+    "accepted"
+  }
+
+  var db = State {}
+  give_name(edit db, "ann", "Ann")
+  name = pieces.map(piece => piece.typed).join("")
+  answer: Text = {
+    give_name(edit db, "other", name)
+    "accepted"
+  } catch refusal {
+    "{refusal}"
+  }
+
+  expect answer.contains(expected)
 }

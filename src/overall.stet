@@ -2,9 +2,9 @@
 // table has only the rankings that they may open.
 import fields
 import server/backend { User }
-import ./account
+import ./names { name_key, name_of }
 import ./ranking { are_rankings_for, rank_among, Ranking, rankings_for, Score }
-import ./state { name_key, State }
+import ./state { State }
 
 pub data Total {
   player_id: Text,
@@ -171,7 +171,7 @@ fn totals_of(db: State, user: User, tallies: Map<Text, Tally>) -> List<Total> {
 
   var rows = tallies.map((player_id, tally) => Total {
     player_id,
-    name: account.name_of(db, player_id),
+    name: name_of(db, player_id),
     is_me: player_id == user.id,
     place: 1 + tallies.count((_, other) => other.points > tally.points),
     played: tally.played,

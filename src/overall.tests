@@ -13,6 +13,7 @@ import ./overall
 import ./reviews
 import ./shifts
 import ./people
+import ./account
 
 with scenarios
 

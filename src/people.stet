@@ -9,12 +9,11 @@ import server/backend { After, Staff, Tx }
 import server/members
 import server/password_reset
 import ./access
-import ./account
-import ./account { TypedName }
 import ./account_mail
+import ./names { give_name, name_of, PlainName, TypedName }
 import ./roles
 import ./roles { Role }
-import ./state { database, PlainName, State }
+import ./state { database, State }
 
 // If the role went to whoever joined first, a stranger could take over a new server. If no admin
 // can sign in, a new ADMIN_EMAIL adds another, who can then disable the old ones.
@@ -51,7 +50,7 @@ pub Person is fields.Fields
 export query list(staff: Staff) -> List<Person> {
   database.members().list().items.map(member => Person {
     id: member.id,
-    name: account.name_of(database.state(), member.id),
+    name: name_of(database.state(), member.id),
     email: member.name,
     role: roles.with_rank(member.role),
     is_invited: member.invited,
@@ -86,7 +85,7 @@ Invitation is backend.Change {
     access.check_may_invite(staff, @role)
     member = password_reset.invite(edit tx, @email, members.as_staff(staff), database)
     members.set_role(edit tx, member.id, @role.rank(), members.as_staff(staff), database)
-    account.give_name(edit db, member.id, @name)
+    give_name(edit db, member.id, @name)
   }
 }
 

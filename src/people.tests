@@ -7,6 +7,7 @@ import ./main { play }
 import ./people
 import ./reset
 import ./roles { Role }
+import ./account
 
 test "an admin invites someone as a supervisor, demotes them, and disables them"
     with scenarios, test_tabs {

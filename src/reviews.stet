@@ -7,7 +7,7 @@ import ../share/plan { Plan }
 import ../share/sequence { Pallet, Step }
 import ../share/trace
 import ./access
-import ./account
+import ./names { name_of }
 import ./ranking { rank_among, Score }
 import ./shifts { Heading, heading_of }
 import ./solver { Solution }
@@ -168,7 +168,7 @@ fn standings_of(db: State, user: User, results: ranking.Results) -> List<Standin
   ranking.best_first(results.scores)
     .map((Score { player_id, extra_moves, finished_at }) => Standing {
       player_id,
-      name: account.name_of(db, player_id),
+      name: name_of(db, player_id),
       is_me: player_id == user.id,
       rank: rank_among(results.scores, extra_moves),
       moves: results.puzzle.plan.steps.size + extra_moves,

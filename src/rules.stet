@@ -4,9 +4,10 @@ import server/private_rows { Private }
 import server/saved_state { Tx }
 import ../share/board
 import ../share/yard
+import ./names { is_plain, name_key }
 import ./ranking { ranked_finish }
 import ./roles { Role }
-import ./state { is_plain, name_key, Shift, State }
+import ./state { Shift, State }
 
 // The rules have to look inside everyone's rows. main.stet keeps any other caller from getting
 // here.

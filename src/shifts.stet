@@ -3,7 +3,7 @@ import server/backend { User }
 import ../share/plan { Depths }
 import ../share/sequence { arrivals }
 import ./access
-import ./account
+import ./names { name_of }
 import ./ranking
 import ./roles { Role }
 import ./runs
@@ -25,7 +25,7 @@ pub fn heading_of(db: State, user: User, id: Str, shift: Shift) -> Heading {
     id,
     title,
     briefing,
-    author: account.name_of(db, shift.author_id),
+    author: name_of(db, shift.author_id),
     status,
     is_mine: access.is_author(user, shift),
   }

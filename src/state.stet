@@ -1,6 +1,5 @@
 // What the server saves, and the rules that it follows. Rows are held in memory, and each change is
 // synced to a log on disk before the reply is sent.
-import unicode
 import server/members
 import server/private_rows { Private }
 import server/saved_state
@@ -8,40 +7,12 @@ import server/store
 import ../share/board
 import ../share/plan { Plan }
 import ../share/yard
+import ./names { NameIndexes, UserName }
 import ./roles { Role }
 import ./rules
 import ./solver { Solution }
 
 // A form shows the message that follows each `where`.
-pub type UserName = Text
-  where not it.is_blank() and it.char_count() <= 100, "Enter a name of up to 100 characters."
-
-// Two names count as the same if their keys are.
-pub fn name_key(name: Str) -> Text {
-  visible = unicode.split_where(name, char => unicode.is_default_ignorable(char)).join("")
-  unicode.words(unicode.name_key(visible)).join(" ")
-}
-
-// Every new name is one of these. Older accounts keep theirs, so the table holds any UserName.
-pub type PlainName = UserName where is_plain(it)
-
-// Others can read it as it's written, and won't take it for their own row.
-pub fn is_plain(name: Str) -> Bool {
-  for char in name.chars {
-    if char is '\u{202a}'..='\u{202e}' | '\u{2066}'..='\u{2069}' { return false }
-  }
-
-  key = name_key(name)
-  not key.is_empty() and not key.contains("(you)")
-}
-
-// This index isn't unique, since accounts that already share a name keep it.
-pub data NameIndexes { by_key: store.Index<Text> }
-
-pub NameIndexes is store.Indexes<Text, UserName> {
-  fn add_keys(edit self, _id: Text, name: UserName) { @by_key.add(name_key(name)) }
-}
-
 pub type Title = Text
   where not it.is_blank() and it.char_count() <= 60, "Enter a title of up to 60 characters."
 

@@ -93,37 +93,6 @@ test "nobody takes a name that another account has" {
   expect is_allowed("sam", db => db.names.remove("kim"))
 }
 
-test "names match whatever their capitals and spaces, and differ in anything else" {
-  alike: List<List<Text>> = [
-    ["Ann Lee", " ann  LEE ", "Ann\tLee\n", "\u{a0}Ann\u{a0} Lee\u{3000}"],
-    ["AnnLee"],
-    ["An nLee"],
-    ["Ann B Lee"],
-    ["\u{410}nn Lee"],  // with a Cyrillic A
-    ["Zoe"],
-    ["Zoë", "ZOË", "Zoe\u{308}"],
-    ["Οδός", "ΟΔΌΣ"],
-  ]
-  for one in alike.flat_map(names => copy names) {
-    for names in alike {
-      for other in names { expect (name_key(one) == name_key(other)) == names.has(one) }
-    }
-  }
-}
-
-test "no invisible character makes a name differ, wherever it's put" {
-  var tried = 0
-  for code in 0..=0x10ffff {
-    char = Char.of(u32(code)) else continue
-    if not unicode.is_default_ignorable(char) { continue }
-    tried += 1
-    spelled = ["", "Zo", "e", "\u{308}", " ", " ", "Lee", ""].join("{char}")
-    expect name_key(spelled) == name_key("Zoë Lee")
-  }
-
-  expect tried > 4_000
-}
-
 test "nobody takes a name that isn't plain" {
   user_id = each("ann", "sam", "admin")
   for name in ["Ann (you)", "\u{2067}Ann", "\u{200e}"] {

@@ -29,7 +29,7 @@ pub spec fn is_run_of(plan: Plan, run: [Int], extra_moves: Int) -> Bool {
 }
 
 // There's a run for each lane that leads to these few extra moves, in the order of the lanes.
-pub data Better { extra_moves: Int, runs: List<List<Int>>, is_exact: Bool }
+pub data Better { extra_moves: Int, runs: List<List<Int>>, is_optimal: Bool }
 
 // The best of the runs that start with `earlier`, go on in a lane other than `chosen`, and take
 // fewer extra moves than `to_beat`. The search and `known` propose them, and the crane scores them.
@@ -50,7 +50,7 @@ pub fn better_than(
 
   seen = replay(plan, earlier) else panic("the earlier placements were made")
   at = earlier.size
-  var better = Better { extra_moves: to_beat, runs: [], is_exact: true }
+  var better = Better { extra_moves: to_beat, runs: [], is_optimal: true }
   var proposed = known.filter(run => run[..at] == earlier)
   for lane in 0..plan.depths.size {
     if are_twins(seen, lane, chosen) { continue }
@@ -60,7 +60,7 @@ pub fn better_than(
       // Once there's a better run, a lane that only ties with it counts too.
       below = min(to_beat, better.extra_moves + 1)
       outcome = cheapest_after(plan, earlier + [lane], below: below)
-      better.is_exact = better.is_exact and outcome.is_exact
+      better.is_optimal = better.is_optimal and outcome.is_optimal
       if outcome.best is some(found) { proposed.push(found.placements) }
     }
 
@@ -69,7 +69,7 @@ pub fn better_than(
     run = earlier + [lane] + swapped(cheapest[at + 1..], cheapest[at], lane)
     extra_moves = score(plan, run)
     if extra_moves < better.extra_moves {
-      better = Better { extra_moves, runs: [run], is_exact: better.is_exact }
+      better = Better { extra_moves, runs: [run], is_optimal: better.is_optimal }
     } else if extra_moves == better.extra_moves and extra_moves < to_beat {
       better.runs.push(run)
     }

@@ -84,18 +84,18 @@ pub proof fn a_verdict_ignores_surprises_to_come(
   plan: Plan,
   placements: [Int],
   point: TurningPoint,
-  is_exact: Bool,
+  is_optimal: Bool,
   other_plan: Plan,
   other_placements: [Int],
   other: TurningPoint,
-  is_other_exact: Bool,
+  is_other_optimal: Bool,
 ) {
-  require point.is_judged_fairly(plan, placements, is_exact)
-  require other.is_judged_fairly(other_plan, other_placements, is_other_exact)
+  require point.is_judged_fairly(plan, placements, is_optimal)
+  require other.is_judged_fairly(other_plan, other_placements, is_other_optimal)
   require placements[..point.placement] == other_placements[..other.placement]
   require rulebook.look_alike(plan, other_plan, point.placement - 1)
-  require is_exact or rulebook.has_surprise_to_come(plan, point.placement - 1)
-  require is_other_exact or rulebook.has_surprise_to_come(other_plan, other.placement - 1)
+  require is_optimal or rulebook.has_surprise_to_come(plan, point.placement - 1)
+  require is_other_optimal or rulebook.has_surprise_to_come(other_plan, other.placement - 1)
   claim point.verdict == other.verdict
 
   // Both players saw the same board.

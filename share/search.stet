@@ -6,8 +6,8 @@ import ./yard { Depth }
 
 pub data Found { placements: List<Int>, extra_moves: Int }
 
-// Unless `is_exact`, the search had to give up on an attempt that might have done better.
-pub data Outcome { best: Found?, is_exact: Bool }
+// Unless `is_optimal`, the search had to give up on an attempt that might have done better.
+pub data Outcome { best: Found?, is_optimal: Bool }
 
 // A set of pallets has a bit for each, in the order that they arrive. `present` are those in the
 // warehouse when this one comes, and `leaving_first` are the ones that it would block.
@@ -56,7 +56,7 @@ pub fn cheapest_run(
 
   best =
     attempts.first().map(it => Found { placements: it.placements, extra_moves: it.extra_moves })
-  Outcome { best, is_exact: (best?.extra_moves else below) <= cheapest_dropped }
+  Outcome { best, is_optimal: (best?.extra_moves else below) <= cheapest_dropped }
 }
 
 // Each later pallet has to go in front of what's now in some lane, less whatever has left by then.

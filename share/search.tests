@@ -7,11 +7,11 @@ test "a search keeps the placements that it's given, and finds nothing that isn'
   expect cheapest_run(made, 9).best == Found { placements: [0, 0, 1], extra_moves: 0 }
   expect cheapest_run(made, 9, begun: [1, 0]).best
     == Found { placements: [1, 0, 0], extra_moves: 2 }
-  expect cheapest_run(made, 9, begun: [1, 0], below: 2) == Outcome { best: none, is_exact: true }
-  expect cheapest_run(made, 9, begun: [0, 0, 0]) == Outcome { best: none, is_exact: true }
+  expect cheapest_run(made, 9, begun: [1, 0], below: 2) == Outcome { best: none, is_optimal: true }
+  expect cheapest_run(made, 9, begun: [0, 0, 0]) == Outcome { best: none, is_optimal: true }
 }
 
-test "an outcome that's called exact is, wherever the search begins" (
+test "an outcome that's called optimal is, wherever the search begins" (
   seed: Int,
   looks_ahead: Bool,
 ) {
@@ -21,8 +21,8 @@ test "an outcome that's called exact is, wherever the search begins" (
   for width in [1, 2, 3, 1_000] {
     for below in [fewest, fewest + 1, 1_000] {
       outcome = cheapest_run(made, width, begun: begun, below: below, looks_ahead: looks_ahead)
-      expect outcome.is_exact or width < 1_000
-      if outcome.is_exact {
+      expect outcome.is_optimal or width < 1_000
+      if outcome.is_optimal {
         expect outcome.best?.extra_moves == if fewest < below { some(fewest) } else { none }
       }
 

@@ -49,12 +49,12 @@ pub spec fn TurningPoint.is_judged_fairly(
   self,
   plan: Plan,
   placements: [Int],
-  is_exact: Bool,
+  is_optimal: Bool,
 ) -> Bool {
   1 <= @placement <= placements.size
     and replay(plan, placements[..@placement - 1]) is some(seen)
     and (@verdict == judge(seen, placements[@placement - 1]).verdict
-      or not (is_exact or rulebook.has_surprise_to_come(plan, @placement - 1)))
+      or not (is_optimal or rulebook.has_surprise_to_come(plan, @placement - 1)))
 }
 
 // With no surprise still to come it's misjudged, and its best lanes are those that would have kept
@@ -78,8 +78,8 @@ spec fn lead_up_to(points: [TurningPoint], extra_moves: Int) -> Bool {
   }
 }
 
-// Unless `is_exact`, a better run may have been missed.
-pub data Analysis { unavoidable: Int, points: List<TurningPoint>, is_exact: Bool }
+// Unless `is_optimal`, a better run may have been missed, and these are estimates.
+pub data Analysis { unavoidable: Int, points: List<TurningPoint>, is_optimal: Bool }
 
 pub fn Analysis.misjudged(self) -> Int {
   @points.filter(point => point.verdict is :misjudged(_)).sum(point => point.cost)
@@ -97,13 +97,14 @@ pub fn analyze(plan: Plan, placements: [Int], known: [List<Int>] = []) -> Analys
     and result.unavoidable + result.misjudged() + result.bad_luck() == count_extra(run.moves)
     and lead_up_to(result.points, count_extra(run.moves))
   claim every point in result.points {
-    point.is_true_of(plan, placements) and point.is_judged_fairly(plan, placements, result.is_exact)
+    point.is_true_of(plan, placements)
+      and point.is_judged_fairly(plan, placements, result.is_optimal)
   }
 
   claim every point in result.points { point.needs_a_surprise_for_bad_luck(plan) }
 
   played = replay(plan, placements) else panic("the run can be replayed")
-  var outlook = count_extra(played.moves), points = List<TurningPoint>(), is_exact = true
+  var outlook = count_extra(played.moves), points = List<TurningPoint>(), is_optimal = true
   comparable = known.map(run => alternatives.aligned(plan, run, placements))
 
   // Going backward, each search only has to beat the best that was found after it.
@@ -116,14 +117,14 @@ pub fn analyze(plan: Plan, placements: [Int], known: [List<Int>] = []) -> Analys
     }
 
     invariant every point in points {
-      point.is_true_of(plan, placements) and point.is_judged_fairly(plan, placements, is_exact)
+      point.is_true_of(plan, placements) and point.is_judged_fairly(plan, placements, is_optimal)
     }
 
     invariant every point in points { point.needs_a_surprise_for_bad_luck(plan) }
 
     seen = replay(plan, placements[..at]) else panic("so can the start of it")
     better = better_than(plan, placements[..at], lane, outlook, comparable)
-    is_exact = is_exact and better.is_exact
+    is_optimal = is_optimal and better.is_optimal
     first = better.runs.first() else continue
     better_lanes = better.runs.map(run => run[at])
     var judgment = judge(seen, lane)
@@ -131,10 +132,10 @@ pub fn analyze(plan: Plan, placements: [Int], known: [List<Int>] = []) -> Analys
     // With no surprise to come, both searches were of the same plan. If they disagree, one of them
     // missed a run, and the verdict follows the runs that the review shows.
     if is_all_announced(plan, at) and judgment.verdict != :misjudged(better_lanes) {
-      judgment = Judgment { verdict: :misjudged(better_lanes), is_exact: false }
+      judgment = Judgment { verdict: :misjudged(better_lanes), is_optimal: false }
     }
 
-    is_exact = is_exact and judgment.is_exact
+    is_optimal = is_optimal and judgment.is_optimal
     points.insert(0, TurningPoint {
       placement: at + 1,
       pallet: seen.at_dock() else panic("each placement has a pallet"),
@@ -149,7 +150,7 @@ pub fn analyze(plan: Plan, placements: [Int], known: [List<Int>] = []) -> Analys
   }
 
   proof each_is_misjudged_or_bad_luck(points)
-  Analysis { unavoidable: outlook, points, is_exact }
+  Analysis { unavoidable: outlook, points, is_optimal }
 }
 
 // Whether all that's left is announced, once this many pallets are placed.
@@ -168,7 +169,7 @@ proof fn each_is_misjudged_or_bad_luck(points: [TurningPoint]) {
   if points.size > 0 { each_is_misjudged_or_bad_luck(points[..points.size - 1]) }
 }
 
-pub data Judgment { verdict: Verdict, is_exact: Bool }
+pub data Judgment { verdict: Verdict, is_optimal: Bool }
 
 // This is given only the board that the player saw. Even a hint from a search that knew the
 // surprises could sway an estimate.
@@ -180,6 +181,6 @@ pub fn judge(seen: Board, lane: Int) -> Judgment {
   best_lanes = better.runs.map(run => run[earlier.size])
   Judgment {
     verdict: if best_lanes.is_empty() { :bad_luck } else { :misjudged(best_lanes) },
-    is_exact: chosen.is_exact and better.is_exact,
+    is_optimal: chosen.is_optimal and better.is_optimal,
   }
 }

@@ -31,7 +31,7 @@ fn shares(analysis: Analysis) -> (Int, Int, Int) {
 
 test "Monday is lost at Books and at Eggs, though Coffee is charged too" {
   found = analysis_of([3, 2], monday, "AAABA")
-  expect found.unavoidable == 0 and found.is_exact
+  expect found.unavoidable == 0 and found.is_optimal
   expect told(found) == ["2 books in A: B saves 4", "5 eggs in A: B saves 2"]
   expect found.points.map(it => letters_of(it.better_run.placements())) == ["ABBAA", "AAABB"]
   expect found.points.map(it => count_extra(it.better_run.moves)) == [0, 4]
@@ -47,7 +47,7 @@ test "a placement that's never charged can be the turning point" {
 test "a run with extra moves has no turning point if no run could avoid them" {
   steps = "+apples +books +coffee +drums -apples -books -coffee -drums"
   expect analysis_of([2, 2], steps, "AABB")
-    == Analysis { unavoidable: 4, points: [], is_exact: true }
+    == Analysis { unavoidable: 4, points: [], is_optimal: true }
 }
 
 test "every lane that would have kept the outlook is named" {
@@ -100,7 +100,7 @@ test "the turning points are the placements that raised the outlook" (seed: Int)
   (made, placements) = busy_run(seed, small_shapes[seed.floor_mod(small_shapes.size)], 7)
   outlooks = List.filled_by(8, n => fewest_extra_moves(made, placements[..n]) else never)
   found = analyze(made, placements)
-  expect found.is_exact and found.unavoidable == outlooks[0]
+  expect found.is_optimal and found.unavoidable == outlooks[0]
   expect found.points.map(it => it.placement)
     == List.filled_by(7, at => at + 1).filter(n => outlooks[n] > outlooks[n - 1])
   for point in found.points {
@@ -150,7 +150,8 @@ test "the largest shift, where every collection is a surprise, has nothing misju
 test "nine places are exact, even with every pallet" {
   (made, placements) = busy_run(each(1..=3), [1, 1, 2, 2, 3], 24)
   found = analyze(made, placements)
-  expect found.is_exact and found.unavoidable == search.cheapest_run(made, 10_000).best?.extra_moves
+  expect found.is_optimal
+    and found.unavoidable == search.cheapest_run(made, 10_000).best?.extra_moves
 }
 
 test "estimates add up, stay within a known run, and never tell empty lanes apart" {
@@ -169,14 +170,14 @@ test "estimates add up, stay within a known run, and never tell empty lanes apar
     .all(it => it.placement > 1)
 }
 
-test "a larger shift is only called exact if a search of every run agrees" {
+test "a larger shift is only called optimal if a search of every run agrees" {
   set_time_limit(2m)
-  var exact = 0
+  var optimal = 0
   for seed in 0..12 {
     (made, placements) = busy_run(seed, [3, 4, 5], 24)
     found = analyze(made, placements)
-    if not found.is_exact { continue }
-    exact += 1
+    if not found.is_optimal { continue }
+    optimal += 1
     for placed in [0, 3, 6, 12] {
       outlook = search.cheapest_run(made, 100_000, begun: placements[..placed]).best?.extra_moves
       risen = found.points.filter(it => it.placement <= placed).sum(it => it.cost)
@@ -184,5 +185,5 @@ test "a larger shift is only called exact if a search of every run agrees" {
     }
   }
 
-  expect 0 < exact < 12
+  expect 0 < optimal < 12
 }

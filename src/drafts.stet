@@ -7,7 +7,7 @@ import ../share/plan { Plan }
 import ../share/sequence { have_same_traffic }
 import ./access
 import ./roles { Role }
-import ./solver { Solution }
+import ./solver { Hindsight }
 import ./state { Briefing, Puzzle, Shift, State, Title }
 
 pub data Details { title: Title, briefing: Briefing, plan: Plan }
@@ -25,18 +25,19 @@ fn read(db: State, user: User, id: Str) -> Details {
 export query get(user: User, db: State, id: Text) -> Details { read(db, user, id) }
 
 // How well a plan can be played by someone who knows every collection.
-pub data Par { extra_moves: Int, is_optimal: Bool }
+pub data HindsightScore { extra_moves: Int, is_optimal: Bool }
 
-export query par(request: http.Request, user: User, plan: Plan) -> Par? {
-  Solution { extra_moves, is_optimal, .. } = try best_run_of(request, user, plan)
-  Par { extra_moves, is_optimal }
+// The name is part of the address that the page calls, so it stays for pages that are already open.
+export query par(request: http.Request, user: User, plan: Plan) -> HindsightScore? {
+  Hindsight { extra_moves, is_optimal, .. } = try hindsight_of(request, user, plan)
+  HindsightScore { extra_moves, is_optimal }
 }
 
 // This is none for a plan that can't be played.
-fn best_run_of(request: http.Request, user: User, plan: Plan) -> Solution? {
+fn hindsight_of(request: http.Request, user: User, plan: Plan) -> Hindsight? {
   access.check_may_write(user)
   if not plan.is_playable() { return none }
-  solver.best_run(request, plan)
+  solver.hindsight(request, plan)
 }
 
 export mutation create(user: User, edit db: State, edit tx: Tx, details: Details) -> Text {
@@ -111,10 +112,10 @@ export mutation publish(
   id: Text,
   seen: Seen<Details>,
 ) -> After<Publication, ()> {
-  After(Publication { id, seen, best: best_run_of(request, user, seen.value.plan) })
+  After(Publication { id, seen, hindsight: hindsight_of(request, user, seen.value.plan) })
 }
 
-data Publication { id: Text, seen: Seen<Details>, best: Solution? }
+data Publication { id: Text, seen: Seen<Details>, hindsight: Hindsight? }
 
 Publication is backend.Change {
   // There's no way back from this, so it only publishes the draft that its author was looking at.
@@ -130,7 +131,7 @@ Publication is backend.Change {
     }
 
     db.shifts.put(@id, Shift { ..access.own_draft(db, user, @id), status: :open })
-    db.puzzles.put(@id, Private(user.id, Puzzle { plan: details.plan, best: @best }))
+    db.puzzles.put(@id, Private(user.id, Puzzle { plan: details.plan, best: @hindsight }))
   }
 }
 

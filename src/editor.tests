@@ -11,7 +11,7 @@ import ./shifts
 
 with scenarios
 
-fn verdict(tab: BrowserTab) -> List<Text> { tab.texts(css(".verdict p")) }
+fn readiness(tab: BrowserTab) -> List<Text> { tab.texts(css(".readiness p")) }
 
 test "a supervisor sets up lanes, writes a sequence, and publishes it" with test_tabs {
   play(() => {
@@ -20,7 +20,7 @@ test "a supervisor sets up lanes, writes a sequence, and publishes it" with test
     tab.click("Write a shift")
     id = Text(tab.address().split('/').list()[2])
     expect tab.is_disabled("Publish")
-      and verdict(tab)[1] == "A shift needs at least one collection."
+      and readiness(tab)[1] == "A shift needs at least one collection."
 
     tab.type("Title", "Tight squeeze")
     for button in ["Remove lane C", "Make lane A shallower", "Make lane B deeper"] {
@@ -33,7 +33,7 @@ test "a supervisor sets up lanes, writes a sequence, and publishes it" with test
 
     tab.click("Announce Eggs")
     expect tab.texts(css(".stored")) == ["1/6", "2/6", "3/6", "2/6", "1/6", "0/6"]
-    expect verdict(tab) == [
+    expect readiness(tab) == [
       "3 pallets · 6 places · 2 announced · 1 surprise",
       "Ready to publish. The best run possible takes 2 extra moves.",
     ]
@@ -59,7 +59,7 @@ test "a mistake is shown at its step, and Undo takes it back" with test_tabs {
     tab.click("Move Milk collection")
     tab.press("up")
     tab.press("enter")
-    expect verdict(tab)[1] == "Step 1: Milk can't be collected before being delivered."
+    expect readiness(tab)[1] == "Step 1: Milk can't be collected before being delivered."
     expect tab.count(css(".mistake")) == 1 and tab.is_disabled("Publish")
     tab.click("Undo")
     expect tab.is_enabled("Publish")
@@ -75,7 +75,7 @@ test "a shuffled draft is ready to publish, and can be deleted instead" with tes
     tab = sam.open_tab("/")
     tab.click("Write a shift")
     tab.click("Shuffle")
-    expect verdict(tab)[0].starts_with("12 pallets · 9 places") and tab.is_enabled("Publish")
+    expect readiness(tab)[0].starts_with("12 pallets · 9 places") and tab.is_enabled("Publish")
     tab.click("Delete")
     tab.click("Delete it")
     expect tab.address() == "/" and sam.send(Server.shifts.list()).is_empty()
@@ -89,7 +89,7 @@ test "the largest shift can't grow, and its hindsight run isn't called the best 
     (sam, plan) = (supervisor("sam"), plan_of([6, 6, 6, 6, 6, 6], "{all_of("+")} {all_of("-")}"))
     id = sam.send(Server.drafts.create(Details { ..monday(), plan }))
     tab = sam.open_tab("/shifts/{id}/edit")
-    expect verdict(tab)[1] == "Ready to publish. The best run that we found takes 72 extra moves."
+    expect readiness(tab)[1] == "Ready to publish. The best run that we found takes 72 extra moves."
     expect tab.is_visible("There's nothing to deliver.")
     expect tab.is_visible("There's nothing to collect.")
     expect tab.is_disabled("Add a lane")
@@ -205,7 +205,7 @@ test "a sequence leaves the device once it's saved or deleted, or its author sig
   })
 }
 
-// ## The search for the best run
+// ## The search for the hindsight run
 
 // Counts the searches that the server is asked for.
 shared type Searches { count: Int = 0 }
@@ -223,7 +223,7 @@ test "an editor that's left alone makes no further search" with test_tabs, Watch
   play(() => {
     sue = supervisor("sue")
     tab = sue.open_tab("/shifts/{sue.send(Server.drafts.create(monday()))}/edit")
-    expect verdict(tab)[1] == "Ready to publish. The best run possible takes 0 extra moves."
+    expect readiness(tab)[1] == "Ready to publish. The best run possible takes 0 extra moves."
     wait(1m)
     expect Watcher.count == 1
   })
@@ -246,7 +246,7 @@ test "only a change of lanes or sequence starts a search" with test_tabs, Watche
     tab.show()
     for mode in [NetworkMode.offline, :ok] { tab.set_network(mode) }
     wait(10s)
-    expect Watcher.count == searches and verdict(tab)[1].starts_with("Ready to publish.")
+    expect Watcher.count == searches and readiness(tab)[1].starts_with("Ready to publish.")
   })
 }
 
@@ -258,20 +258,20 @@ test "the best run that's shown is for the latest lanes, after a slow reply or a
     tab = sam.open_tab("/shifts/{id}/edit")
     costs: List<Text> =
       [2, 0].map(n => "Ready to publish. The best run possible takes {n} extra moves.")
-    expect verdict(tab)[1] == costs[0]
+    expect readiness(tab)[1] == costs[0]
 
     tab.set_network(:late_reply(1500ms), only: "/drafts/par")
     for button in ["Add a lane", "Undo"] { tab.click(button) }
     wait(5s)
-    expect verdict(tab)[1] == costs[0]
+    expect readiness(tab)[1] == costs[0]
 
     tab.set_network(:offline)
     tab.click("Add a lane")
     wait(1m)
-    expect verdict(tab)[1] == "Looking for the best run…"
+    expect readiness(tab)[1] == "Looking for the best run…"
     tab.set_network(:ok)
     wait(10s)
-    expect verdict(tab)[1] == costs[1]
+    expect readiness(tab)[1] == costs[1]
   })
 }
 

@@ -10,7 +10,7 @@ import ./access
 import ./names { name_of }
 import ./ranking { rank_among, Score }
 import ./shifts { Heading, heading_of }
-import ./solver { Solution }
+import ./solver { Hindsight }
 import ./state { State }
 
 pub data Standing {
@@ -53,6 +53,7 @@ spec fn are_fair(standings: [Standing]) -> Bool {
 // A pallet, and how many of the ranked runs put it in another's way.
 pub data Trap { key pallet: Pallet, caught: Int }
 
+// Here and in a RivalRun, `best` is the hindsight run.
 pub data Review {
   shift: Heading,
   steps: List<Step>,
@@ -100,15 +101,15 @@ export query overview(user: User, db: State, id: Text) -> Review {
 
   results = access.results(db, user, id)
   plan = results.puzzle.plan
-  best = best_of(results)
+  hindsight = hindsight_in(results)
   own = access.own_board(db, user, id)
   Review {
     shift: heading_of(db, user, id, access.shift(db, user, id)),
     steps: plan.steps,
     own: if own.is_finished() { own } else { none },
     is_own_late: access.own_run(db, user, id)?.finish?.is_late == true,
-    best: board_of(plan, best.placements),
-    is_best_optimal: best.is_optimal,
+    best: board_of(plan, hindsight.placements),
+    is_best_optimal: hindsight.is_optimal,
     standings: standings_of(db, user, results),
     traps: traps_in(results),
   }
@@ -133,12 +134,12 @@ export query run_by(user: User, db: State, id: Text, player_id: Text) -> RivalRu
     shift: heading_of(db, user, id, access.shift(db, user, id)),
     standing,
     board: board_of(results.puzzle.plan, results.placements[player_id]),
-    best: board_of(results.puzzle.plan, best_of(results).placements),
+    best: board_of(results.puzzle.plan, hindsight_in(results).placements),
   }
 }
 
-fn best_of(results: ranking.Results) -> Solution {
-  results.puzzle.best else panic("publishing saves the best run")
+fn hindsight_in(results: ranking.Results) -> Hindsight {
+  results.puzzle.best else panic("publishing saves the hindsight run")
 }
 
 fn board_of(plan: Plan, placements: [Int]) -> Board {

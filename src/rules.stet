@@ -103,9 +103,9 @@ pub fn hindsight_runs_are_true(before: State, after: State) -> Bool {
   after.shifts.all_changes(before.shifts, (id, _, new_shift) => {
     if new_shift?.status is not some(:open | :closed) { return true }
     puzzle = opened(after.puzzles.get(id)) else return false
-    best = puzzle.best else return false
-    played = board.replay(puzzle.plan, best.placements) else return false
-    played.is_finished() and best.extra_moves == yard.count_extra(played.moves)
+    hindsight = puzzle.best else return false
+    played = board.replay(puzzle.plan, hindsight.placements) else return false
+    played.is_finished() and hindsight.extra_moves == yard.count_extra(played.moves)
   })
 }
 

@@ -17,7 +17,7 @@ with scenarios
 // scene makes every one that comes before the secret.
 const playing_on: [Str] = ["POST /_calls/runs/place"]
 
-// The two sequences differ in how many surprises they have, and in their best run.
+// The two sequences differ in how many surprises they have, and in their hindsight run.
 test "nothing tells a player about the surprises that are still to come" {
   set_time_limit(5m)
   two_worlds.run(play, worlds => {

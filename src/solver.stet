@@ -9,28 +9,28 @@ const usual_width = 1_500
 const usual_rounds = 30
 
 // Unless `is_optimal`, the search had to give up on an attempt that might have done better.
-pub data Solution { placements: List<Int>, extra_moves: Int, is_optimal: Bool }
+pub data Hindsight { placements: List<Int>, extra_moves: Int, is_optimal: Bool }
 
 // The plan has to be playable. A large one takes over 100 ms, so other calls are served meanwhile.
 // That needs a port, which keeps this out of transactions, where every other save would wait.
-pub fn best_run(request: http.Request, plan: Plan) -> Solution {
+pub fn hindsight(request: http.Request, plan: Plan) -> Hindsight {
   request.compute(() => solve(plan))
 }
 
 // A narrow search settles most small shifts. On the rest, annealing finds a good run, and a wide
 // search then tries to beat that or to rule out anything better.
-fn solve(plan: Plan, width: Size = usual_width, rounds: Int = usual_rounds) -> Solution {
+fn solve(plan: Plan, width: Size = usual_width, rounds: Int = usual_rounds) -> Hindsight {
   var outcome = search.cheapest_run(plan, min(width, first_width), looks_ahead: true)
-  var best = outcome.best else panic("a playable plan can be finished")
-  if not outcome.is_exact {
-    best = annealing.improved(plan, best, rounds)
-    outcome = search.cheapest_run(plan, width, below: best.extra_moves, looks_ahead: true)
-    best = outcome.best else best
+  var cheapest = outcome.best else panic("a playable plan can be finished")
+  if not outcome.is_optimal {
+    cheapest = annealing.improved(plan, cheapest, rounds)
+    outcome = search.cheapest_run(plan, width, below: cheapest.extra_moves, looks_ahead: true)
+    cheapest = outcome.best else cheapest
   }
 
-  Solution {
-    placements: best.placements,
-    extra_moves: best.extra_moves,
-    is_optimal: outcome.is_exact,
+  Hindsight {
+    placements: cheapest.placements,
+    extra_moves: cheapest.extra_moves,
+    is_optimal: outcome.is_optimal,
   }
 }

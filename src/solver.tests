@@ -3,8 +3,8 @@ import ../share/sequence { written }
 import ../share/yard { count_extra }
 
 test "three pallets that leave as they came can't share two lanes for free" {
-  best = solve(Plan { depths: [3, 3], steps: written("+milk +eggs +fish -milk ?eggs -fish") })
-  expect best.extra_moves == 2 and best.is_optimal
+  hindsight = solve(Plan { depths: [3, 3], steps: written("+milk +eggs +fish -milk ?eggs -fish") })
+  expect hindsight.extra_moves == 2 and hindsight.is_optimal
 }
 
 test "a run that's called the best possible is, however narrow the search" (seed: Int) {
@@ -20,9 +20,9 @@ test "a run that's called the best possible is, however narrow the search" (seed
 
 test "the run that's found can be played, and costs what it says" (seed: Int) {
   (made, _) = random_run(seed)
-  best = solve(made, width: 10, rounds: 1)
-  finished = played(made, best.placements)
-  expect finished.is_finished() and count_extra(finished.moves) == best.extra_moves
+  hindsight = solve(made, width: 10, rounds: 1)
+  finished = played(made, hindsight.placements)
+  expect finished.is_finished() and count_extra(finished.moves) == hindsight.extra_moves
 }
 
 // ## Large shifts

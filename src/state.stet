@@ -10,7 +10,7 @@ import ../share/yard
 import ./names { NameIndexes, UserName }
 import ./roles { Role }
 import ./rules
-import ./solver { Solution }
+import ./solver { Hindsight }
 
 // A form shows the message that follows each `where`.
 pub type Title = Text
@@ -29,8 +29,8 @@ pub data Shift {
   is_closed_by_admin: Bool = false,  // by one who isn't its author
 } where status is :closed or not is_closed_by_admin
 
-// The secret part of a shift. `best` is worked out when it's published.
-pub data Puzzle { plan: Plan, best: Solution? = none }
+// The secret part of a shift. `best` is its hindsight run, which is found when it's published.
+pub data Puzzle { plan: Plan, best: Hindsight? = none }
 
 // A finished run keeps its score, so that a ranking doesn't have to replay it.
 pub data Finish {

@@ -11,12 +11,12 @@ fn close_as_admin(edit db: State, id: Str) {
   db.shifts.put(id, Shift { ..closed, is_closed_by_admin: true })
 }
 
-const sample_best = Solution { placements: [0, 1, 0], extra_moves: 0, is_optimal: true }
+const sample_hindsight = Hindsight { placements: [0, 1, 0], extra_moves: 0, is_optimal: true }
 
-fn put_plan(edit db: State, id: Str, shorthand: Str, best: Solution? = sample_best) {
+fn put_plan(edit db: State, id: Str, shorthand: Str, hindsight: Hindsight? = sample_hindsight) {
   db.puzzles.put(id, Private("sam", Puzzle {
     plan: Plan { depths: [2, 1], steps: written(shorthand) },
-    best,
+    best: hindsight,
   }))
 }
 
@@ -157,19 +157,19 @@ test "only a playable shift is published" {
   })
 }
 
-fn may_publish_with(best: Solution?) -> Bool {
+fn may_publish_with(hindsight: Hindsight?) -> Bool {
   is_allowed("sam", db => {
-    put_plan(edit db, "draft", "+milk +eggs +fish ?eggs", best)
+    put_plan(edit db, "draft", "+milk +eggs +fish ?eggs", hindsight)
     put_shift(edit db, "draft", :open)
   })
 }
 
 test "a shift is published with a hindsight run that the crane could make" {
-  expect may_publish_with(Solution { ..sample_best, placements: [1, 0, 0], extra_moves: 2 })
+  expect may_publish_with(Hindsight { ..sample_hindsight, placements: [1, 0, 0], extra_moves: 2 })
   expect not may_publish_with(none)
-  expect not may_publish_with(Solution { ..sample_best, placements: [1, 0, 0] })
-  expect not may_publish_with(Solution { ..sample_best, placements: [0, 1] })
-  expect not may_publish_with(Solution { ..sample_best, placements: [0, 1, 1] })
+  expect not may_publish_with(Hindsight { ..sample_hindsight, placements: [1, 0, 0] })
+  expect not may_publish_with(Hindsight { ..sample_hindsight, placements: [0, 1] })
+  expect not may_publish_with(Hindsight { ..sample_hindsight, placements: [0, 1, 1] })
 }
 
 test "only its player adds to a run, and only an open shift is begun" {

@@ -51,12 +51,12 @@ def check_that_searching_holds_nobody_up(shift):
 
 def check_that_searching_is_quick():
     began = time.monotonic()
-    par = call("drafts/par", plan=PLAN)
+    hindsight = call("drafts/par", plan=PLAN)
     searched = time.monotonic()
     publish_largest_shift()
     took = searched - began, time.monotonic() - searched
     print(f"the editor's search took {took[0]:.2f} s, and Publish {took[1]:.2f} s")
-    assert par["extra_moves"] == 72 and max(took) < 5, (par, took)
+    assert hindsight["extra_moves"] == 72 and max(took) < 5, (hindsight, took)
 
 
 def check_that_a_copy_is_noticed(shift):

@@ -10,7 +10,7 @@ import widgets/dialog
 import widgets/toasts
 import ../../share/plan { capacity, Plan }
 import ../../share/shuffle
-import ../../src/drafts { Details, Par }
+import ../../src/drafts { Details, HindsightScore }
 import ./lanes_editor { LanesEditor }
 import ./layout { Field, Shell }
 import ./sequence_editor { SequenceEditor, StepPicker }
@@ -116,7 +116,7 @@ view EditorScreen(id: Text) at "/shifts/{id}/edit" in Shell {
           steps={@written.steps}
           on.change={change_plan(Plan { ..@written, steps: value })}
         />
-        <Verdict written={@written}/>
+        <Readiness written={@written}/>
       </aside>
     </div>
   </form>
@@ -168,8 +168,8 @@ view DeleteButton(id: Text, saved: Details) {
 }
 
 // Says whether the plan can be published, and how hard it is.
-view Verdict(written: Plan) {
-  var par: Par? = none
+view Readiness(written: Plan) {
+  var hindsight: HindsightScore? = none
   live counts = [
     written.steps.count(it => it.kind is :delivery).with_noun("pallet", "pallets"),
     capacity(written.depths).with_noun("place", "places"),
@@ -181,9 +181,9 @@ view Verdict(written: Plan) {
   task search {
     restart on written
 
-    @par = none
+    @hindsight = none
     loop {
-      @par = await Server.drafts.par(written) catch _ {
+      @hindsight = await Server.drafts.par(written) catch _ {
         await sleep(5s)  // The server may be busy or out of reach.
         continue
       }
@@ -192,17 +192,17 @@ view Verdict(written: Plan) {
     }
   }
 
-  <div class="verdict" role="status">
+  <div class="readiness" role="status">
     <p class="muted">{@counts.join(" · ")}</p>
     if written.mistakes().first() is some(mistake) {
       <p class="warning">
         if mistake.step is some(position) { "Step {position + 1}: " }
         {mistake.message}
       </p>
-    } else if @par is some(best) {
-      cost = best.extra_moves.with_noun("extra move", "extra moves")
+    } else if @hindsight is some(hindsight) {
+      cost = hindsight.extra_moves.with_noun("extra move", "extra moves")
       <p class="success">
-        "Ready to publish. The best run {if best.is_optimal { "possible" } else { "that we found" }} takes {cost}."
+        "Ready to publish. The best run {if hindsight.is_optimal { "possible" } else { "that we found" }} takes {cost}."
       </p>
     } else {
       <p class="muted">"Looking for the best run…"</p>

@@ -34,7 +34,7 @@ pub view TurningPoints(
         "{count_extra(played.moves)} extra moves: {found.unavoidable} unavoidable, {found.misjudged()} misjudged, {found.bad_luck()} bad luck."
       </p>
       if found.points.is_empty() { <p>"No placement could have been better."</p> }
-      if not found.is_exact { <p class="muted">"These are estimates."</p> }
+      if not found.is_optimal { <p class="muted">"These are estimates."</p> }
     } else {
       <p class="muted">"Looking for turning points…"</p>
     }

@@ -18,7 +18,7 @@ fn width_for(plan: Plan) -> Size {
 }
 
 pub fn cheapest_after(plan: Plan, begun: [Int], below: Int = Int.max_value()) -> search.Outcome {
-  search.cheapest_run(plan, width_for(plan), begun: begun, below: below, looks_ahead: true)
+  search.cheapest_run(plan, width_for(plan), begun: begun, below: below)
 }
 
 // The crane can make this run to its end, and takes just these extra moves.

@@ -28,12 +28,13 @@ fn Attempt.at_least(self) -> Int { @extra_moves + @foreseen }
 
 // Of the runs that start with `begun` and take fewer extra moves than `below`. It keeps `width`
 // attempts at a time. Looking ahead takes longer for each, but makes a narrow search much better.
+// Only tests turn it off, for a plainer search to check the others against.
 pub fn cheapest_run(
   plan: Plan,
   width: Size,
   begun: [Int] = [],
   below: Int = Int.max_value(),
-  looks_ahead: Bool = false,
+  looks_ahead: Bool = true,
 ) -> Outcome {
   var attempts: List<Attempt> = [Attempt { lanes: plan.depths.map(depth => (depth, u32(0))) }]
   var cheapest_dropped = below

@@ -4,11 +4,14 @@ import ./yard { count_extra }
 
 test "a search keeps the placements that it's given, and finds nothing that isn't below its bound" {
   made = Plan { depths: [2, 2], steps: written("+milk +eggs +fish -eggs -milk -fish") }
-  expect cheapest_run(made, 9).best == Found { placements: [0, 0, 1], extra_moves: 0 }
-  expect cheapest_run(made, 9, begun: [1, 0]).best
+  looks_ahead = each(true, false)
+  expect cheapest_run(made, 9, looks_ahead: looks_ahead).best
+    == Found { placements: [0, 0, 1], extra_moves: 0 }
+  expect cheapest_run(made, 9, begun: [1, 0], looks_ahead: looks_ahead).best
     == Found { placements: [1, 0, 0], extra_moves: 2 }
-  expect cheapest_run(made, 9, begun: [1, 0], below: 2) == Outcome { best: none, is_optimal: true }
-  expect cheapest_run(made, 9, begun: [0, 0, 0]) == Outcome { best: none, is_optimal: true }
+  nothing = Outcome { best: none, is_optimal: true }
+  expect cheapest_run(made, 9, begun: [1, 0], below: 2, looks_ahead: looks_ahead) == nothing
+  expect cheapest_run(made, 9, begun: [0, 0, 0], looks_ahead: looks_ahead) == nothing
 }
 
 test "an outcome that's called optimal is, wherever the search begins" (

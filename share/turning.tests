@@ -150,14 +150,14 @@ test "the largest shift, where every collection is a surprise, has nothing misju
 test "nine places are exact, even with every pallet" {
   (made, placements) = busy_run(each(1..=3), [1, 1, 2, 2, 3], 24)
   found = analyze(made, placements)
-  expect found.is_optimal
-    and found.unavoidable == search.cheapest_run(made, 10_000).best?.extra_moves
+  plain = search.cheapest_run(made, 10_000, looks_ahead: false)
+  expect found.is_optimal and found.unavoidable == plain.best?.extra_moves
 }
 
 test "estimates add up, stay within a known run, and never tell empty lanes apart" {
   set_time_limit(2m)
   (made, placements) = busy_run(each(1..=4), [4, 4, 4, 4, 4], 24)
-  hindsight = search.cheapest_run(made, 3_000, looks_ahead: true).best else never
+  hindsight = search.cheapest_run(made, 3_000).best else never
   found = analyze(made, placements, known: [copy hindsight.placements])
   expect found.unavoidable <= hindsight.extra_moves
   expect found.unavoidable + found.points.sum(it => it.cost)
@@ -179,9 +179,9 @@ test "a larger shift is only called optimal if a search of every run agrees" {
     if not found.is_optimal { continue }
     optimal += 1
     for placed in [0, 3, 6, 12] {
-      outlook = search.cheapest_run(made, 100_000, begun: placements[..placed]).best?.extra_moves
+      plain = search.cheapest_run(made, 100_000, begun: placements[..placed], looks_ahead: false)
       risen = found.points.filter(it => it.placement <= placed).sum(it => it.cost)
-      expect found.unavoidable + risen == outlook
+      expect found.unavoidable + risen == plain.best?.extra_moves
     }
   }
 

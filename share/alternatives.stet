@@ -1,7 +1,7 @@
 // Asks whether another lane would have done better than the one that was chosen.
 import ./board { Board, replay }
 import ./plan { capacity, Plan }
-import ./search
+import ./search { Found }
 import ./sequence { arrivals }
 import ./yard { count_extra }
 
@@ -49,33 +49,61 @@ pub fn better_than(
   }
 
   seen = replay(plan, earlier) else panic("the earlier placements were made")
-  at = earlier.size
-  var better = Better { extra_moves: to_beat, runs: [], is_optimal: true }
-  var proposed = known.filter(run => run[..at] == earlier)
-  for lane in 0..plan.depths.size {
-    if are_twins(seen, lane, chosen) { continue }
+  lanes = List.filled_by(plan.depths.size, lane => Int(lane))
+  others = lanes.filter(lane => not are_twins(seen, lane, chosen))
+  proposed = search_lanes(plan, seen, earlier, others, to_beat, known)
 
-    // Twins share one search, so that an estimate can't tell them apart.
-    if not List.filled_by(lane, other => Int(other)).any(other => are_twins(seen, other, lane)) {
-      // Once there's a better run, a lane that only ties with it counts too.
-      below = min(to_beat, better.extra_moves + 1)
-      outcome = cheapest_after(plan, earlier + [lane], below: below)
-      better.is_optimal = better.is_optimal and outcome.is_optimal
-      if outcome.best is some(found) { proposed.push(found.placements) }
-    }
-
-    runs = proposed.filter(run => are_twins(seen, run[at], lane))
-    cheapest = runs.min_by(run => score(plan, run)) else continue
-    run = earlier + [lane] + swapped(cheapest[at + 1..], cheapest[at], lane)
+  var better = Better { extra_moves: to_beat, runs: [], is_optimal: proposed.is_optimal }
+  for lane in others {
+    run = run_through(seen, earlier, lane, proposed.runs) else continue
     extra_moves = score(plan, run)
-    if extra_moves < better.extra_moves {
-      better = Better { extra_moves, runs: [run], is_optimal: better.is_optimal }
-    } else if extra_moves == better.extra_moves and extra_moves < to_beat {
-      better.runs.push(run)
-    }
+    if extra_moves < to_beat { better.keep_if_cheapest(run, extra_moves) }
   }
 
   better
+}
+
+fn Better.keep_if_cheapest(edit self, take run: List<Int>, extra_moves: Int) {
+  if extra_moves < @extra_moves { (@extra_moves, @runs) = (extra_moves, []) }
+  if extra_moves == @extra_moves { @runs.push(run) }
+}
+
+// There's at most one run for each set of twins.
+data Proposed { runs: List<List<Int>> = [], is_optimal: Bool = true }
+
+// The cheapest run that's known or found for each of these lanes. Twins share one search, so that
+// an estimate can't tell them apart.
+fn search_lanes(
+  plan: Plan,
+  seen: Board,
+  earlier: [Int],
+  lanes: [Int],
+  to_beat: Int,
+  known: [List<Int>],
+) -> Proposed {
+  at = earlier.size
+  var proposed = Proposed {}, below = to_beat
+  for lane in without_twins(seen, lanes) {
+    var runs = known.filter(run => run[..at] == earlier and are_twins(seen, run[at], lane))
+    outcome = cheapest_after(plan, earlier + [lane], below: below)
+    proposed.is_optimal = proposed.is_optimal and outcome.is_optimal
+    if outcome.best is some(found) { runs.push(found.placements) }
+    scored = runs.map(run => Found { placements: run, extra_moves: score(plan, run) })
+    cheapest = scored.min_by(it => it.extra_moves) else continue
+    proposed.runs.push(cheapest.placements)
+
+    // Once there's a better run, a lane that only ties with it counts too.
+    below = min(below, cheapest.extra_moves + 1)
+  }
+
+  proposed
+}
+
+// The run that was proposed for this lane or a twin of it, with the two swapped from here on.
+fn run_through(seen: Board, earlier: [Int], lane: Int, proposed: [List<Int>]) -> List<Int>? {
+  at = earlier.size
+  run = try proposed.first_where(it => are_twins(seen, it[at], lane))
+  earlier + [lane] + swapped(run[at + 1..], run[at], lane)
 }
 
 fn score(plan: Plan, run: [Int]) -> Int {
@@ -90,6 +118,11 @@ fn score(plan: Plan, run: [Int]) -> Int {
 fn are_twins(seen: Board, one: Int, other: Int) -> Bool {
   one == other
     or (seen.depths[one] == seen.depths[other] and is_empty(seen, one) and is_empty(seen, other))
+}
+
+// Only the first of each set of twins.
+fn without_twins(seen: Board, lanes: [Int]) -> List<Int> {
+  lanes.filter(lane => not lanes.any(other => other < lane and are_twins(seen, other, lane)))
 }
 
 fn is_empty(seen: Board, lane: Int) -> Bool {

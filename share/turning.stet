@@ -59,7 +59,7 @@ pub spec fn TurningPoint.is_judged_fairly(
 
 // With no surprise still to come it's misjudged, and its best lanes are those that would have kept
 // the outlook.
-spec fn TurningPoint.needs_a_surprise_for_bad_luck(self, plan: Plan) -> Bool {
+spec fn TurningPoint.is_judged_by_better_lanes_if_all_announced(self, plan: Plan) -> Bool {
   @placement >= 1
     and (rulebook.has_surprise_to_come(plan, @placement - 1)
       or @verdict == :misjudged(@better_lanes))
@@ -101,7 +101,7 @@ pub fn analyze(plan: Plan, placements: [Int], known: [List<Int>] = []) -> Analys
       and point.is_judged_fairly(plan, placements, result.is_optimal)
   }
 
-  claim every point in result.points { point.needs_a_surprise_for_bad_luck(plan) }
+  claim every point in result.points { point.is_judged_by_better_lanes_if_all_announced(plan) }
 
   played = replay(plan, placements) else panic("the run can be replayed")
   var outlook = count_extra(played.moves), points = List<TurningPoint>(), is_optimal = true
@@ -120,21 +120,14 @@ pub fn analyze(plan: Plan, placements: [Int], known: [List<Int>] = []) -> Analys
       point.is_true_of(plan, placements) and point.is_judged_fairly(plan, placements, is_optimal)
     }
 
-    invariant every point in points { point.needs_a_surprise_for_bad_luck(plan) }
+    invariant every point in points { point.is_judged_by_better_lanes_if_all_announced(plan) }
 
     seen = replay(plan, placements[..at]) else panic("so can the start of it")
     better = better_than(plan, placements[..at], lane, outlook, comparable)
     is_optimal = is_optimal and better.is_optimal
     first = better.runs.first() else continue
     better_lanes = better.runs.map(run => run[at])
-    var judgment = judge(seen, lane)
-
-    // With no surprise to come, both searches were of the same plan. If they disagree, one of them
-    // missed a run, and the verdict follows the runs that the review shows.
-    if is_all_announced(plan, at) and judgment.verdict != :misjudged(better_lanes) {
-      judgment = Judgment { verdict: :misjudged(better_lanes), is_optimal: false }
-    }
-
+    judgment = judge_point(plan, seen, at, lane, better_lanes)
     is_optimal = is_optimal and judgment.is_optimal
     points.insert(0, TurningPoint {
       placement: at + 1,
@@ -153,14 +146,6 @@ pub fn analyze(plan: Plan, placements: [Int], known: [List<Int>] = []) -> Analys
   Analysis { unavoidable: outlook, points, is_optimal }
 }
 
-// Whether all that's left is announced, once this many pallets are placed.
-fn is_all_announced(plan: Plan, placed: Size) -> Bool {
-  claim result == not rulebook.has_surprise_to_come(plan, placed)
-
-  last = plan.steps.find_last_where(step => step.kind is :surprise) else return true
-  plan.steps[..last].count(step => step.is_delivery()) <= placed
-}
-
 proof fn each_is_misjudged_or_bad_luck(points: [TurningPoint]) {
   claim points.sum(point => point.cost)
     == points.filter(point => point.verdict is :misjudged(_)).sum(point => point.cost)
@@ -170,6 +155,23 @@ proof fn each_is_misjudged_or_bad_luck(points: [TurningPoint]) {
 }
 
 pub data Judgment { verdict: Verdict, is_optimal: Bool }
+
+// With no surprise to come, `judge` searches the same plan that `better_lanes` came from. If they
+// disagree, one search missed a run, and the verdict follows the runs that the review shows.
+fn judge_point(plan: Plan, seen: Board, placed: Size, lane: Int, better_lanes: [Int]) -> Judgment {
+  judgment = judge(seen, lane)
+  as_shown = Verdict.misjudged(better_lanes)
+  if not is_all_announced(plan, placed) or judgment.verdict == as_shown { return judgment }
+  Judgment { verdict: as_shown, is_optimal: false }
+}
+
+// Whether all that's left is announced, once this many pallets are placed.
+fn is_all_announced(plan: Plan, placed: Size) -> Bool {
+  claim result == not rulebook.has_surprise_to_come(plan, placed)
+
+  last = plan.steps.find_last_where(step => step.kind is :surprise) else return true
+  plan.steps[..last].count(step => step.is_delivery()) <= placed
+}
 
 // This is given only the board that the player saw. Even a hint from a search that knew the
 // surprises could sway an estimate.

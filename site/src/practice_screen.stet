@@ -1,61 +1,49 @@
 // The rules, and a warehouse to learn them in. This is played on the page alone, and isn't saved.
 import random
-import ../../share/board
 import ../../share/plan { Plan }
 import ../../share/sequence
 import ../../share/shuffle
 import ../../share/yard { count_extra }
-import ./game { Game }
 import ./layout { Shell }
-import ./retry { Retrying }
-import ./run_review { Retry, RunReview }
+import ./retry { WithRetries }
+import ./unsaved_run { PlayThenReview, unsaved_run }
 
 const first_lesson = "+tents +milk +books +eggs -eggs +radios ?tents +fish -milk -fish -books"
 
 view PracticeScreen() at "/practice" in Shell {
   var lesson = Plan { depths: [3, 3, 2], steps: sequence.written(first_lesson) }
-  var round = 0
-  var placements: List<Int> = []
-  var is_reviewing = false
-  var retry: Retry? = none
-  live replayed = board.replay(@lesson, @placements)
-
-  fn start_over() {
-    @placements = []
-    @is_reviewing = false
-    @round += 1
-  }
+  live run = unsaved_run(@lesson)
 
   fn deal() {
     var rng = random.new(Random.below(1 << 50))
     @lesson = shuffle.random_plan(edit rng, [3, 3, 3])
-    start_over()
+    @run.start_over()
   }
 
-  played = @replayed else return
+  played = @run.played else return
 
   <title>"Practice"</title>
-  if @retry is some(retry) {
-    <Retrying first={retry} on.leave={@retry = none}/>
-    return
-  }
+  <WithRetries>
+    view screen(retries) {
+      <header>
+        <hgroup>
+          <h1>"Practice"</h1>
+          <p>"Nothing here is saved or ranked."</p>
+        </hgroup>
+        <button on.click={@run.start_over()}>"Start over"</button>
+        <button on.click={deal()}>"New sequence"</button>
+      </header>
+      <PlayThenReview
+        run={@run}
+        outcome="Finished, with {count_extra(played.moves)} extra moves."
+        on.retry={retries.begin(value)}
+      />
+      <HowItWorks/>
+    }
+  </WithRetries>
+}
 
-  <header>
-    <hgroup>
-      <h1>"Practice"</h1>
-      <p>"Nothing here is saved or ranked."</p>
-    </hgroup>
-    <button on.click={start_over()}>"Start over"</button>
-    <button on.click={deal()}>"New sequence"</button>
-  </header>
-  if @is_reviewing {
-    <RunReview played={played} on.retry={@retry = value}/>
-  } else {
-    <Game key={@round} played={played} on.place={@placements.push(value.lane)}>
-      <p>"Finished, with {count_extra(played.moves)} extra moves."</p>
-      <button class="primary end" on.click={@is_reviewing = true}>"See the review"</button>
-    </Game>
-  }
+view HowItWorks() {
   <section>
     <h2>"How it works"</h2>
     <div class="columns">

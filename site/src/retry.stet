@@ -2,36 +2,56 @@
 // is saved, and nobody else can see it.
 import ../../share/board { Board }
 import ../../share/yard { count_extra }
-import ./game { Game }
-import ./run_review { Retry, RunReview }
+import ./unsaved_run { PlayThenReview, unsaved_run }
 
-// This takes the place of a review's whole screen, whose figures are about another run.
-pub view Retrying(first: Retry, known: List<Board> = [], on.leave) {
+// Asks to play a finished run again, keeping its first `kept` placements.
+pub data Retry { from: Board, kept: Int }
+
+fn Retry.placements(self) -> List<Int> { @from.placements()[..@kept] }
+
+// The retry that a screen has begun, if any.
+pub helper retries() {
+  pub var current: Retry? = none
+
+  pub fn begin(retry: Retry) { @current = retry }
+  pub fn leave() { @current = none }
+}
+
+// A retry takes the place of the whole `screen`, whose figures are about another run. `known` are
+// other runs of the same shift, as for RunReview.
+pub view WithRetries(known: List<Board> = [], screen: view(retries)) {
+  live state = retries()
+
+  if @state.current is some(retry) {
+    <Retrying first={retry} known={known} on.leave={@state.leave()}/>
+  } else {
+    screen(@state)
+  }
+}
+
+view Retrying(first: Retry, known: List<Board>, on.leave) {
   var from = copy first.from
-  var placements: List<Int> = first.from.placements()[..first.kept]
-  var is_reviewing = false
-  live replayed = board.replay(@from.known_plan(), @placements)
+  live run = unsaved_run(@from.known_plan(), first_kept: first.placements())
 
   fn begin(retry: Retry) {
     @from = retry.from
-    @placements = retry.from.placements()[..retry.kept]
-    @is_reviewing = false
+    @run.start_over(kept: retry.placements())
   }
 
   // The button that led here may have been a long way down the page.
   task go_to_top {
-    restart on @is_reviewing
+    restart on @run.is_reviewing
 
     Window.scroll_to("retry")
   }
 
-  played = @replayed else return
+  played = @run.played else return
   comparison = "{count_extra(played.moves)} extra moves, against {count_extra(@from.moves)}"
 
   <header id="retry">
     <hgroup>
       <h1>"Retry: not saved or ranked"</h1>
-      if @is_reviewing { <p>{comparison}</p> }
+      if @run.is_reviewing { <p>{comparison}</p> }
     </hgroup>
     <button
       on.click={
@@ -42,12 +62,5 @@ pub view Retrying(first: Retry, known: List<Board> = [], on.leave) {
       "Back to the original review"
     </button>
   </header>
-  if @is_reviewing {
-    <RunReview played={played} known={known + [@from]} on.retry={begin(value)}/>
-  } else {
-    <Game played={played} on.place={@placements.push(value.lane)}>
-      <p>{comparison}</p>
-      <button class="primary end" on.click={@is_reviewing = true}>"See the review"</button>
-    </Game>
-  }
+  <PlayThenReview run={@run} outcome={comparison} known={known + [@from]} on.retry={begin(value)}/>
 }

@@ -10,10 +10,8 @@ import ./floor { Floor }
 import ./game { move_time }
 import ./logbook { either_of, entries_of, EntryLine }
 import ./pallets { PalletTag }
+import ./retry { Retry }
 import ./turning_points { TurningPoints }
-
-// Asks to play a finished run again, keeping its first `kept` placements.
-pub data Retry { from: Board, kept: Int }
 
 // `known` are other runs of the same shift, which help the search for turning points.
 pub view RunReview(

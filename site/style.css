@@ -64,6 +64,11 @@ dialog p { white-space: pre-line }
 .timeline li + li { border-top: 1px solid var(--border) }
 .timeline .end { margin-inline-start: auto }
 
+/* A card in a review: a charge or a turning point. */
+.finding { display: grid; gap: 0.3rem; padding: 0.8rem 1rem }
+.finding > * { margin: 0 }
+.finding > button { justify-self: start }
+
 .player { display: inline-flex; align-items: center; gap: 0.6rem; overflow-wrap: anywhere }
 
 /* A table of players is narrow on a phone, and beside a tablet's sidebar. Its figures then take the
@@ -74,8 +79,14 @@ dialog p { white-space: pre-line }
   .player .avatar { display: none }
   :is(.overall, .ranking) :is(th, td) { padding-inline: 0.5rem 0 }
   :is(.overall, .ranking) :is(th, td):first-child { padding-inline: 0 }
-  .ranking :is(th, td):nth-child(5) { padding-inline-start: 1rem }
   :is(.overall, .ranking) td.wrap { width: 100%; min-width: 0; max-width: 0 }
+}
+
+/* This is "Finished", picked by position since a column's class doesn't reach its heading. A ranking
+   reads better as rows than as cards, so a phone does without it. */
+.ranking :is(th, td):nth-child(5) {
+  @container players (width < 38rem) { padding-inline-start: 1rem }
+  @media (width < 40rem) { display: none }
 }
 
 .shift-cards { display: grid; grid-template-columns: repeat(auto-fill, minmax(min(100%, 19rem), 1fr)); gap: 1rem }

@@ -47,7 +47,7 @@ pub view Floor(
   <div class="floor" style.--columns={@grid.columns()} style.--aisle={@grid.aisle_y()}>
     <div class="bounds">
       for lane, depth in depths key lane {
-        is_full = @placed.count(spot => spot.place.is_in(lane)) == depth
+        is_full = spots.is_full(@placed, depths, lane)
 
         // A lane that's only waiting for the crane isn't `disabled`, which would lose the focus.
         is_offered = at_dock is not none and not is_full

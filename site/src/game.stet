@@ -50,7 +50,7 @@ pub view Game(played: Board, on.place: Choice, children: view()) {
     skip if running
 
     pallet = @at_dock else return
-    if spots_after(@made).count(spot => spot.place.is_in(lane)) == played.depths[lane] { return }
+    if spots.is_full(spots_after(@made), played.depths, lane) { return }
     await on.place(Choice { pallet, lane })
   }
 

@@ -12,11 +12,8 @@
 .latest { min-height: 2.5rem }
 aside { --gap: 0.75rem }
 
-.charge { display: grid; gap: 0.3rem; padding: 0.8rem 1rem }
 .charge.current { border-color: var(--primary); box-shadow: 0 0 0 1px var(--primary) }
-.charge > * { margin: 0 }
 .charge ul { padding: 0; list-style: none }
-.charge button { justify-self: start }
 
 .timeline li { position: relative; padding: 0 }
 .timeline .plain { display: flex; flex: 1; align-items: center; justify-content: start; gap: 0.5rem; padding: 0.35rem 0.75rem; border-radius: 0; outline-offset: -2px }

@@ -167,7 +167,7 @@ view LatestPlacement(made: [Move], on.retry: Int) {
 }
 
 view ChargeCard(charge: Charge, is_current: Bool, on.show) {
-  <article class="card charge" class.current={is_current}>
+  <article class="card finding charge" class.current={is_current}>
     <h3 class="row">
       <PalletTag pallet={charge.pallet}/>
       " in lane {lane_name(charge.lane)}"

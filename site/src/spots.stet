@@ -1,14 +1,20 @@
 // Works out where each pallet is drawn, partway through the crane's moves.
 import ../../share/plan { lane_name }
 import ../../share/sequence { Pallet }
-import ../../share/yard { Move }
+import ../../share/yard { Depth, Move }
 
 // A lane's slots are counted from its back wall.
 pub type Place = dock | lane(lane: Int, slot: Int) | aisle(Int) | truck
 
 pub data Spot { key pallet: Pallet, place: Place }
 
-pub fn Place.is_in(self, wanted: Int) -> Bool { self is :lane(lane, _) and lane == wanted }
+fn count_in(spots: [Spot], wanted: Int) -> Int {
+  spots.count(spot => spot.place is :lane(lane, _) and lane == wanted)
+}
+
+pub fn is_full(spots: [Spot], depths: [Depth], lane: Int) -> Bool {
+  count_in(spots, lane) == depths[lane]
+}
 
 pub fn Place.description(self) -> Text {
   match self {
@@ -26,7 +32,7 @@ pub fn spots_after(moves: [Move]) -> List<Spot> {
     // The truck drives off as soon as the crane has something else to do.
     spots.retain(spot => spot.place != :truck)
     place: Place = match move.motion {
-      :store | :put_back => :lane(move.lane, spots.count(spot => spot.place.is_in(move.lane)))
+      :store | :put_back => :lane(move.lane, count_in(spots, move.lane))
       :set_aside => :aisle(spots.count(spot => spot.place is :aisle(_)))
       :ship => :truck
     }

@@ -5,8 +5,3 @@ aside { --gap: 0.75rem }
 .rank-3 { color: #2b1503; background: #dfa878 }
 .traps li { display: grid; grid-template-columns: 6rem 1fr auto }
 .traps progress { width: 100% }
-
-/* A ranking reads better as rows than as cards, so a phone does without the last column. */
-@media (width < 40rem) {
-  .ranking :global(th:last-child), .ranking :global(td + td:last-child) { display: none }
-}

@@ -45,7 +45,7 @@ pub view TurningPoints(
 }
 
 view Card(point: TurningPoint, on.show, on.show_better) {
-  <article class="card turning-point">
+  <article class="card finding turning-point">
     <h3 class="row">
       <button class="link" on.click={on.show()}>
         "Placement {point.placement}: {point.pallet.label} in lane {lane_name(point.lane)}"

@@ -69,7 +69,7 @@ test "the best lanes on what was announced needn't be those that would have save
   expect told(found) == ["4 drums in B: C saves 2"] and verdicts(found) == ["AC was best"]
 }
 
-// ## Against the ticket's words
+// ## Against trying every run
 
 // Unlike a shuffle, this can be as long as a test likes, and often fills the warehouse.
 fn busy_run(seed: Int, depths: Depths, pallets: Int) -> (Plan, List<Int>) {

@@ -8,7 +8,8 @@ import ./reviews
 import ./people
 
 // This fails if a user can see or change what's another's, or use what's only for staff. It finds
-// each export by itself.
+// each export by itself. It notes that drafts/par shows nothing of anyone's, which is right, since
+// that reads no saved data. It isn't listed here, so that the test would notice if that changed.
 test "each route keeps users apart" with scenarios {
   set_time_limit(5m)
   access_test.run(play, set_up_users, [
@@ -55,12 +56,12 @@ test "nobody else can tell that a supervisor has a draft" with scenarios {
   })
 }
 
-// List what a lower role may use after `except`, so that a route that's added later is refused too.
+// This lists what a supervisor may use, so that any new route is expected to refuse them.
 const only_for_admins =
   "/_calls/people/* except /_calls/people/list /_calls/people/invite /_calls/people/withdraw"
 
-// This is called for each of two users, on one server. If the test can't make an export work, it
-// prints a line to add here, and a release waits for that.
+// This is called for each of two users, on one server. It gives the test an example of each call
+// that it can't make up.
 fn set_up_users(name: Str) -> Customer {
   // Whatever has the whole name in it counts as a secret, which an author's own name isn't.
   (author, player) = (supervisor("author-{name[..1]}"), joined("player-{name}"))

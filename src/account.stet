@@ -14,8 +14,7 @@ export query is_admin(user: User) -> Bool { access.is_admin(user.role) }
 
 // The page calls this twice: the first call mails a code, and the second brings it. Without that, a
 // stranger could take someone's address, and be given their records by staff who go by it. The
-// function that's passed last runs in the transaction that adds the user. It can refuse them or
-// save rows.
+// name is given in the transaction that adds the user, so nobody is added if it's refused.
 export mutation join(
   edit session: Session,
   name: TypedName,

@@ -71,7 +71,7 @@ table lanes_for(skill: Skill) -> Str {
   :unfinished => "AAAB"
 }
 
-// Opens each ranking in turn, as the group used to.
+// Opens each ranking in turn, and adds them up.
 fn by_hand(reader: TestClient, ids: [Text]) -> List<Text> {
   var runs = List<(Text, Bool, Int)>()
   for id in ids {

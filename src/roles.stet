@@ -3,7 +3,7 @@
 
 pub type Role = player | supervisor | admin
 
-// The gap is for roles that you add later, since a saved rank can't change its meaning.
+// Accounts are saved with these numbers, so they can't change.
 pub table Role.rank(self) -> Int {
   :player     => 0
   :supervisor => 1

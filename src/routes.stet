@@ -12,8 +12,6 @@ import ./runs
 import ./shifts
 import ./state { database }
 
-// To keep one user from filling the server, add `calls_per_tenant`, which
-// `stet doc http.Config.calls_per_tenant` explains.
 pub fn config() -> http.Config {
   http.Config {
     logged_params: ["id"],  // The log shows each mutation's id, so it mustn't be a secret.

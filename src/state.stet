@@ -52,7 +52,7 @@ pub fn scored_run(plan: Plan, placements: [Int], now: Moment, status: Status) ->
 
 // What would spoil a shift is Private, so that only access.stet can hand it out.
 pub type State {
-  // By user id. Show these to others, and not email addresses.
+  // By user id. Players see these, and never each other's email addresses.
   pub names: store.Table<Text, UserName, store.InMemory, NameIndexes> = store.Table(),
   pub shifts: store.Table<Text, Shift> = store.Table(),               // by id
   pub puzzles: store.Table<Text, Private<Puzzle>> = store.Table(),    // by shift id
@@ -68,8 +68,7 @@ pub const store_options: saved_state.Options = saved_state.Options {
   members: members.Options {
     token_transport: :cookie,
     names: :confirmed_emails,
-    // So that an admin who leaves can be removed by another. Any admin can then demote or disable
-    // the rest, so say that in your README.
+    // Any admin can demote or disable another, so that one who leaves can be removed.
     top_role: Role.admin.rank(),
   },
 }
